@@ -1,0 +1,70 @@
+// How much each reviewer's vote weighs, going by their answers to known questions.
+
+pub const max_weight = 3
+
+// Older answers are forgotten, so that a long good record can't shelter someone who stops trying.
+const remembered_answers = 10
+
+// The scores at which a reviewer's standing changes. A score is right answers less wrong ones.
+const expert_score = 7
+const reliable_score = 3
+const disqualifying_score = -3
+
+// Only a disqualified reviewer has a weight of 0.
+pub type Weight = Int where 0 <= it <= max_weight
+
+pub data Record {
+  answers: List<Bool> = [],  // whether each of the latest answers was right, oldest first
+  is_disqualified: Bool = false,
+}
+
+pub fn Record.right(self) -> Int { @answers.count(is_right => is_right) }
+
+pub fn Record.wrong(self) -> Int { @answers.count(is_right => not is_right) }
+
+fn Record.score(self) -> Int { @right() - @wrong() }
+
+pub fn Record.weight(self) -> Weight {
+  if @is_disqualified { return 0 }
+
+  score = @score()
+  if score >= expert_score { 3 } else if score >= reliable_score { 2 } else { 1 }
+}
+
+fn Record.add(edit self, is_right: Bool) {
+  if @answers.size >= remembered_answers { _ = @answers.remove(0) }
+  @answers.push(is_right)
+  if @score() <= disqualifying_score { @is_disqualified = true }
+}
+
+pub type Trust { records: Map<Text, Record> }
+  // A disqualification is never undone.
+  claim every method {
+    every reviewer: Text {
+      if (old self).is_disqualified(reviewer) { @is_disqualified(reviewer) }
+    }
+  }
+
+pub fn Trust.new() -> Trust { Trust { records: Map() } }
+
+pub fn Trust.record(self, reviewer: Str) -> Record { @records.get(reviewer) else Record {} }
+
+pub fn Trust.is_disqualified(self, reviewer: Str) -> Bool {
+  @records.get(reviewer) is some(record) and record.is_disqualified
+}
+
+pub fn Trust.weight(self, reviewer: Str) -> Weight {
+  claim (result == 0) == @is_disqualified(reviewer)
+
+  if @records.get(reviewer) is some(record) { record.weight() } else { Record {}.weight() }
+}
+
+pub fn Trust.grade(edit self, reviewer: Str, is_right: Bool) {
+  @records.get_or_insert(reviewer, Record {}).add(is_right)
+}
+
+pub fn Trust.disqualify(edit self, reviewer: Str) {
+  claim @is_disqualified(reviewer)
+
+  @records.get_or_insert(reviewer, Record {}).is_disqualified = true
+}
