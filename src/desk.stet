@@ -1,0 +1,119 @@
+// All of the worker's state, and what each input does to it. Nothing here waits or uses a port:
+// callers pass the time since the run began, and then collect the events to print.
+import sorted { SortedMap }
+import ./decision { Decision }
+import ./protocol { Accepted, Ballot, Event, Message, Offered, Refusal, TakenBack, Withdrawal }
+import ./review { Listing, Review }
+import ./roster { Roster }
+import ./tally { Margin }
+import ./trust { Trust }
+
+pub type Count = Int where it >= 1
+
+pub data Rules { categories: Set<Text>, margin: Margin, max_votes: Count, timeout: Duration }
+
+// `arrival` numbers the listings in the order that they were accepted.
+type Case { review: Review, arrival: Int }
+
+pub type Desk {
+  rules: Rules,
+  records: Trust = Trust.new(),
+  roster: Roster,
+  accepted: Set<Text> = Set(),
+  open: Map<Text, Case> = Map(),
+  // By arrival, the open listings that may need another opinion. Each change to a listing puts it
+  // here, and `make_offers` drops those that turn out to need none.
+  wanting: SortedMap<Int, Text> = SortedMap.new(),
+  events: List<Event> = [],
+}
+
+pub fn Desk.new(take rules: Rules) -> Desk { Desk { roster: Roster.new(rules.timeout), rules } }
+
+pub fn Desk.backlog(self) -> Int { @open.size }
+
+pub fn Desk.take_events(edit self) -> List<Event> { replace(edit @events, []) }
+
+pub fn Desk.accept(edit self, listing: Listing, now: Duration) {
+  if not @accepted.add(listing.id) { fail Refusal.repeated_listing }
+
+  @open[listing.id] = Case { review: Review.new(listing), arrival: @accepted.size }
+  @events.push(:accepted(Accepted { listing: listing.id, backlog: @backlog() }))
+  @recount(listing.id)
+  @make_offers(now)
+}
+
+pub fn Desk.handle(edit self, message: Message, now: Duration) {
+  match message {
+    :ready(presence) => @roster.join(presence.reviewer)
+    :vote(ballot) => @vote(ballot)
+  }
+
+  @make_offers(now)
+}
+
+fn Desk.vote(edit self, ballot: Ballot) {
+  offer = @roster.held_by(ballot.reviewer) else fail Refusal.not_held
+  if offer.number != ballot.offer { fail Refusal.not_held }
+  if not @rules.categories.has(ballot.category) { fail Refusal.unknown_category }
+
+  _ = @roster.remove(ballot.reviewer)
+  @roster.join(ballot.reviewer)
+  :listing(id) = offer.subject
+  @open[id].review.vote(ballot.reviewer, ballot.category)
+  @recount(id)
+}
+
+// This has to follow any change to an open listing's votes, holders or weights.
+fn Desk.recount(edit self, id: Str) {
+  case = @open[id]
+  if decision.by_agreement(case.review, @records, @rules.margin) is some(made) {
+    return @settle(made)
+  }
+
+  _ = @wanting.put(case.arrival, id)
+}
+
+fn Desk.settle(edit self, take made: Decision) {
+  case = @open.swap_remove(made.listing) else panic("only an open listing is settled")
+  _ = @wanting.remove(case.arrival)
+  for holder in case.review.holders {
+    _ = @withdraw(holder, :settled)
+    @roster.join(holder)
+  }
+
+  @events.push(:settled(made))
+}
+
+// Marks the reviewer as away, and cancels any offer that they held.
+fn Desk.withdraw(edit self, reviewer: Str, reason: Withdrawal) -> roster.Subject? {
+  offer = try @roster.remove(reviewer)
+  @events.push(:taken_back(TakenBack { offer: offer.number, reviewer, reason }))
+  offer.subject
+}
+
+// The oldest listing gets all the opinions that it needs before the next one gets any.
+fn Desk.make_offers(edit self, now: Duration) {
+  var from = 0
+  while @roster.is_anyone_waiting() {
+    entry = @wanting.iter().at_least(from).first() else break
+    (arrival, id) = (entry.key, copy entry.value)
+    open = @open[id].review
+    reviewer = @roster.first_waiting(name => open.may_offer_to(name)) else {
+      from = arrival + 1
+      continue
+    }
+
+    if open.needs_opinion(@records, @rules.margin, @rules.max_votes) {
+      @offer(id, reviewer, now)
+    } else {
+      _ = @wanting.remove(arrival)
+    }
+  }
+}
+
+fn Desk.offer(edit self, id: Str, reviewer: Str, now: Duration) {
+  edit open = @open[id].review
+  open.offer_to(reviewer)
+  offer = @roster.offer(reviewer, :listing(id), now)
+  @events.push(:offer(Offered { offer, reviewer, text: open.listing.text }))
+}

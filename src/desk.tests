@@ -1,0 +1,93 @@
+import ./protocol { Presence }
+import ./tally { Vote }
+
+const usual = Rules { categories: Set.of(["books", "toys"]), margin: 2, max_votes: 4, timeout: 5m }
+
+fn shown(votes: [Vote]) -> Text {
+  votes.map(vote => "{vote.reviewer}:{vote.category}:{vote.weight}").join(" ")
+}
+
+fn summary(event: Event) -> Text {
+  match event {
+    :accepted(accepted) => "accepted {accepted.listing}"
+    :offer(offered) => "{offered.text} to {offered.reviewer}"
+    :taken_back(taken) => "back from {taken.reviewer}: {taken.reason}"
+    :settled(made) => "{made.listing} is {made.category} ({shown(made.votes)})"
+  }
+}
+
+// Each of these helpers returns what the desk did, in short. A listing's text is its id.
+fn Desk.news(edit self) -> Text { @take_events().map(summary).join(", ") }
+
+fn Desk.send(edit self, message: Message, now: Duration = 0s) -> Text {
+  @handle(message, now)
+  @news()
+}
+
+fn Desk.list(edit self, id: Str, now: Duration = 0s) -> Text {
+  @accept(Listing { id, seller: "sam", text: id }, now)
+  @news()
+}
+
+fn Desk.ready(edit self, reviewer: Str, now: Duration = 0s) -> Text {
+  @send(:ready(Presence { reviewer }), now)
+}
+
+fn Desk.answer(edit self, reviewer: Str, category: Str) -> Text {
+  offer = @roster.held_by(reviewer) else panic("the reviewer holds no offer")
+  @send(:vote(Ballot { reviewer, offer: offer.number, category }))
+}
+
+fn desk_with(reviewers: [Str], rules: Rules = usual) -> Desk {
+  var desk = Desk.new(rules)
+  for reviewer in reviewers { _ = desk.ready(reviewer) }
+  desk
+}
+
+test "clear agreement settles a listing with the fewest opinions" {
+  var desk = desk_with(["ann", "bob", "cy"])
+  expect desk.list("L1") == "accepted L1, L1 to ann, L1 to bob"
+  expect desk.answer("ann", "books") == ""
+  expect desk.answer("bob", "books") == "L1 is books (ann:books:1 bob:books:1)"
+  expect desk.backlog() == 0
+}
+
+test "disagreement draws more reviewers" {
+  var desk = desk_with(["ann", "bob", "cy", "di", "ed"])
+  _ = desk.list("L1")
+  _ = desk.answer("ann", "books")
+  expect desk.answer("bob", "toys") == "L1 to cy, L1 to di"
+  _ = desk.answer("cy", "toys")
+  expect desk.answer("di", "toys") == "L1 is toys (ann:books:1 bob:toys:1 cy:toys:1 di:toys:1)"
+}
+
+test "a reviewer gets the oldest listing that they haven't voted on" {
+  var desk = desk_with([])
+  for id in ["L1", "L2"] { _ = desk.list(id) }
+  expect desk.ready("ann") == "L1 to ann"
+  expect desk.answer("ann", "books") == "L2 to ann"
+  expect desk.answer("ann", "books") == ""
+}
+
+test "a seller isn't offered their own listing" {
+  var desk = desk_with(["sam", "ann"])
+  expect desk.list("L1") == "accepted L1, L1 to ann"
+}
+
+test "a vote needs the reviewer's own offer and a real category, and is only taken once" {
+  var desk = desk_with(["ann", "bob", "cy"])
+  _ = desk.list("L1")
+  ballot = Ballot { reviewer: "ann", offer: 1, category: "books" }
+  expect desk.send(:vote(Ballot { ..ballot, reviewer: each("bob", "cy", "sam") })) fails :not_held
+  expect desk.send(:vote(Ballot { ..ballot, category: "boks" })) fails :unknown_category
+  expect desk.send(:vote(ballot)) == ""
+  expect desk.send(:vote(ballot)) fails :not_held
+}
+
+test "a listing's id is accepted once, even after it's settled" {
+  var desk = desk_with(["ann", "bob"])
+  _ = desk.list("L1")
+  expect desk.list("L1") fails :repeated_listing
+  for reviewer in ["ann", "bob"] { _ = desk.answer(reviewer, "books") }
+  expect desk.list("L1") fails :repeated_listing
+}

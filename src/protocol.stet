@@ -1,0 +1,29 @@
+// The JSON lines that the worker reads from standard input, and those that it prints.
+import json { Json }
+import ./decision { Decision }
+import ./review { Id }
+
+pub type Message = ready(Presence) | vote(Ballot)
+
+pub Message is Json { tag = :member("type") }
+
+pub data Presence { reviewer: Id }
+pub data Ballot { reviewer: Id, offer: Int, category: Text }
+
+pub type Event = accepted(Accepted) | offer(Offered) | taken_back(TakenBack) | settled(Decision)
+
+pub Event is Json { tag = :member("type") }
+
+// `backlog` is how many listings are open, including this one.
+pub data Accepted { listing: Text, backlog: Int }
+
+pub data Offered { offer: Int, reviewer: Text, text: Text }
+
+pub data TakenBack { offer: Int, reviewer: Text, reason: Withdrawal }
+pub type Withdrawal = settled
+
+pub table Refusal  | reason: Str {
+  repeated_listing | "a listing with this id has already been accepted"
+  not_held         | "the reviewer doesn't hold this offer"
+  unknown_category | "there's no such category"
+}
