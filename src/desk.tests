@@ -13,6 +13,7 @@ fn summary(event: Event) -> Text {
     :offer(offered) => "{offered.text} to {offered.reviewer}"
     :taken_back(taken) => "back from {taken.reviewer}: {taken.reason}"
     :settled(made) => "{made.listing} is {made.category} ({shown(made.votes)})"
+    :refused(_) => panic("the desk fails, and leaves reporting that to the worker")
   }
 }
 

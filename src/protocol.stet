@@ -10,7 +10,12 @@ pub Message is Json { tag = :member("type") }
 pub data Presence { reviewer: Id }
 pub data Ballot { reviewer: Id, offer: Int, category: Text }
 
-pub type Event = accepted(Accepted) | offer(Offered) | taken_back(TakenBack) | settled(Decision)
+pub type Event =
+  | accepted(Accepted)
+  | offer(Offered)
+  | taken_back(TakenBack)
+  | settled(Decision)
+  | refused(Refused)
 
 pub Event is Json { tag = :member("type") }
 
@@ -21,6 +26,10 @@ pub data Offered { offer: Int, reviewer: Text, text: Text }
 
 pub data TakenBack { offer: Int, reviewer: Text, reason: Withdrawal }
 pub type Withdrawal = settled
+
+// A line that was skipped. Lines are counted from 1 in each input.
+pub data Refused { input: Source, line: Int, reason: Text }
+pub type Source = listings | messages
 
 pub table Refusal  | reason: Str {
   repeated_listing | "a listing with this id has already been accepted"

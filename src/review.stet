@@ -1,4 +1,5 @@
 // One open listing: who is looking at it, who has voted, and what their votes come to.
+import json { Json }
 import ./tally { Margin, Vote }
 import ./trust { Trust }
 
@@ -6,6 +7,7 @@ import ./trust { Trust }
 pub type Id = Text where not it.is_empty(), "can't be empty"
 
 pub data Listing { id: Id, seller: Id, text: Text }
+pub Listing is Json
 
 // A vote is kept without a weight, and weighed each time that it's counted. So no listing can be
 // left with the old weight of a reviewer who has since been disqualified.

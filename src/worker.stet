@@ -1,0 +1,122 @@
+// The event loop, which owns the desk. Listings and messages are each read by a task of their own,
+// so that neither input can hold up the other.
+import io
+import json
+import queue
+import tasks
+import ./desk { Desk, Rules }
+import ./protocol { Event, Message, Refusal, Refused, Source }
+import ./review { Listing }
+
+pub type Outcome =
+  | finished
+  | refused_listings(Int)
+  | messages_ended
+  | unreadable(Text)
+  | output_lost(Text)
+
+// What a reading task passes to the loop. Its last item is always `ended` or `failed`.
+type Input = line(number: Int, bytes: List<u8>) | ended | failed(Text)
+
+type Inbox = concurrent fn(take queue.Request<Input>) -> queue.Response<Input>
+
+const queued_messages = 256
+
+type Worker {
+  desk: Desk,
+  started: MonotonicTime,
+  has_all_listings: Bool = false,
+  refused_listings: Int = 0,
+  interruption: Outcome? = none,
+  output: Text = "",
+}
+
+pub fn run(rules: Rules, listings_file: Path?) -> Outcome {
+  var worker = Worker { desk: Desk.new(rules), started: Clock.monotonic() }
+  queue.Queue<Input>.new(1).with_handle(listings => {
+    queue.Queue<Input>.new(queued_messages).with_handle(messages => {
+      tasks.cancel_when(
+        () => worker.serve(listings, messages),
+        () => {
+          _ = tasks.all(() => feed(listings_file, listings), () => feed(none, messages))
+          _ = tasks.sleep(forever)  // Returning would cancel the loop, which may have work left.
+        },
+      )
+    })
+  })
+}
+
+// Reads standard input if there's no file.
+fn feed(file: Path?, inbox: Inbox) {
+  last = feed_lines(file, inbox) catch e { Input.failed("{e}") }
+  _ = queue.put(inbox, last)
+}
+
+fn feed_lines(file: Path?, inbox: Inbox) -> Input {
+  var reader = io.reader_or_stdin(file), number = 0
+  while reader.read_line() is some(line) {
+    number += 1
+    if line.trim().is_empty() { continue }
+    if not queue.put(inbox, :line(number, line)) { return :failed("reading was canceled") }
+  }
+
+  :ended
+}
+
+fn Worker.serve(edit self, listings: Inbox, messages: Inbox) -> Outcome {
+  loop {
+    if queue.pop_either(listings, messages) is :ok((listing, message)) {
+      if listing is some(input) { @receive(:listings, input) }
+      if message is some(input) { @receive(:messages, input) }
+    }
+
+    @flush() catch e { return :output_lost("{e}") }
+    if @outcome() is some(outcome) { return outcome }
+  }
+}
+
+fn Worker.now(self) -> Duration { Clock.monotonic() - @started }
+
+// Returns none while the run should go on.
+fn Worker.outcome(self) -> Outcome? {
+  if not @has_all_listings or @desk.backlog() > 0 { return @interruption }
+  if @refused_listings > 0 { :refused_listings(@refused_listings) } else { :finished }
+}
+
+fn Worker.receive(edit self, source: Source, input: Input) {
+  match (input, source) {
+    (:line(number, bytes), _) => @apply(source, bytes) catch e {
+      @refuse(source, number, match e {
+        Refusal(refusal) => refusal.reason
+        json.Error(error) => "{error}"
+      })
+    }
+    (:ended, :listings) => @has_all_listings = true
+    (:ended, :messages) => @interruption = :messages_ended
+    (:failed(reason), _) => @interruption = :unreadable(reason)
+  }
+}
+
+fn Worker.apply(edit self, source: Source, line: [u8]) {
+  match source {
+    :listings => @desk.accept(json.decode<Listing>(line), @now())
+    :messages => @desk.handle(json.decode<Message>(line), @now())
+  }
+}
+
+fn Worker.refuse(edit self, input: Source, line: Int, reason: Str) {
+  if input is :listings { @refused_listings += 1 }
+  @collect_events()
+  @print(:refused(Refused { input, line, reason }))
+}
+
+fn Worker.collect_events(edit self) {
+  for event in @desk.take_events() { @print(event) }
+}
+
+fn Worker.print(edit self, event: Event) { @output.add("{json.encode(event)}\n") }
+
+fn Worker.flush(edit self) {
+  @collect_events()
+  if not @output.is_empty() { io.write_stdout(replace(edit @output, "")) }
+}
