@@ -45,7 +45,21 @@ pub fn Desk.accept(edit self, listing: Listing, now: Duration) {
 pub fn Desk.handle(edit self, message: Message, now: Duration) {
   match message {
     :ready(presence) => @roster.join(presence.reviewer)
+    :leave(presence) => @take_back(presence.reviewer, :left)
     :vote(ballot) => @vote(ballot)
+  }
+
+  @make_offers(now)
+}
+
+// When `advance` will next have something to do.
+pub fn Desk.next_deadline(self) -> Duration? { @roster.oldest_offer()?.deadline }
+
+// A reviewer who runs out of time is away until they say that they're ready again. Otherwise
+// someone who had walked off would hold up one listing after another.
+pub fn Desk.advance(edit self, now: Duration) {
+  while @roster.oldest_offer() is some(offer) and offer.deadline <= now {
+    @take_back(offer.reviewer, :timed_out)
   }
 
   @make_offers(now)
@@ -82,6 +96,14 @@ fn Desk.settle(edit self, take made: Decision) {
   }
 
   @events.push(:settled(made))
+}
+
+// Withdraws the reviewer's offer, and lets someone else have its listing.
+fn Desk.take_back(edit self, reviewer: Str, reason: Withdrawal) {
+  if @withdraw(reviewer, reason) is some(:listing(id)) {
+    @open[id].review.take_back(reviewer)
+    @recount(id)
+  }
 }
 
 // Marks the reviewer as away, and cancels any offer that they held.

@@ -39,6 +39,11 @@ fn Desk.answer(edit self, reviewer: Str, category: Str) -> Text {
   @send(:vote(Ballot { reviewer, offer: offer.number, category }))
 }
 
+fn Desk.at(edit self, now: Duration) -> Text {
+  @advance(now)
+  @news()
+}
+
 fn desk_with(reviewers: [Str], rules: Rules = usual) -> Desk {
   var desk = Desk.new(rules)
   for reviewer in reviewers { _ = desk.ready(reviewer) }
@@ -91,4 +96,32 @@ test "a listing's id is accepted once, even after it's settled" {
   expect desk.list("L1") fails :repeated_listing
   for reviewer in ["ann", "bob"] { _ = desk.answer(reviewer, "books") }
   expect desk.list("L1") fails :repeated_listing
+}
+
+test "an offer that times out goes to someone else, and its late vote is refused" {
+  var desk = desk_with(["ann", "bob", "cy"])
+  _ = desk.list("L1")
+  _ = desk.answer("bob", "books")
+  expect desk.next_deadline() == 5m
+  expect desk.at(5m - 1us) == ""
+  expect desk.at(5m) == "back from ann: timed_out, L1 to cy"
+  expect desk.send(:vote(Ballot { reviewer: "ann", offer: 1, category: "books" })) fails :not_held
+}
+
+test "a reviewer who timed out gets nothing more until they're ready again" {
+  var desk = desk_with(["ann"])
+  _ = desk.list("L1")
+  expect desk.at(5m) == "back from ann: timed_out"
+  expect desk.list("L2", 6m) == "accepted L2"
+  expect desk.ready("ann", 7m) == "L1 to ann"
+
+  // The old offer stays dead, though the new one is for the same listing.
+  expect desk.send(:vote(Ballot { reviewer: "ann", offer: 1, category: "books" })) fails :not_held
+}
+
+test "a reviewer who leaves gives their offer up at once" {
+  var desk = desk_with(["ann", "bob", "cy"])
+  _ = desk.list("L1")
+  expect desk.send(:leave(Presence { reviewer: "ann" })) == "back from ann: left, L1 to cy"
+  expect desk.send(:leave(Presence { reviewer: "ann" })) == ""
 }

@@ -113,3 +113,16 @@ test "a run whose output is closed exits with 3" with scenarios {
     expect run.process.exit_code() == 3
   })
 }
+
+test "an offer is taken back on time, while both inputs are silent" with scenarios {
+  with_files(listing_lines(1), () => {
+    var run = start("--margin 1 --timeout 30s")
+    _ = run.send(ready("ann"))
+    _ = run.send(ready("bob"))
+    expect run.wait(27s) == []
+    expect run.wait(2s) == [
+      `{"type":"taken_back","offer":1,"reviewer":"ann","reason":"timed_out"}`,
+      `{"type":"offer","offer":2,"reviewer":"bob","text":"Atlas"}`,
+    ]
+  })
+}

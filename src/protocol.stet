@@ -3,7 +3,7 @@ import json { Json }
 import ./decision { Decision }
 import ./review { Id }
 
-pub type Message = ready(Presence) | vote(Ballot)
+pub type Message = ready(Presence) | leave(Presence) | vote(Ballot)
 
 pub Message is Json { tag = :member("type") }
 
@@ -25,7 +25,7 @@ pub data Accepted { listing: Text, backlog: Int }
 pub data Offered { offer: Int, reviewer: Text, text: Text }
 
 pub data TakenBack { offer: Int, reviewer: Text, reason: Withdrawal }
-pub type Withdrawal = settled
+pub type Withdrawal = timed_out | left | settled
 
 // A line that was skipped. Lines are counted from 1 in each input.
 pub data Refused { input: Source, line: Int, reason: Text }

@@ -65,10 +65,16 @@ fn feed_lines(file: Path?, inbox: Inbox) -> Input {
 
 fn Worker.serve(edit self, listings: Inbox, messages: Inbox) -> Outcome {
   loop {
-    if queue.pop_either(listings, messages) is :ok((listing, message)) {
+    if tasks.limit_waits(@time_to_wait(), () => queue.pop_either(listings, messages))
+        is :ok((listing, message)) {
       if listing is some(input) { @receive(:listings, input) }
       if message is some(input) { @receive(:messages, input) }
     }
+
+    // Votes that are already here come before the deadlines, which may have passed while they
+    // waited.
+    for input in queue.drain(messages) { @receive(:messages, input) }
+    @desk.advance(@now())
 
     @flush() catch e { return :output_lost("{e}") }
     if @outcome() is some(outcome) { return outcome }
@@ -76,6 +82,10 @@ fn Worker.serve(edit self, listings: Inbox, messages: Inbox) -> Outcome {
 }
 
 fn Worker.now(self) -> Duration { Clock.monotonic() - @started }
+
+fn Worker.time_to_wait(self) -> Duration {
+  if @desk.next_deadline() is some(deadline) { max(deadline - @now(), 0s) } else { forever }
+}
 
 // Returns none while the run should go on.
 fn Worker.outcome(self) -> Outcome? {
