@@ -46,6 +46,27 @@ pub fn by_agreement(open: Review, records: Trust, margin: Margin) -> Decision? {
   }
 }
 
+pub fn by_ruling(
+  open: Review,
+  records: Trust,
+  margin: Margin,
+  supervisor: Str,
+  category: Str,
+) -> Decision {
+  proved require supervisor != open.listing.seller
+  claim result.is_about(open, records, margin)
+  claim result.supervisor == supervisor and result.category == category
+
+  Decision {
+    listing: open.listing.id,
+    seller: open.listing.seller,
+    category,
+    margin,
+    supervisor,
+    votes: open.votes(records),
+  }
+}
+
 // It shows all of the listing's votes, and those from anyone who's disqualified have no weight.
 pub spec fn Decision.is_about(self, open: Review, records: Trust, margin: Int) -> Bool {
   @listing == open.listing.id

@@ -2,7 +2,7 @@
 // callers pass the time since the run began, and then collect the events to print.
 import sorted { SortedMap }
 import ./decision { Decision }
-import ./protocol { Accepted, Ballot, Event, Message, Offered, Refusal, TakenBack, Withdrawal }
+import ./protocol { Ballot, Event, Impasse, Message, Refusal, Ruling, Withdrawal }
 import ./review { Listing, Review }
 import ./roster { Roster }
 import ./tally { Margin }
@@ -10,10 +10,19 @@ import ./trust { Trust }
 
 pub type Count = Int where it >= 1
 
-pub data Rules { categories: Set<Text>, margin: Margin, max_votes: Count, timeout: Duration }
+pub data Rules {
+  categories: Set<Text>,
+  supervisors: Set<Text>,
+  margin: Margin,
+  max_votes: Count,
+  timeout: Duration,
+  escalate_after: Duration,
+}
 
 // `arrival` numbers the listings in the order that they were accepted.
 type Case { review: Review, arrival: Int }
+
+type Due { listing: Text, deadline: Duration }
 
 pub type Desk {
   rules: Rules,
@@ -24,6 +33,8 @@ pub type Desk {
   // By arrival, the open listings that may need another opinion. Each change to a listing puts it
   // here, and `make_offers` drops those that turn out to need none.
   wanting: SortedMap<Int, Text> = SortedMap.new(),
+  // By arrival, and so by deadline too, the open listings that haven't gone to a supervisor.
+  unescalated: SortedMap<Int, Due> = SortedMap.new(),
   events: List<Event> = [],
 }
 
@@ -36,24 +47,30 @@ pub fn Desk.take_events(edit self) -> List<Event> { replace(edit @events, []) }
 pub fn Desk.accept(edit self, listing: Listing, now: Duration) {
   if not @accepted.add(listing.id) { fail Refusal.repeated_listing }
 
-  @open[listing.id] = Case { review: Review.new(listing), arrival: @accepted.size }
-  @events.push(:accepted(Accepted { listing: listing.id, backlog: @backlog() }))
+  arrival = @accepted.size
+  @open[listing.id] = Case { review: Review.new(listing), arrival }
+  _ = @unescalated.put(arrival, Due { listing: listing.id, deadline: now + @rules.escalate_after })
+  @events.push(:accepted(protocol.Accepted { listing: listing.id, backlog: @backlog() }))
   @recount(listing.id)
   @make_offers(now)
 }
 
 pub fn Desk.handle(edit self, message: Message, now: Duration) {
   match message {
-    :ready(presence) => @roster.join(presence.reviewer)
+    :ready(presence) => @welcome(presence.reviewer)
     :leave(presence) => @take_back(presence.reviewer, :left)
     :vote(ballot) => @vote(ballot)
+    :rule(ruling) => @rule(ruling)
   }
 
   @make_offers(now)
 }
 
 // When `advance` will next have something to do.
-pub fn Desk.next_deadline(self) -> Duration? { @roster.oldest_offer()?.deadline }
+pub fn Desk.next_deadline(self) -> Duration? {
+  deadlines = [@roster.oldest_offer()?.deadline, @unescalated.first()?.value.deadline]
+  deadlines.filter_map(deadline => deadline).min()
+}
 
 // A reviewer who runs out of time is away until they say that they're ready again. Otherwise
 // someone who had walked off would hold up one listing after another.
@@ -62,7 +79,19 @@ pub fn Desk.advance(edit self, now: Duration) {
     @take_back(offer.reviewer, :timed_out)
   }
 
+  // This rescues a listing that has run out of people who may vote on it.
+  while @unescalated.first() is some(entry) and entry.value.deadline <= now {
+    @escalate(entry.value.listing, :overdue)
+  }
+
   @make_offers(now)
+}
+
+fn Desk.welcome(edit self, reviewer: Str) {
+  // A supervisor who voted on a listing and then ruled on it would have had two says.
+  if @rules.supervisors.has(reviewer) { fail Refusal.is_supervisor }
+
+  @roster.join(reviewer)
 }
 
 fn Desk.vote(edit self, ballot: Ballot) {
@@ -77,6 +106,16 @@ fn Desk.vote(edit self, ballot: Ballot) {
   @recount(id)
 }
 
+fn Desk.rule(edit self, ruling: Ruling) {
+  Ruling { supervisor, listing, category } = ruling
+  if not @rules.supervisors.has(supervisor) { fail Refusal.not_supervisor }
+  case = @open.get(listing) else fail Refusal.not_open
+  if supervisor == case.review.listing.seller { fail Refusal.own_listing }
+  if not @rules.categories.has(category) { fail Refusal.unknown_category }
+
+  @settle(decision.by_ruling(case.review, @records, @rules.margin, supervisor, category))
+}
+
 // This has to follow any change to an open listing's votes, holders or weights.
 fn Desk.recount(edit self, id: Str) {
   case = @open[id]
@@ -85,11 +124,23 @@ fn Desk.recount(edit self, id: Str) {
   }
 
   _ = @wanting.put(case.arrival, id)
+  if case.review.counted_votes(@records) >= @rules.max_votes { @escalate(id, :no_agreement) }
+}
+
+// A listing goes to a supervisor once at most. It stays open, so votes may still settle it.
+fn Desk.escalate(edit self, id: Str, reason: Impasse) {
+  case = @open[id]
+  if @unescalated.remove(case.arrival) is none { return }
+
+  Listing { seller, text, .. } = case.review.listing
+  votes = case.review.votes(@records)
+  @events.push(:escalated(protocol.Escalated { listing: id, seller, text, reason, votes }))
 }
 
 fn Desk.settle(edit self, take made: Decision) {
   case = @open.swap_remove(made.listing) else panic("only an open listing is settled")
   _ = @wanting.remove(case.arrival)
+  _ = @unescalated.remove(case.arrival)
   for holder in case.review.holders {
     _ = @withdraw(holder, :settled)
     @roster.join(holder)
@@ -109,7 +160,7 @@ fn Desk.take_back(edit self, reviewer: Str, reason: Withdrawal) {
 // Marks the reviewer as away, and cancels any offer that they held.
 fn Desk.withdraw(edit self, reviewer: Str, reason: Withdrawal) -> roster.Subject? {
   offer = try @roster.remove(reviewer)
-  @events.push(:taken_back(TakenBack { offer: offer.number, reviewer, reason }))
+  @events.push(:taken_back(protocol.TakenBack { offer: offer.number, reviewer, reason }))
   offer.subject
 }
 
@@ -137,5 +188,5 @@ fn Desk.offer(edit self, id: Str, reviewer: Str, now: Duration) {
   edit open = @open[id].review
   open.offer_to(reviewer)
   offer = @roster.offer(reviewer, :listing(id), now)
-  @events.push(:offer(Offered { offer, reviewer, text: open.listing.text }))
+  @events.push(:offer(protocol.Offered { offer, reviewer, text: open.listing.text }))
 }

@@ -1,7 +1,14 @@
 import ./protocol { Presence }
 import ./tally { Vote }
 
-const usual = Rules { categories: Set.of(["books", "toys"]), margin: 2, max_votes: 4, timeout: 5m }
+const usual = Rules {
+  categories: Set.of(["books", "toys"]),
+  supervisors: Set.of(["sue"]),
+  margin: 2,
+  max_votes: 4,
+  timeout: 5m,
+  escalate_after: 1h,
+}
 
 fn shown(votes: [Vote]) -> Text {
   votes.map(vote => "{vote.reviewer}:{vote.category}:{vote.weight}").join(" ")
@@ -12,7 +19,11 @@ fn summary(event: Event) -> Text {
     :accepted(accepted) => "accepted {accepted.listing}"
     :offer(offered) => "{offered.text} to {offered.reviewer}"
     :taken_back(taken) => "back from {taken.reviewer}: {taken.reason}"
-    :settled(made) => "{made.listing} is {made.category} ({shown(made.votes)})"
+    :escalated(stuck) => "{stuck.listing} escalated: {stuck.reason} ({shown(stuck.votes)})"
+    :settled(made) => {
+      by = if made.supervisor is some(name) { " by {name}" } else { "" }
+      "{made.listing} is {made.category}{by} ({shown(made.votes)})"
+    }
     :refused(_) => panic("the desk fails, and leaves reporting that to the worker")
   }
 }
@@ -37,6 +48,10 @@ fn Desk.ready(edit self, reviewer: Str, now: Duration = 0s) -> Text {
 fn Desk.answer(edit self, reviewer: Str, category: Str) -> Text {
   offer = @roster.held_by(reviewer) else panic("the reviewer holds no offer")
   @send(:vote(Ballot { reviewer, offer: offer.number, category }))
+}
+
+fn Desk.overrule(edit self, supervisor: Str, listing: Str, category: Str) -> Text {
+  @send(:rule(Ruling { supervisor, listing, category }))
 }
 
 fn Desk.at(edit self, now: Duration) -> Text {
@@ -124,4 +139,50 @@ test "a reviewer who leaves gives their offer up at once" {
   _ = desk.list("L1")
   expect desk.send(:leave(Presence { reviewer: "ann" })) == "back from ann: left, L1 to cy"
   expect desk.send(:leave(Presence { reviewer: "ann" })) == ""
+}
+
+test "lasting disagreement goes to a supervisor, once, and no more opinions are bought" {
+  var desk = desk_with(["ann", "bob", "cy", "di", "ed"])
+  _ = desk.list("L1")
+  for (name, category) in [("ann", "books"), ("bob", "toys"), ("cy", "books")] {
+    _ = desk.answer(name, category)
+  }
+
+  votes = "(ann:books:1 bob:toys:1 cy:books:1 di:toys:1)"
+  expect desk.answer("di", "toys") == "L1 escalated: no_agreement {votes}"
+  expect desk.next_deadline() is none and desk.at(2h) == ""
+  expect desk.overrule("sue", "L1", "toys") == "L1 is toys by sue {votes}"
+}
+
+test "a listing with too few reviewers goes to a supervisor in time, and votes can still settle it" {
+  var desk = desk_with(["ann"])
+  _ = desk.list("L1")
+  _ = desk.answer("ann", "books")
+  expect desk.next_deadline() == 1h
+  expect desk.at(1h) == "L1 escalated: overdue (ann:books:1)"
+  expect desk.ready("bob", 1h) == "L1 to bob"
+  expect desk.answer("bob", "books") == "L1 is books (ann:books:1 bob:books:1)"
+}
+
+test "a ruling frees the listing's holders for other work" {
+  var desk = desk_with(["ann"])
+  for id in ["L1", "L2"] { _ = desk.list(id) }
+  expect desk.overrule("sue", "L1", "toys")
+    == "back from ann: settled, L1 is toys by sue (), L2 to ann"
+}
+
+test "a ruling needs a supervisor, someone else's open listing and a real category" {
+  var desk = desk_with([], Rules { ..usual, supervisors: Set.of(["sue", "sam"]) })
+  _ = desk.list("L1")
+  expect desk.overrule("ann", "L1", "toys") fails :not_supervisor
+  expect desk.overrule("sam", "L1", "toys") fails :own_listing
+  expect desk.overrule("sue", "L2", "toys") fails :not_open
+  expect desk.overrule("sue", "L1", "tyos") fails :unknown_category
+  expect desk.overrule("sue", "L1", "toys") == "L1 is toys by sue ()"
+  expect desk.overrule("sue", "L1", "books") fails :not_open
+}
+
+test "a supervisor can't review" {
+  var desk = desk_with([])
+  expect desk.ready("sue") fails :is_supervisor
 }

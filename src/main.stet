@@ -16,25 +16,29 @@ type Wait = Duration where it > 0s, "must be more than 0s"
 // Has reviewers agree on each listing's category. Their messages arrive on standard input, and
 // offers and decisions go to standard output, all as lines of JSON.
 data Options {
-  setup: cli.File,       // a JSON file that describes the marketplace
-  listings: cli.File,    // a file or a named pipe, with one listing on each line
-  margin: Margin = 4,    // the lead that settles a listing
-  max_votes: Count = 8,  // the most opinions to buy for one listing
-  timeout: Wait = 5m,    // how long a reviewer has to answer
+  setup: cli.File,            // a JSON file that describes the marketplace
+  listings: cli.File,         // a file or a named pipe, with one listing on each line
+  margin: Margin = 4,         // the lead that settles a listing
+  max_votes: Count = 8,       // the most opinions to buy for one listing
+  timeout: Wait = 5m,         // how long a reviewer has to answer
+  escalate_after: Wait = 1h,  // how long a listing may stay open before it goes to a supervisor
 } where margin.ceil_div(trust.max_weight) <= max_votes, "--max-votes is too few to reach --margin"
 
 Options is cli.Cli {
   setup as "SETUP"
   listings as "LISTINGS"
   timeout as "--timeout DURATION"
+  escalate_after as "--escalate-after DURATION"
 }
 
 fn rules_of(options: Options, marketplace: Setup) -> Rules {
   Rules {
     categories: marketplace.categories,
+    supervisors: marketplace.supervisors,
     margin: options.margin,
     max_votes: options.max_votes,
     timeout: options.timeout,
+    escalate_after: options.escalate_after,
   }
 }
 

@@ -2,7 +2,7 @@
 import tasks
 import server/scenarios { CommandResult, HostProcess, run_command, start_command }
 
-const marketplace = `{"categories":["books","toys"]}`
+const marketplace = `{"categories":["books","toys"],"supervisors":["sue"]}`
 
 fn listing_lines(count: Int) -> Text {
   List
@@ -124,5 +124,21 @@ test "an offer is taken back on time, while both inputs are silent" with scenari
       `{"type":"taken_back","offer":1,"reviewer":"ann","reason":"timed_out"}`,
       `{"type":"offer","offer":2,"reviewer":"bob","text":"Atlas"}`,
     ]
+  })
+}
+
+test "an overdue listing goes to a supervisor, whose ruling settles it" with scenarios {
+  with_files(listing_lines(1), () => {
+    var run = start("--escalate-after 10s")
+    _ = run.wait()
+    expect run.wait(10s) == [
+      `{"type":"escalated","listing":"L1","seller":"sam","text":"Atlas","reason":"overdue",`
+        + `"votes":[]}`,
+    ]
+    expect run.send(`{"type":"rule","supervisor":"sue","listing":"L1","category":"toys"}`) == [
+      `{"type":"settled","listing":"L1","seller":"sam","category":"toys","margin":4,`
+        + `"supervisor":"sue","votes":[]}`,
+    ]
+    expect run.process.exit_code() == 0
   })
 }

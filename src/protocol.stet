@@ -2,18 +2,21 @@
 import json { Json }
 import ./decision { Decision }
 import ./review { Id }
+import ./tally { Vote }
 
-pub type Message = ready(Presence) | leave(Presence) | vote(Ballot)
+pub type Message = ready(Presence) | leave(Presence) | vote(Ballot) | rule(Ruling)
 
 pub Message is Json { tag = :member("type") }
 
 pub data Presence { reviewer: Id }
 pub data Ballot { reviewer: Id, offer: Int, category: Text }
+pub data Ruling { supervisor: Id, listing: Id, category: Text }
 
 pub type Event =
   | accepted(Accepted)
   | offer(Offered)
   | taken_back(TakenBack)
+  | escalated(Escalated)
   | settled(Decision)
   | refused(Refused)
 
@@ -27,6 +30,9 @@ pub data Offered { offer: Int, reviewer: Text, text: Text }
 pub data TakenBack { offer: Int, reviewer: Text, reason: Withdrawal }
 pub type Withdrawal = timed_out | left | settled
 
+pub data Escalated { listing: Text, seller: Text, text: Text, reason: Impasse, votes: List<Vote> }
+pub type Impasse = no_agreement | overdue
+
 // A line that was skipped. Lines are counted from 1 in each input.
 pub data Refused { input: Source, line: Int, reason: Text }
 pub type Source = listings | messages
@@ -35,4 +41,8 @@ pub table Refusal  | reason: Str {
   repeated_listing | "a listing with this id has already been accepted"
   not_held         | "the reviewer doesn't hold this offer"
   unknown_category | "there's no such category"
+  not_open         | "no open listing has this id"
+  not_supervisor   | "only a supervisor may do this"
+  is_supervisor    | "a supervisor can't also be a reviewer"
+  own_listing      | "nobody may rule on their own listing"
 }

@@ -4,6 +4,6 @@ import json { Json }
 pub type Names = Set<Text>
   where not it.is_empty() and not it.has(""), "needs names, none of them empty"
 
-pub data Setup { categories: Names }
+pub data Setup { categories: Names, supervisors: Names }
 
 pub Setup is Json

@@ -2,7 +2,7 @@
 # Settles one listing with the built program, $PROGRAM, over real pipes. It runs in an empty folder.
 set -eu
 
-echo '{"categories":["books","toys"]}' > setup
+echo '{"categories":["books","toys"],"supervisors":["sue"]}' > setup
 mkfifo listings to_worker from_worker
 timeout 60 "$PROGRAM" setup listings --margin 1 < to_worker > from_worker &
 worker=$!
