@@ -61,6 +61,7 @@ pub fn Desk.handle(edit self, message: Message, now: Duration) {
     :leave(presence) => @take_back(presence.reviewer, :left)
     :vote(ballot) => @vote(ballot)
     :rule(ruling) => @rule(ruling)
+    :disqualify(order) => @disqualify(order.supervisor, order.reviewer)
   }
 
   @make_offers(now)
@@ -90,6 +91,7 @@ pub fn Desk.advance(edit self, now: Duration) {
 fn Desk.welcome(edit self, reviewer: Str) {
   // A supervisor who voted on a listing and then ruled on it would have had two says.
   if @rules.supervisors.has(reviewer) { fail Refusal.is_supervisor }
+  if @records.is_disqualified(reviewer) { fail Refusal.disqualified }
 
   @roster.join(reviewer)
 }
@@ -114,6 +116,36 @@ fn Desk.rule(edit self, ruling: Ruling) {
   if not @rules.categories.has(category) { fail Refusal.unknown_category }
 
   @settle(decision.by_ruling(case.review, @records, @rules.margin, supervisor, category))
+}
+
+fn Desk.disqualify(edit self, supervisor: Str, reviewer: Str) {
+  if not @rules.supervisors.has(supervisor) { fail Refusal.not_supervisor }
+  if @rules.supervisors.has(reviewer) { fail Refusal.is_supervisor }
+
+  @records.disqualify(reviewer)
+  @announce_record(reviewer)
+  @take_back(reviewer, :disqualified)
+  @recount_votes_of(reviewer)
+}
+
+fn Desk.announce_record(edit self, reviewer: Str) {
+  record = @records.record(reviewer)
+  @events.push(:record(protocol.Standing {
+    reviewer,
+    right: record.right(),
+    wrong: record.wrong(),
+    weight: record.weight(),
+    disqualified: record.is_disqualified,
+  }))
+}
+
+// A change of weight can settle a listing, or leave it needing more opinions.
+fn Desk.recount_votes_of(edit self, reviewer: Str) {
+  voted_on: List<(Int, Text)> = @open.filter_map((id, case) => {
+    if case.review.has_vote_from(reviewer) { (case.arrival, copy id) } else { none }
+  })
+
+  for (_, id) in voted_on.sorted() { @recount(id) }
 }
 
 // This has to follow any change to an open listing's votes, holders or weights.

@@ -1,4 +1,4 @@
-import ./protocol { Presence }
+import ./protocol { Disqualification, Presence }
 import ./tally { Vote }
 
 const usual = Rules {
@@ -19,6 +19,7 @@ fn summary(event: Event) -> Text {
     :accepted(accepted) => "accepted {accepted.listing}"
     :offer(offered) => "{offered.text} to {offered.reviewer}"
     :taken_back(taken) => "back from {taken.reviewer}: {taken.reason}"
+    :record(standing) => "{standing.reviewer} weighs {standing.weight}"
     :escalated(stuck) => "{stuck.listing} escalated: {stuck.reason} ({shown(stuck.votes)})"
     :settled(made) => {
       by = if made.supervisor is some(name) { " by {name}" } else { "" }
@@ -52,6 +53,10 @@ fn Desk.answer(edit self, reviewer: Str, category: Str) -> Text {
 
 fn Desk.overrule(edit self, supervisor: Str, listing: Str, category: Str) -> Text {
   @send(:rule(Ruling { supervisor, listing, category }))
+}
+
+fn Desk.ban(edit self, reviewer: Str, supervisor: Str = "sue") -> Text {
+  @send(:disqualify(Disqualification { supervisor, reviewer }))
 }
 
 fn Desk.at(edit self, now: Duration) -> Text {
@@ -185,4 +190,34 @@ test "a ruling needs a supervisor, someone else's open listing and a real catego
 test "a supervisor can't review" {
   var desk = desk_with([])
   expect desk.ready("sue") fails :is_supervisor
+}
+
+test "a disqualified reviewer's votes are replaced on every open listing" {
+  var desk = desk_with(["ann"])
+  for id in ["L1", "L2", "L3"] { _ = desk.list(id) }
+  for _ in 0..2 { _ = desk.answer("ann", "books") }
+  expect desk.ready("bob") + ", " + desk.ready("cy") == "L1 to bob, L2 to cy"
+  expect desk.ban("ann") == "ann weighs 0, back from ann: disqualified"
+  expect desk.answer("bob", "books") == "L2 to bob"
+  expect desk.answer("cy", "books") == "L1 to cy"
+  expect desk.answer("bob", "books")
+    == "L2 is books (ann:books:0 cy:books:1 bob:books:1), L3 to bob"
+  expect desk.ready("ann") fails :disqualified
+}
+
+test "disqualifying a dissenter settles what they were holding up" {
+  var desk = desk_with(["ann", "bob", "cy", "di"])
+  _ = desk.list("L1")
+  for (name, category) in [("ann", "toys"), ("bob", "books"), ("cy", "books")] {
+    _ = desk.answer(name, category)
+  }
+
+  expect desk.ban("ann")
+    == "ann weighs 0, back from di: settled, L1 is books (ann:toys:0 bob:books:1 cy:books:1)"
+}
+
+test "only a supervisor can disqualify, and only a reviewer can be disqualified" {
+  var desk = desk_with(["ann", "bob"])
+  expect desk.ban("ann", supervisor: "bob") fails :not_supervisor
+  expect desk.ban("sue") fails :is_supervisor
 }

@@ -4,18 +4,25 @@ import ./decision { Decision }
 import ./review { Id }
 import ./tally { Vote }
 
-pub type Message = ready(Presence) | leave(Presence) | vote(Ballot) | rule(Ruling)
+pub type Message =
+  | ready(Presence)
+  | leave(Presence)
+  | vote(Ballot)
+  | rule(Ruling)
+  | disqualify(Disqualification)
 
 pub Message is Json { tag = :member("type") }
 
 pub data Presence { reviewer: Id }
 pub data Ballot { reviewer: Id, offer: Int, category: Text }
 pub data Ruling { supervisor: Id, listing: Id, category: Text }
+pub data Disqualification { supervisor: Id, reviewer: Id }
 
 pub type Event =
   | accepted(Accepted)
   | offer(Offered)
   | taken_back(TakenBack)
+  | record(Standing)
   | escalated(Escalated)
   | settled(Decision)
   | refused(Refused)
@@ -28,7 +35,9 @@ pub data Accepted { listing: Text, backlog: Int }
 pub data Offered { offer: Int, reviewer: Text, text: Text }
 
 pub data TakenBack { offer: Int, reviewer: Text, reason: Withdrawal }
-pub type Withdrawal = timed_out | left | settled
+pub type Withdrawal = timed_out | left | settled | disqualified
+
+pub data Standing { reviewer: Text, right: Int, wrong: Int, weight: Int, disqualified: Bool }
 
 pub data Escalated { listing: Text, seller: Text, text: Text, reason: Impasse, votes: List<Vote> }
 pub type Impasse = no_agreement | overdue
@@ -45,4 +54,5 @@ pub table Refusal  | reason: Str {
   not_supervisor   | "only a supervisor may do this"
   is_supervisor    | "a supervisor can't also be a reviewer"
   own_listing      | "nobody may rule on their own listing"
+  disqualified     | "the reviewer is disqualified"
 }

@@ -35,10 +35,12 @@ pub type Review {
 
 pub fn Review.new(take listing: Listing) -> Review { Review { listing } }
 
+pub fn Review.has_vote_from(self, reviewer: Str) -> Bool {
+  @choices.any(choice => choice.reviewer == reviewer)
+}
+
 pub fn Review.may_offer_to(self, reviewer: Str) -> Bool {
-  reviewer != @listing.seller
-    and not @holders.has(reviewer)
-    and not @choices.any(choice => choice.reviewer == reviewer)
+  reviewer != @listing.seller and not @holders.has(reviewer) and not @has_vote_from(reviewer)
 }
 
 pub fn Review.offer_to(edit self, reviewer: Str) {
