@@ -3,8 +3,10 @@
 import sorted { SortedMap }
 import ./decision { Decision }
 import ./protocol { Ballot, Event, Impasse, Message, Refusal, Ruling, Withdrawal }
+import ./quiz { Interval, Quiz }
 import ./review { Listing, Review }
-import ./roster { Roster }
+import ./roster { Roster, Subject }
+import ./setup { Question }
 import ./tally { Margin }
 import ./trust { Trust }
 
@@ -17,6 +19,8 @@ pub data Rules {
   max_votes: Count,
   timeout: Duration,
   escalate_after: Duration,
+  questions: List<Question>,
+  question_interval: Interval,
 }
 
 // `arrival` numbers the listings in the order that they were accepted.
@@ -28,6 +32,7 @@ pub type Desk {
   rules: Rules,
   records: Trust = Trust.new(),
   roster: Roster,
+  quiz: Quiz,
   accepted: Set<Text> = Set(),
   open: Map<Text, Case> = Map(),
   // By arrival, the open listings that may need another opinion. Each change to a listing puts it
@@ -38,7 +43,13 @@ pub type Desk {
   events: List<Event> = [],
 }
 
-pub fn Desk.new(take rules: Rules) -> Desk { Desk { roster: Roster.new(rules.timeout), rules } }
+pub fn Desk.new(rules: Rules, seed: Int) -> Desk {
+  Desk {
+    rules,
+    roster: Roster.new(rules.timeout),
+    quiz: Quiz.new(rules.questions, rules.question_interval, seed),
+  }
+}
 
 pub fn Desk.backlog(self) -> Int { @open.size }
 
@@ -103,9 +114,23 @@ fn Desk.vote(edit self, ballot: Ballot) {
 
   _ = @roster.remove(ballot.reviewer)
   @roster.join(ballot.reviewer)
-  :listing(id) = offer.subject
-  @open[id].review.vote(ballot.reviewer, ballot.category)
-  @recount(id)
+  match offer.subject {
+    :question(answer) => @grade(ballot.reviewer, ballot.category == answer)
+    :listing(id) => {
+      @open[id].review.vote(ballot.reviewer, ballot.category)
+      @quiz.note_vote(ballot.reviewer)
+      @recount(id)
+    }
+  }
+}
+
+fn Desk.grade(edit self, reviewer: Str, is_right: Bool) {
+  weight_before = @records.weight(reviewer)
+  @records.grade(reviewer, is_right)
+  @quiz.note_answer(reviewer)
+  @announce_record(reviewer)
+  if @records.is_disqualified(reviewer) { @take_back(reviewer, :disqualified) }
+  if @records.weight(reviewer) != weight_before { @recount_votes_of(reviewer) }
 }
 
 fn Desk.rule(edit self, ruling: Ruling) {
@@ -190,7 +215,7 @@ fn Desk.take_back(edit self, reviewer: Str, reason: Withdrawal) {
 }
 
 // Marks the reviewer as away, and cancels any offer that they held.
-fn Desk.withdraw(edit self, reviewer: Str, reason: Withdrawal) -> roster.Subject? {
+fn Desk.withdraw(edit self, reviewer: Str, reason: Withdrawal) -> Subject? {
   offer = try @roster.remove(reviewer)
   @events.push(:taken_back(protocol.TakenBack { offer: offer.number, reviewer, reason }))
   offer.subject
@@ -216,9 +241,17 @@ fn Desk.make_offers(edit self, now: Duration) {
   }
 }
 
+// A question only ever takes the place of real work, and its offer looks just the same.
 fn Desk.offer(edit self, id: Str, reviewer: Str, now: Duration) {
-  edit open = @open[id].review
-  open.offer_to(reviewer)
-  offer = @roster.offer(reviewer, :listing(id), now)
-  @events.push(:offer(protocol.Offered { offer, reviewer, text: open.listing.text }))
+  if @quiz.due_question(reviewer) is some(question) {
+    return @send_offer(reviewer, :question(question.category), question.text, now)
+  }
+
+  @open[id].review.offer_to(reviewer)
+  @send_offer(reviewer, :listing(id), @open[id].review.listing.text, now)
+}
+
+fn Desk.send_offer(edit self, reviewer: Str, take subject: Subject, text: Str, now: Duration) {
+  offer = @roster.offer(reviewer, subject, now)
+  @events.push(:offer(protocol.Offered { offer, reviewer, text }))
 }

@@ -8,6 +8,8 @@ const usual = Rules {
   max_votes: 4,
   timeout: 5m,
   escalate_after: 1h,
+  questions: [],
+  question_interval: 1,
 }
 
 fn shown(votes: [Vote]) -> Text {
@@ -64,8 +66,8 @@ fn Desk.at(edit self, now: Duration) -> Text {
   @news()
 }
 
-fn desk_with(reviewers: [Str], rules: Rules = usual) -> Desk {
-  var desk = Desk.new(rules)
+fn desk_with(reviewers: [Str], rules: Rules = usual, seed: Int = 0) -> Desk {
+  var desk = Desk.new(rules, seed)
   for reviewer in reviewers { _ = desk.ready(reviewer) }
   desk
 }
@@ -220,4 +222,34 @@ test "only a supervisor can disqualify, and only a reviewer can be disqualified"
   var desk = desk_with(["ann", "bob"])
   expect desk.ban("ann", supervisor: "bob") fails :not_supervisor
   expect desk.ban("sue") fails :is_supervisor
+}
+
+// Ann is alone with 20 listings and three questions, whose answer is books. She gives one answer
+// to everything, for as long as she has offers.
+fn lone_reviewer(category: Str, seed: Int) -> (Desk, Text) {
+  questions = ["Q1", "Q2", "Q3"].map(text => Question { text, category: "books" })
+  var desk = desk_with([], Rules { ..usual, questions }, seed)
+  for i in 0..20 { _ = desk.list("L{i}") }
+  var news = desk.ready("ann")
+  while desk.roster.held_by("ann") is not none { news += ", " + desk.answer("ann", category) }
+  (desk, news)
+}
+
+test "right answers add weight, even to votes that were cast before them" (seed: Int) {
+  (desk, news) = lone_reviewer("books", seed)
+  expect news.count("ann weighs 1") == 2 and news.count("ann weighs 2") == 1
+  expect desk.backlog() == 0 and news.count("is books (ann:books:2)") == 20
+}
+
+test "wrong answers disqualify a reviewer, and leave their votes with no weight" (seed: Int) {
+  var (desk, news) = lone_reviewer("toys", seed)
+  expect news.ends_with("ann weighs 0") and desk.backlog() == 20
+  expect desk.ready("ann") fails :disqualified
+  expect desk.open.all((_, case) => case.review.votes(desk.records).all(vote => vote.weight == 0))
+}
+
+test "no question is asked while there's no real work" (seed: Int) {
+  var desk =
+    desk_with([], Rules { ..usual, questions: [Question { text: "Q", category: "toys" }] }, seed)
+  expect desk.ready("ann") == ""
 }

@@ -6,6 +6,7 @@ import io
 import json
 import system
 import ./desk { Count, Rules }
+import ./quiz { Interval }
 import ./setup { Setup }
 import ./tally { Margin }
 import ./trust
@@ -16,12 +17,14 @@ type Wait = Duration where it > 0s, "must be more than 0s"
 // Has reviewers agree on each listing's category. Their messages arrive on standard input, and
 // offers and decisions go to standard output, all as lines of JSON.
 data Options {
-  setup: cli.File,            // a JSON file that describes the marketplace
-  listings: cli.File,         // a file or a named pipe, with one listing on each line
-  margin: Margin = 4,         // the lead that settles a listing
-  max_votes: Count = 8,       // the most opinions to buy for one listing
-  timeout: Wait = 5m,         // how long a reviewer has to answer
+  setup: cli.File,  // a JSON file that describes the marketplace
+  listings: cli.File,  // a file or a named pipe, with one listing on each line
+  margin: Margin = 4,  // the lead that settles a listing
+  max_votes: Count = 8,  // the most opinions to buy for one listing
+  timeout: Wait = 5m,  // how long a reviewer has to answer
   escalate_after: Wait = 1h,  // how long a listing may stay open before it goes to a supervisor
+  question_interval: Interval = 10,  // the average number of votes between a reviewer's questions
+  seed: Int?,  // makes the choice of questions repeatable
 } where margin.ceil_div(trust.max_weight) <= max_votes, "--max-votes is too few to reach --margin"
 
 Options is cli.Cli {
@@ -39,6 +42,8 @@ fn rules_of(options: Options, marketplace: Setup) -> Rules {
     max_votes: options.max_votes,
     timeout: options.timeout,
     escalate_after: options.escalate_after,
+    questions: marketplace.questions,
+    question_interval: options.question_interval,
   }
 }
 
@@ -53,7 +58,8 @@ fn main() -> u8 {
     return report(2, "{options.setup}: {e}")
   }
 
-  match worker.run(rules_of(options, marketplace), options.listings.path()) {
+  seed = options.seed else Random.below(Int.max_value())
+  match worker.run(rules_of(options, marketplace), seed, options.listings.path()) {
     :finished => 0
     :refused_listings(count) => report(1, "refused {count.with_noun("listing", "listings")}")
     :messages_ended => report(1, "standard input ended before every listing was settled")

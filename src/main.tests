@@ -142,3 +142,30 @@ test "an overdue listing goes to a supervisor, whose ruling settles it" with sce
     expect run.process.exit_code() == 0
   })
 }
+
+test "a question looks like any other offer, and its answer goes on the record" with scenarios {
+  with_question = marketplace.replace("]}", `],"questions":[{"text":"Atlas","category":"books"}]}`)
+  with_files(listing_lines(3), with_question, () => {
+    var run = start("")
+    _ = run.wait()
+    var lines = run.send(ready("ann"))
+    for offer in 1..=4 {
+      expect lines.last()
+        == `{"type":"offer","offer":` + "{offer}" + `,"reviewer":"ann","text":"Atlas"}`
+      lines += run.send(vote("ann", offer, "toys"))
+    }
+
+    expect lines.filter(line => not line.contains("offer"))
+      == [`{"type":"record","reviewer":"ann","right":0,"wrong":1,"weight":1,"disqualified":false}`]
+  })
+}
+
+test "a question whose answer isn't a category is refused at the start" with scenarios {
+  with_question = marketplace.replace("]}", `],"questions":[{"text":"Atlas","category":"maps"}]}`)
+  with_files("", with_question, () => {
+    expect run_command("setup listings") == CommandResult {
+      exit_code: 2,
+      stderr: "agreement: setup: each question's category has to be one of the categories\n",
+    }
+  })
+}

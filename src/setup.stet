@@ -7,6 +7,8 @@ pub type Names = Set<Text>
 // A listing whose category is already known.
 pub data Question { text: Text, category: Text, seller: Text? = none }
 
-pub data Setup { categories: Names, supervisors: Names }
+pub data Setup { categories: Names, supervisors: Names, questions: List<Question> = [] }
+  where questions.all(question => categories.has(question.category)),
+    "each question's category has to be one of the categories"
 
 pub Setup is Json

@@ -31,8 +31,8 @@ type Worker {
   output: Text = "",
 }
 
-pub fn run(rules: Rules, listings_file: Path?) -> Outcome {
-  var worker = Worker { desk: Desk.new(rules), started: Clock.monotonic() }
+pub fn run(rules: Rules, seed: Int, listings_file: Path?) -> Outcome {
+  var worker = Worker { desk: Desk.new(rules, seed), started: Clock.monotonic() }
   queue.Queue<Input>.new(1).with_handle(listings => {
     queue.Queue<Input>.new(queued_messages).with_handle(messages => {
       tasks.cancel_when(
