@@ -2,6 +2,7 @@
 // callers pass the time since the run began, and then collect the events to print.
 import sorted { SortedMap }
 import ./decision { Decision }
+import ./intake
 import ./protocol { Ballot, Event, Impasse, Message, Refusal, Ruling, Withdrawal }
 import ./quiz { Interval, Quiz }
 import ./review { Listing, Review }
@@ -17,6 +18,7 @@ pub data Rules {
   supervisors: Set<Text>,
   margin: Margin,
   max_votes: Count,
+  max_backlog: Count,
   timeout: Duration,
   escalate_after: Duration,
   questions: List<Question>,
@@ -34,6 +36,7 @@ pub type Desk {
   roster: Roster,
   quiz: Quiz,
   accepted: Set<Text> = Set(),
+  last_accepted_at: Duration = 0s,
   open: Map<Text, Case> = Map(),
   // By arrival, the open listings that may need another opinion. Each change to a listing puts it
   // here, and `make_offers` drops those that turn out to need none.
@@ -51,14 +54,22 @@ pub fn Desk.new(rules: Rules, seed: Int) -> Desk {
   }
 }
 
-pub fn Desk.backlog(self) -> Int { @open.size }
+pub fn Desk.backlog(self) -> Size { @open.size }
 
 pub fn Desk.take_events(edit self) -> List<Event> { replace(edit @events, []) }
 
+// When the next listing may be accepted, or none while the backlog is full.
+pub fn Desk.next_intake(self) -> Duration? {
+  @last_accepted_at + try intake.pause(@backlog(), @rules.max_backlog)
+}
+
 pub fn Desk.accept(edit self, listing: Listing, now: Duration) {
+  require @backlog() < @rules.max_backlog
+
   if not @accepted.add(listing.id) { fail Refusal.repeated_listing }
 
   arrival = @accepted.size
+  @last_accepted_at = now
   @open[listing.id] = Case { review: Review.new(listing), arrival }
   _ = @unescalated.put(arrival, Due { listing: listing.id, deadline: now + @rules.escalate_after })
   @events.push(:accepted(protocol.Accepted { listing: listing.id, backlog: @backlog() }))

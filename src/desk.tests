@@ -6,6 +6,7 @@ const usual = Rules {
   supervisors: Set.of(["sue"]),
   margin: 2,
   max_votes: 4,
+  max_backlog: 100,
   timeout: 5m,
   escalate_after: 1h,
   questions: [],

@@ -21,6 +21,7 @@ data Options {
   listings: cli.File,  // a file or a named pipe, with one listing on each line
   margin: Margin = 4,  // the lead that settles a listing
   max_votes: Count = 8,  // the most opinions to buy for one listing
+  max_backlog: Count = 1000,  // the most listings to have open at once
   timeout: Wait = 5m,  // how long a reviewer has to answer
   escalate_after: Wait = 1h,  // how long a listing may stay open before it goes to a supervisor
   question_interval: Interval = 10,  // the average number of votes between a reviewer's questions
@@ -40,6 +41,7 @@ fn rules_of(options: Options, marketplace: Setup) -> Rules {
     supervisors: marketplace.supervisors,
     margin: options.margin,
     max_votes: options.max_votes,
+    max_backlog: options.max_backlog,
     timeout: options.timeout,
     escalate_after: options.escalate_after,
     questions: marketplace.questions,

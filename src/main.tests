@@ -169,3 +169,30 @@ test "a question whose answer isn't a category is refused at the start" with sce
     }
   })
 }
+
+test "intake slows as the backlog grows, stops at its limit, and goes on after a vote"
+    with scenarios {
+  with_files(listing_lines(20), () => {
+    var run = start("--margin 1 --max-backlog 10")
+
+    // The last four come after pauses of 0.2, 0.4, 0.6 and 0.8 seconds.
+    expect run.wait(150ms).size == 6
+    expect run.wait(750ms).size == 2
+    expect run.wait(1m).size == 2
+
+    _ = run.send(ready("ann"))
+    lines = run.send(vote("ann", 1, "books"))
+    expect lines[0].starts_with(`{"type":"settled","listing":"L1",`)
+    expect lines[2..] == [`{"type":"accepted","listing":"L11","backlog":10}`]
+  })
+}
+
+test "a run is finished even if the last vote and the end of input come together" with scenarios {
+  with_files(listing_lines(1), () => {
+    var run = start("--margin 1 --max-backlog 1")
+    _ = run.send(ready("ann"))
+    run.process.type_text(vote("ann", 1, "books") + "\n")
+    run.process.close_input()
+    expect run.process.wait_for_exit(1s) == 0
+  })
+}

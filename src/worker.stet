@@ -25,6 +25,7 @@ const queued_messages = 256
 type Worker {
   desk: Desk,
   started: MonotonicTime,
+  next_listing: Input? = none,
   has_all_listings: Bool = false,
   refused_listings: Int = 0,
   interruption: Outcome? = none,
@@ -65,16 +66,12 @@ fn feed_lines(file: Path?, inbox: Inbox) -> Input {
 
 fn Worker.serve(edit self, listings: Inbox, messages: Inbox) -> Outcome {
   loop {
-    if tasks.limit_waits(@time_to_wait(), () => queue.pop_either(listings, messages))
-        is :ok((listing, message)) {
-      if listing is some(input) { @receive(:listings, input) }
-      if message is some(input) { @receive(:messages, input) }
-    }
+    tasks.limit_waits(@time_to_wait(), () => @wait_for_input(listings, messages))
 
-    // Votes that are already here come before the deadlines, which may have passed while they
-    // waited.
+    // Votes that have arrived come before the deadlines, which may have passed while they queued.
     for input in queue.drain(messages) { @receive(:messages, input) }
     @desk.advance(@now())
+    @admit_listing()
 
     @flush() catch e { return :output_lost("{e}") }
     if @outcome() is some(outcome) { return outcome }
@@ -84,7 +81,26 @@ fn Worker.serve(edit self, listings: Inbox, messages: Inbox) -> Outcome {
 fn Worker.now(self) -> Duration { Clock.monotonic() - @started }
 
 fn Worker.time_to_wait(self) -> Duration {
-  if @desk.next_deadline() is some(deadline) { max(deadline - @now(), 0s) } else { forever }
+  intake = if @next_listing is none { none } else { @desk.next_intake() }
+  until = min(intake else forever, @desk.next_deadline() else forever)
+  max(until - @now(), 0s)
+}
+
+// While one listing is held back the rest are left unread, which in turn makes their writer wait.
+fn Worker.wait_for_input(edit self, listings: Inbox, messages: Inbox) {
+  if @next_listing is not none or @has_all_listings {
+    _ = queue.wait_for_item(messages)
+  } else if queue.pop_either(listings, messages) is :ok((listing, message)) {
+    @next_listing = listing
+    if message is some(input) { @receive(:messages, input) }
+  }
+}
+
+// Only a line needs room in the backlog. The end of the listings is noticed at once.
+fn Worker.admit_listing(edit self) {
+  is_due = @desk.next_intake() is some(time) and time <= @now()
+  if @next_listing is some(:line(_, _)) and not is_due { return }
+  if @next_listing.take() is some(input) { @receive(:listings, input) }
 }
 
 // Returns none while the run should go on.
