@@ -110,6 +110,20 @@ pub fn Desk.advance(edit self, now: Duration) {
   @make_offers(now)
 }
 
+// Ends the run, so that no offer or open listing goes unmentioned.
+pub fn Desk.stop(edit self) {
+  while @roster.oldest_offer() is some(offer) { _ = @withdraw(offer.reviewer, :stopped) }
+  for case in @open.values().sorted_by(case => case.arrival) {
+    Listing { id, seller, text } = case.review.listing
+    votes = case.review.votes(@records)
+    @events.push(:unsettled(protocol.Unsettled { id, seller, text, votes }))
+  }
+
+  @open.clear()
+  @wanting.clear()
+  @unescalated.clear()
+}
+
 fn Desk.welcome(edit self, reviewer: Str) {
   // A supervisor who voted on a listing and then ruled on it would have had two says.
   if @rules.supervisors.has(reviewer) { fail Refusal.is_supervisor }

@@ -28,6 +28,7 @@ fn summary(event: Event) -> Text {
       by = if made.supervisor is some(name) { " by {name}" } else { "" }
       "{made.listing} is {made.category}{by} ({shown(made.votes)})"
     }
+    :unsettled(left) => "{left.id} unsettled ({shown(left.votes)})"
     :refused(_) => panic("the desk fails, and leaves reporting that to the worker")
   }
 }

@@ -4,6 +4,7 @@
 import cli
 import io
 import json
+import sockets
 import system
 import ./desk { Count, Rules }
 import ./quiz { Interval }
@@ -11,6 +12,9 @@ import ./setup { Setup }
 import ./tally { Margin }
 import ./trust
 import ./worker
+
+// How long the last lines have to get out after a signal.
+const grace = 10s
 
 type Wait = Duration where it > 0s, "must be more than 0s"
 
@@ -53,6 +57,17 @@ fn report(exit_code: u8, message: Str) -> u8 {
   io.report(exit_code, "agreement: {system.unquoted_line(message)}")
 }
 
+fn report_outcome(outcome: worker.Outcome) -> u8 {
+  match outcome {
+    :finished => 0
+    :refused_listings(count) => report(1, "refused {count.with_noun("listing", "listings")}")
+    :messages_ended => report(1, "standard input ended before every listing was settled")
+    :canceled => report(1, "stopped before every listing was settled")
+    :unreadable(reason) => report(2, reason)
+    :output_lost(reason) => report(3, "output was lost: {reason}")
+  }
+}
+
 fn main() -> u8 {
   options = cli.read<Options>("agreement") catch e { return cli.report(e) }
   contents = io.read(options.setup.path()) catch e { return report(2, "{e}") }
@@ -61,11 +76,11 @@ fn main() -> u8 {
   }
 
   seed = options.seed else Random.below(Int.max_value())
-  match worker.run(rules_of(options, marketplace), seed, options.listings.path()) {
-    :finished => 0
-    :refused_listings(count) => report(1, "refused {count.with_noun("listing", "listings")}")
-    :messages_ended => report(1, "standard input ended before every listing was settled")
-    :unreadable(reason) => report(2, reason)
-    :output_lost(reason) => report(3, "output was lost: {reason}")
-  }
+  (outcome, received) = sockets.until_signal([:int, :term, :hup], grace, () => {
+    worker.run(rules_of(options, marketplace), seed, options.listings.path())
+  })
+
+  exit_code = report_outcome(outcome)
+  if received is some(signal) { Signals.exit_with_signal(signal) }
+  exit_code
 }

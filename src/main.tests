@@ -196,3 +196,27 @@ test "a run is finished even if the last vote and the end of input come together
     expect run.process.wait_for_exit(1s) == 0
   })
 }
+
+test "a run that's cut short takes its offers back and reports its open listings" with scenarios {
+  with_files(listing_lines(2), () => {
+    var run = start("")
+    _ = run.send(ready("ann"))
+    _ = run.send(vote("ann", 1, "books"))
+    is_signal = each(true, false)
+    if is_signal { run.process.signal(:term) } else { run.process.close_input() }
+    expect run.wait() == [
+      `{"type":"taken_back","offer":2,"reviewer":"ann","reason":"stopped"}`,
+      `{"type":"unsettled","id":"L1","seller":"sam","text":"Atlas","votes":[`
+        + `{"reviewer":"ann","category":"books","weight":1}]}`,
+      `{"type":"unsettled","id":"L2","seller":"sam","text":"Atlas","votes":[]}`,
+    ]
+    expect run.process.exit_code() == if is_signal { 143 } else { 1 }
+  })
+}
+
+test "an unsettled line can be fed to the next run as a listing" with scenarios {
+  with_files(`{"type":"unsettled","id":"L2","seller":"sam","text":"Atlas","votes":[]}`, () => {
+    var run = start("")
+    expect run.wait() == [`{"type":"accepted","listing":"L2","backlog":1}`]
+  })
+}

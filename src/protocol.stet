@@ -25,6 +25,7 @@ pub type Event =
   | record(Standing)
   | escalated(Escalated)
   | settled(Decision)
+  | unsettled(Unsettled)
   | refused(Refused)
 
 pub Event is Json { tag = :member("type") }
@@ -35,12 +36,15 @@ pub data Accepted { listing: Text, backlog: Int }
 pub data Offered { offer: Int, reviewer: Text, text: Text }
 
 pub data TakenBack { offer: Int, reviewer: Text, reason: Withdrawal }
-pub type Withdrawal = timed_out | left | settled | disqualified
+pub type Withdrawal = timed_out | left | settled | disqualified | stopped
 
 pub data Standing { reviewer: Text, right: Int, wrong: Int, weight: Int, disqualified: Bool }
 
 pub data Escalated { listing: Text, seller: Text, text: Text, reason: Impasse, votes: List<Vote> }
 pub type Impasse = no_agreement | overdue
+
+// A listing that was still open when the run stopped.
+pub data Unsettled { id: Text, seller: Text, text: Text, votes: List<Vote> }
 
 // A line that was skipped. Lines are counted from 1 in each input.
 pub data Refused { input: Source, line: Int, reason: Text }

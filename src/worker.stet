@@ -12,6 +12,7 @@ pub type Outcome =
   | finished
   | refused_listings(Int)
   | messages_ended
+  | canceled
   | unreadable(Text)
   | output_lost(Text)
 
@@ -73,8 +74,11 @@ fn Worker.serve(edit self, listings: Inbox, messages: Inbox) -> Outcome {
     @desk.advance(@now())
     @admit_listing()
 
+    if tasks.is_canceled() { @interruption = :canceled }
+    outcome = @outcome()
+    if outcome is not none { @desk.stop() }
     @flush() catch e { return :output_lost("{e}") }
-    if @outcome() is some(outcome) { return outcome }
+    if outcome is some(final) { return final }
   }
 }
 
@@ -144,5 +148,9 @@ fn Worker.print(edit self, event: Event) { @output.add("{json.encode(event)}\n")
 
 fn Worker.flush(edit self) {
   @collect_events()
-  if not @output.is_empty() { io.write_stdout(replace(edit @output, "")) }
+  if @output.is_empty() { return }
+
+  // A signal mustn't cost a decision that has already been made.
+  tasks.uncanceled(forever, () => io.write_stdout(@output))
+  @output.clear()
 }
