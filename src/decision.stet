@@ -67,11 +67,19 @@ pub fn by_ruling(
   }
 }
 
-// It shows all of the listing's votes, and those from anyone who's disqualified have no weight.
+// The decision is on this listing, and shows all of its votes.
 pub spec fn Decision.is_about(self, open: Review, records: Trust, margin: Int) -> Bool {
   @listing == open.listing.id
     and @seller == open.listing.seller
     and @margin == margin
     and open.is_shown_by(@votes, records)
-    and every vote in @votes { (vote.weight == 0) == records.is_disqualified(vote.reviewer) }
+    and @is_weighed_by(records)
+}
+
+// A vote counts for nothing if its reviewer is disqualified, and only then.
+pub spec fn Decision.is_weighed_by(self, records: Trust) -> Bool {
+  every vote in @votes {
+    vote.weight == records.weight(vote.reviewer)
+      and (vote.weight == 0) == records.is_disqualified(vote.reviewer)
+  }
 }

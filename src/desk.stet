@@ -25,6 +25,10 @@ pub data Rules {
   question_interval: Interval,
 }
 
+spec fn Rules.allow(self, made: Decision) -> Bool {
+  made.margin == @margin and if made.supervisor is some(name) { @supervisors.has(name) }
+}
+
 // `arrival` numbers the listings in the order that they were accepted.
 type Case { review: Review, arrival: Int }
 
@@ -44,6 +48,26 @@ pub type Desk {
   // By arrival, and so by deadline too, the open listings that haven't gone to a supervisor.
   unescalated: SortedMap<Int, Due> = SortedMap.new(),
   events: List<Event> = [],
+}
+  claim @open.size <= @rules.max_backlog
+
+  // Each decision met this run's margin, or came from one of its supervisors.
+  claim every event in @events {
+    if event is :settled(made) { @rules.allow(made) }
+  }
+
+  claim every method {
+    identical(@rules, old @rules) and every reviewer: Text {
+      if (old @records).is_disqualified(reviewer) { @records.is_disqualified(reviewer) }
+    }
+  }
+
+// Each new decision weighs votes by the records as they are now. So it gives nothing to a reviewer
+// who's disqualified, even by the very message that led to it.
+spec fn Desk.is_fair_since(self, before: Desk) -> Bool {
+  before.events.is_prefix_of(@events) and every i in before.events.size..@events.size {
+    if @events[i] is :settled(made) { made.is_weighed_by(@records) }
+  }
 }
 
 pub fn Desk.new(rules: Rules, seed: Int) -> Desk {
@@ -65,6 +89,7 @@ pub fn Desk.next_intake(self) -> Duration? {
 
 pub fn Desk.accept(edit self, listing: Listing, now: Duration) {
   require @backlog() < @rules.max_backlog
+  claim @is_fair_since(old self)
 
   if not @accepted.add(listing.id) { fail Refusal.repeated_listing }
 
@@ -78,6 +103,8 @@ pub fn Desk.accept(edit self, listing: Listing, now: Duration) {
 }
 
 pub fn Desk.handle(edit self, message: Message, now: Duration) {
+  claim @is_fair_since(old self)
+
   match message {
     :ready(presence) => @welcome(presence.reviewer)
     :leave(presence) => @take_back(presence.reviewer, :left)
@@ -98,6 +125,8 @@ pub fn Desk.next_deadline(self) -> Duration? {
 // A reviewer who runs out of time is away until they say that they're ready again. Otherwise
 // someone who had walked off would hold up one listing after another.
 pub fn Desk.advance(edit self, now: Duration) {
+  claim @is_fair_since(old self)
+
   while @roster.oldest_offer() is some(offer) and offer.deadline <= now {
     @take_back(offer.reviewer, :timed_out)
   }
@@ -133,6 +162,8 @@ fn Desk.welcome(edit self, reviewer: Str) {
 }
 
 fn Desk.vote(edit self, ballot: Ballot) {
+  claim @is_fair_since(old self)
+
   offer = @roster.held_by(ballot.reviewer) else fail Refusal.not_held
   if offer.number != ballot.offer { fail Refusal.not_held }
   if not @rules.categories.has(ballot.category) { fail Refusal.unknown_category }
@@ -150,6 +181,8 @@ fn Desk.vote(edit self, ballot: Ballot) {
 }
 
 fn Desk.grade(edit self, reviewer: Str, is_right: Bool) {
+  claim @is_fair_since(old self)
+
   weight_before = @records.weight(reviewer)
   @records.grade(reviewer, is_right)
   @quiz.note_answer(reviewer)
@@ -159,6 +192,8 @@ fn Desk.grade(edit self, reviewer: Str, is_right: Bool) {
 }
 
 fn Desk.rule(edit self, ruling: Ruling) {
+  claim @is_fair_since(old self)
+
   Ruling { supervisor, listing, category } = ruling
   if not @rules.supervisors.has(supervisor) { fail Refusal.not_supervisor }
   case = @open.get(listing) else fail Refusal.not_open
@@ -169,6 +204,8 @@ fn Desk.rule(edit self, ruling: Ruling) {
 }
 
 fn Desk.disqualify(edit self, supervisor: Str, reviewer: Str) {
+  claim @is_fair_since(old self)
+
   if not @rules.supervisors.has(supervisor) { fail Refusal.not_supervisor }
   if @rules.supervisors.has(reviewer) { fail Refusal.is_supervisor }
 
@@ -191,6 +228,8 @@ fn Desk.announce_record(edit self, reviewer: Str) {
 
 // A change of weight can settle a listing, or leave it needing more opinions.
 fn Desk.recount_votes_of(edit self, reviewer: Str) {
+  claim @is_fair_since(old self) and identical(@records, old @records)
+
   voted_on: List<(Int, Text)> = @open.filter_map((id, case) => {
     if case.review.has_vote_from(reviewer) { (case.arrival, copy id) } else { none }
   })
@@ -200,6 +239,8 @@ fn Desk.recount_votes_of(edit self, reviewer: Str) {
 
 // This has to follow any change to an open listing's votes, holders or weights.
 fn Desk.recount(edit self, id: Str) {
+  claim @is_fair_since(old self) and identical(@records, old @records)
+
   case = @open[id]
   if decision.by_agreement(case.review, @records, @rules.margin) is some(made) {
     return @settle(made)
@@ -211,6 +252,8 @@ fn Desk.recount(edit self, id: Str) {
 
 // A listing goes to a supervisor once at most. It stays open, so votes may still settle it.
 fn Desk.escalate(edit self, id: Str, reason: Impasse) {
+  claim @is_fair_since(old self) and identical(@records, old @records)
+
   case = @open[id]
   if @unescalated.remove(case.arrival) is none { return }
 
@@ -220,6 +263,9 @@ fn Desk.escalate(edit self, id: Str, reason: Impasse) {
 }
 
 fn Desk.settle(edit self, take made: Decision) {
+  proved require @rules.allow(made) and made.is_weighed_by(@records)
+  claim @is_fair_since(old self) and identical(@records, old @records)
+
   case = @open.swap_remove(made.listing) else panic("only an open listing is settled")
   _ = @wanting.remove(case.arrival)
   _ = @unescalated.remove(case.arrival)
@@ -233,6 +279,8 @@ fn Desk.settle(edit self, take made: Decision) {
 
 // Withdraws the reviewer's offer, and lets someone else have its listing.
 fn Desk.take_back(edit self, reviewer: Str, reason: Withdrawal) {
+  claim @is_fair_since(old self) and identical(@records, old @records)
+
   if @withdraw(reviewer, reason) is some(:listing(id)) {
     @open[id].review.take_back(reviewer)
     @recount(id)
@@ -241,6 +289,8 @@ fn Desk.take_back(edit self, reviewer: Str, reason: Withdrawal) {
 
 // Marks the reviewer as away, and cancels any offer that they held.
 fn Desk.withdraw(edit self, reviewer: Str, reason: Withdrawal) -> Subject? {
+  claim @is_fair_since(old self) and identical(@records, old @records)
+
   offer = try @roster.remove(reviewer)
   @events.push(:taken_back(protocol.TakenBack { offer: offer.number, reviewer, reason }))
   offer.subject
@@ -248,6 +298,8 @@ fn Desk.withdraw(edit self, reviewer: Str, reason: Withdrawal) -> Subject? {
 
 // The oldest listing gets all the opinions that it needs before the next one gets any.
 fn Desk.make_offers(edit self, now: Duration) {
+  claim @is_fair_since(old self) and identical(@records, old @records)
+
   var from = 0
   while @roster.is_anyone_waiting() {
     entry = @wanting.iter().at_least(from).first() else break
@@ -268,6 +320,8 @@ fn Desk.make_offers(edit self, now: Duration) {
 
 // A question only ever takes the place of real work, and its offer looks just the same.
 fn Desk.offer(edit self, id: Str, reviewer: Str, now: Duration) {
+  claim @is_fair_since(old self) and identical(@records, old @records)
+
   if @quiz.due_question(reviewer) is some(question) {
     return @send_offer(reviewer, :question(question.category), question.text, now)
   }
