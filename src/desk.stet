@@ -173,6 +173,7 @@ fn Desk.vote(edit self, ballot: Ballot) {
   match offer.subject {
     :question(answer) => @grade(ballot.reviewer, ballot.category == answer)
     :listing(id) => {
+      // allow(slow-guard): a listing has no more holders than its margin.
       @open[id].review.vote(ballot.reviewer, ballot.category)
       @quiz.note_vote(ballot.reviewer)
       @recount(id)
@@ -320,6 +321,7 @@ fn Desk.make_offers(edit self, now: Duration) {
 
 // A question only ever takes the place of real work, and its offer looks just the same.
 fn Desk.offer(edit self, id: Str, reviewer: Str, now: Duration) {
+  proved require @open.get(id) is some(case) and case.review.may_offer_to(reviewer)
   claim @is_fair_since(old self) and identical(@records, old @records)
 
   if @quiz.due_question(reviewer) is some(question) {

@@ -44,7 +44,7 @@ pub fn Review.may_offer_to(self, reviewer: Str) -> Bool {
 }
 
 pub fn Review.offer_to(edit self, reviewer: Str) {
-  require @may_offer_to(reviewer)
+  proved require @may_offer_to(reviewer)
 
   @holders.push(reviewer)
 }

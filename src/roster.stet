@@ -44,6 +44,8 @@ pub fn Roster.remove(edit self, reviewer: Str) -> Offer? {
 pub fn Roster.is_anyone_waiting(self) -> Bool { not @line.is_empty() }
 
 pub fn Roster.first_waiting(self, is_suitable: fn(Str) -> Bool) -> Text? {
+  claim if result is some(reviewer) { is_suitable(reviewer) }
+
   for (_, reviewer) in @line.pairs() {
     if is_suitable(reviewer) { return reviewer }
   }
