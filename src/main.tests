@@ -220,3 +220,55 @@ test "an unsettled line can be fed to the next run as a listing" with scenarios 
     expect run.wait() == [`{"type":"accepted","listing":"L2","backlog":1}`]
   })
 }
+
+// Votes books on each offer that the reviewer gets, twice over, until the worker exits.
+fn review_eagerly(process: HostProcess, reviewer: Str) {
+  var run = Session { process }
+  process.type_text("{ready(reviewer)}\n")
+  for _ in 0..100 {
+    lines = run.wait(200ms)
+    if process.exit_code() is not none { return }
+    for line in lines {
+      event = json.parse(line)
+      if event.at("type").text() == "offer" and event.at("reviewer").text() == reviewer {
+        process.type_text("{vote(reviewer, event.at("offer").int(), "books")}\n".repeat(2))
+      }
+    }
+  }
+}
+
+test "reviewers who act at once, and repeat themselves, settle each listing once" with scenarios {
+  with_files(listing_lines(5), () => {
+    process = simulate(only: [], () => {
+      started = start("--margin 2 --max-backlog 2").process
+      _ = tasks.map(["ann", "bob", "cy", "sam"], reviewer => review_eagerly(started, reviewer))
+      started
+    })
+
+    expect process.exit_code() == 0
+    output = process.stdout()
+    var settled = List<Text>()
+    for line in output.lines() {
+      event = json.parse(line)
+      if event.at("type").text() != "settled" { continue }
+      settled.push(event.at("listing").text())
+      voters: List<Text> = event.at("votes").items().map(cast => cast.at("reviewer").text())
+      expect voters.size == 2 and voters[0] != voters[1] and not voters.has("sam")
+    }
+
+    expect settled.sorted() == ["L1", "L2", "L3", "L4", "L5"]
+  })
+}
+
+test "a damaged line never ends a run" (position: u16, new_byte: u8?) with scenarios {
+  var line = copy vote("ann", 1, "books").bytes
+  index = Int(position) % line.size
+  if new_byte is some(byte) { line[index] = byte } else { line.truncate(index) }
+  with_files(listing_lines(1), () => {
+    var run = start("--margin 2")
+    _ = run.send(ready("ann"))
+    run.process.type_bytes(concat([line, "\n"]))
+    _ = run.wait()
+    expect run.send(ready("bob")) == [`{"type":"offer","offer":2,"reviewer":"bob","text":"Atlas"}`]
+  })
+}
