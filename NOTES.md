@@ -17,3 +17,24 @@
 5. No accepted listing is lost or settled twice, and each decision shows the votes behind it.
 6. Nobody is asked for an opinion while those already asked could settle the listing.
 7. The backlog never passes its limit, and a full backlog never holds up a vote.
+
+## Other rules
+- Ids and categories are compared exactly, so "Ann" isn't "ann". A reviewer owns a listing when
+  their id is its `seller`.
+- A listing's id is accepted once in a run, even after it's settled. So every id stays in memory.
+- The oldest listing gets its opinions first, from the reviewers who have waited longest.
+- A reviewer who timed out or left hasn't voted, and may be offered the same listing again.
+- A vote for an offer that was taken back is refused. One with an unknown category is refused too,
+  and the reviewer keeps the offer.
+- A supervisor may rule on any open listing, escalated or not, unless it's their own. A supervisor
+  can't be a reviewer, and can't be disqualified.
+- A listing is escalated once at most, and stays in the backlog. While it has fewer than
+  `--max-votes` votes that count, it still draws reviewers, and they may settle it first.
+- A disqualified reviewer's votes are still shown, with a weight of 0, and don't count toward
+  `--max-votes`. Losing them can settle a listing that they were holding up.
+- A question is only asked in place of real work. A reviewer answers each one once, and never one
+  whose optional `seller` is them. It stays due until it's answered. When a reviewer has had them
+  all, their record stays as it is.
+- A `--margin` that `--max-votes` of the heaviest votes couldn't reach is refused at the start.
+- Blank lines are skipped, and so are unknown fields in a line. In the setup file, an unknown
+  field is an error.

@@ -272,3 +272,20 @@ test "a damaged line never ends a run" (position: u16, new_byte: u8?) with scena
     expect run.send(ready("bob")) == [`{"type":"offer","offer":2,"reviewer":"bob","text":"Atlas"}`]
   })
 }
+
+const demo_setup: [u8] = embed "../demo/setup.json"
+const demo_listings: [u8] = embed "../demo/listings.jsonl"
+const demo_messages: [u8] = embed "../demo/messages.jsonl"
+const readme: [u8] = embed "../README.md"
+
+test "the demo prints what README.md says" with scenarios {
+  files: List<(Str, [u8])> = [("setup", demo_setup), ("listings", demo_listings)]
+  scenarios.run(main, autostart: false, files: files, () => {
+    var run = start("--margin 2 --seed 6")
+    before = run.wait()
+    run.process.type_bytes(demo_messages)
+    lines = before + run.wait()
+    expect readme.contains("It prints:\n\n    {lines.join("\n    ")}\n\n")
+    expect run.process.exit_code() == 0
+  })
+}

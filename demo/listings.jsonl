@@ -1,0 +1,1 @@
+{"id":"L1","seller":"sam","text":"Oak bookcase"}
