@@ -36,5 +36,6 @@
   whose optional `seller` is them. It stays due until it's answered. When a reviewer has had them
   all, their record stays as it is.
 - A `--margin` that `--max-votes` of the heaviest votes couldn't reach is refused at the start.
+- A named pipe of listings ends when its last writer closes it, so a feed has to keep it open.
 - Blank lines are skipped, and so are unknown fields in a line. In the setup file, an unknown
   field is an error.

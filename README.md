@@ -72,8 +72,8 @@ It exits with 0 if every listing was settled, 1 if any was refused or left over,
 or an unreadable file, and 3 if output was lost. After a signal, it ends by that signal.
 
 ## What's proved
-- No decision has two votes from one reviewer, or a vote or a ruling from the listing's seller. A
-  listing is never offered to its seller or to someone who has voted on it.
+- No decision has two votes from one reviewer, or a vote or a ruling from the listing's seller.
+  Nobody holds a listing that they're selling or have voted on.
 - In each decision, either the votes shown give the category a lead of `--margin` over every other,
   or it names one of the supervisors. That this supervisor really sent the ruling is only tested.
 - A decision shows every vote that its listing holds. A vote there weighs 0 exactly when its
