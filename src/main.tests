@@ -10,6 +10,12 @@ fn listing_lines(count: Int) -> Text {
     .join("")
 }
 
+// A marketplace whose known questions are Q0, Q1 and so on. Each one's answer is books.
+fn marketplace_with_questions(count: Int) -> Text {
+  questions = List.filled_by(count, i => `{"text":"Q` + "{i}" + `","category":"books"}`)
+  marketplace.replace("]}", `],"questions":[` + questions.join(",") + "]}")
+}
+
 fn with_files(listings: Str, setup_json: Str = marketplace, scene: fn()) {
   files: List<(Str, [u8])> = [("setup", setup_json), ("listings", listings)]
   scenarios.run(main, autostart: false, files: files, scene)
@@ -160,6 +166,111 @@ test "a question looks like any other offer, and its answer goes on the record" 
   })
 }
 
+// Has Ann give one answer to each of her next offers, and returns all that was printed.
+fn Session.work(edit self, offers: Int, category: Str) -> List<Text> {
+  var lines = @send(ready("ann"))
+  for offer in 1..=offers { lines += @send(vote("ann", offer, category)) }
+  lines
+}
+
+fn records_in(lines: [Text]) -> List<Text> {
+  lines.filter(line => line.starts_with(`{"type":"record"`))
+}
+
+fn questions_in(lines: [Text]) -> List<Text> { lines.filter(line => line.contains(`"text":"Q`)) }
+
+test "a record shows a reviewer's weight as it grows" with scenarios {
+  with_files(listing_lines(10), marketplace_with_questions(3), () => {
+    var run = start("")
+    expect records_in(run.work(9, "books")) == [
+      `{"type":"record","reviewer":"ann","right":1,"wrong":0,"weight":1,"disqualified":false}`,
+      `{"type":"record","reviewer":"ann","right":2,"wrong":0,"weight":1,"disqualified":false}`,
+      `{"type":"record","reviewer":"ann","right":3,"wrong":0,"weight":2,"disqualified":false}`,
+    ]
+  })
+}
+
+test "a record shows that wrong answers have disqualified a reviewer" with scenarios {
+  with_files(listing_lines(10), marketplace_with_questions(3), () => {
+    var run = start("")
+    expect records_in(run.work(9, "toys")) == [
+      `{"type":"record","reviewer":"ann","right":0,"wrong":1,"weight":1,"disqualified":false}`,
+      `{"type":"record","reviewer":"ann","right":0,"wrong":2,"weight":1,"disqualified":false}`,
+      `{"type":"record","reviewer":"ann","right":0,"wrong":3,"weight":0,"disqualified":true}`,
+    ]
+  })
+}
+
+test "a record shows that a supervisor has disqualified a reviewer" with scenarios {
+  with_files(listing_lines(1), () => {
+    var run = start("")
+    _ = run.wait()
+    _ = run.send(ready("ann"))
+    expect run.send(`{"type":"disqualify","supervisor":"sue","reviewer":"ann"}`) == [
+      `{"type":"record","reviewer":"ann","right":0,"wrong":0,"weight":0,"disqualified":true}`,
+      `{"type":"taken_back","offer":1,"reviewer":"ann","reason":"disqualified"}`,
+    ]
+  })
+}
+
+test "--question-interval sets how often questions come, and is 10 by default" with scenarios {
+  (option, least, most) =
+    each(("--question-interval 1", 45, 55), ("", 8, 15), ("--question-interval 1000", 3, 4))
+
+  with_files(listing_lines(100), marketplace_with_questions(100), () => {
+    var run = start("--seed 1 {option}")
+    expect least <= questions_in(run.work(100, "books")).size <= most
+  })
+}
+
+test "runs ask the same questions only if they're given the same --seed" with scenarios {
+  with_files(listing_lines(10), marketplace_with_questions(1000), () => {
+    asked = ["--seed 1", "--seed 1", "--seed 2", "", "", ""].map(option => {
+      var run = start(option)
+      questions_in(run.work(9, "books"))
+    })
+
+    expect asked[0] == asked[1]
+    expect Set.of(asked[1..]).size == 5
+  })
+}
+
+test "--max-votes sets when a split goes to a supervisor, and is 8 by default" with scenarios {
+  (option, max_votes) = each(("--max-votes 2", 2), ("", 8), ("--max-votes 11", 11))
+  with_files(listing_lines(1), () => {
+    var run = start(option)
+    for voter in 1..=max_votes {
+      _ = run.send(ready("r{voter}"))
+      lines = run.send(vote("r{voter}", voter, if voter % 2 == 0 { "books" } else { "toys" }))
+      expect lines.size == if voter == max_votes { 1 } else { 0 }
+      expect lines.all(line => line.contains(`"reason":"no_agreement"`))
+    }
+
+    expect run.send(ready("ann")) == []
+  })
+}
+
+test "by default an offer lasts five minutes, and a listing is overdue in an hour" with scenarios {
+  with_files(listing_lines(1), () => {
+    var run = start("")
+    _ = run.send(ready("ann"))
+    expect run.wait(5m - 2s) == []
+    expect run.wait(2s) == [`{"type":"taken_back","offer":1,"reviewer":"ann","reason":"timed_out"}`]
+    expect run.wait(55m - 2s) == []
+    expect run.wait(2s).count(line => line.contains(`"reason":"overdue"`)) == 1
+  })
+}
+
+test "a ruling among the listings is refused, since only messages are vouched for" with scenarios {
+  ruling = `{"type":"rule","supervisor":"sue","listing":"L1","category":"toys"}`
+  with_files(listing_lines(1) + ruling, () => {
+    var run = start("")
+    lines = run.wait()
+    expect lines.size == 2
+    expect lines[1].starts_with(`{"type":"refused","input":"listings","line":2,`)
+  })
+}
+
 test "a question whose answer isn't a category is refused at the start" with scenarios {
   with_question = marketplace.replace("]}", `],"questions":[{"text":"Atlas","category":"maps"}]}`)
   with_files("", with_question, () => {
@@ -202,15 +313,21 @@ test "a run that's cut short takes its offers back and reports its open listings
     var run = start("")
     _ = run.send(ready("ann"))
     _ = run.send(vote("ann", 1, "books"))
-    is_signal = each(true, false)
-    if is_signal { run.process.signal(:term) } else { run.process.close_input() }
+    exit_code = each(1, 129, 130, 143)
+    match exit_code {
+      129 => run.process.signal(:hup)
+      130 => run.process.signal(:int)
+      143 => run.process.signal(:term)
+      else => run.process.close_input()
+    }
+
     expect run.wait() == [
       `{"type":"taken_back","offer":2,"reviewer":"ann","reason":"stopped"}`,
       `{"type":"unsettled","id":"L1","seller":"sam","text":"Atlas","votes":[`
         + `{"reviewer":"ann","category":"books","weight":1}]}`,
       `{"type":"unsettled","id":"L2","seller":"sam","text":"Atlas","votes":[]}`,
     ]
-    expect run.process.exit_code() == if is_signal { 143 } else { 1 }
+    expect run.process.exit_code() == exit_code
   })
 }
 
