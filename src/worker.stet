@@ -23,6 +23,10 @@ type Inbox = concurrent fn(take queue.Request<Input>) -> queue.Response<Input>
 
 const queued_messages = 256
 
+// While the worker catches up on messages, a silence of `lull` means that it has had them all.
+const lull = 10ms
+const longest_catch_up = 1s
+
 type Worker {
   desk: Desk,
   started: MonotonicTime,
@@ -70,7 +74,7 @@ fn Worker.serve(edit self, listings: Inbox, messages: Inbox) -> Outcome {
     tasks.limit_waits(@time_to_wait(), () => @wait_for_input(listings, messages))
 
     // Votes that have arrived come before the deadlines, which may have passed while they queued.
-    for input in queue.drain(messages) { @receive(:messages, input) }
+    @catch_up(messages)
     @desk.advance(@now())
     @admit_listing()
 
@@ -98,6 +102,26 @@ fn Worker.wait_for_input(edit self, listings: Inbox, messages: Inbox) {
     @next_listing = listing
     if message is some(input) { @receive(:messages, input) }
   }
+}
+
+// If the queue was full, more votes may be waiting behind it. They get their turn before a deadline
+// does, but only for so long, or a flood of messages could put every deadline off.
+fn Worker.catch_up(edit self, messages: Inbox) {
+  // `wait_for_input` may have taken one message from a full queue.
+  if @receive_queued(messages) < queued_messages - 1 { return }
+
+  until = @now() + longest_catch_up
+  while (@desk.next_deadline() else forever) <= @now() < until {
+    if not tasks.limit_waits(lull, () => queue.wait_for_item(messages)) { return }
+    _ = @receive_queued(messages)
+  }
+}
+
+// Returns how many messages there were.
+fn Worker.receive_queued(edit self, messages: Inbox) -> Size {
+  inputs = queue.drain(messages)
+  for input in inputs { @receive(:messages, input) }
+  inputs.size
 }
 
 // Only a line needs room in the backlog. The end of the listings is noticed at once.

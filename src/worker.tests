@@ -15,10 +15,14 @@ const rules = Rules {
 
 const reviewers: List<Text> = ["ann", "bob", "cy"]
 
-// The reviewers each hold a listing, and the first few vote in time. But the worker is held up, as
-// it is while nobody reads its output, until every deadline has passed. Returns what it then
-// prints.
-fn lines_after_a_stall(voters: Int) -> List<Text> {
+fn send(messages: Inbox, message: Message) {
+  _ = queue.put(messages, :line(1, json.encode(message).into_bytes()))
+}
+
+// The reviewers each hold a listing, and `front_end` starts to send messages. But the worker is
+// held up, as it is while nobody reads its output, until every deadline has passed. Returns what it
+// then prints.
+fn lines_after_a_stall(front_end: fn(Inbox)) -> List<Text> {
   var worker = Worker { desk: Desk.new(rules, 0), started: Clock.monotonic() }
   for reviewer in reviewers { worker.desk.handle(:ready(Presence { reviewer }), 0s) }
   worker.desk.accept(Listing { id: "L1", seller: "sam", text: "Atlas" }, 0s)
@@ -26,14 +30,16 @@ fn lines_after_a_stall(voters: Int) -> List<Text> {
 
   queue.Queue<Input>.new(1).with_handle(listings => {
     queue.Queue<Input>.new(queued_messages).with_handle(messages => {
-      for i, reviewer in reviewers[..voters] {
-        vote = Message.vote(Ballot { reviewer, offer: i + 1, category: "books" })
-        _ = queue.put(messages, :line(i + 1, json.encode(vote).into_bytes()))
-      }
-
-      _ = queue.put(messages, :ended)
-      _ = tasks.sleep(10m)
-      _ = worker.serve(listings, messages)
+      _ = tasks.all(
+        () => {
+          _ = tasks.sleep(10m)
+          _ = worker.serve(listings, messages)
+        },
+        () => {
+          front_end(messages)
+          _ = queue.put(messages, :ended)
+        },
+      )
     })
   })
 
@@ -41,19 +47,44 @@ fn lines_after_a_stall(voters: Int) -> List<Text> {
   printed.lines().map(line => copy line)
 }
 
+// Sends messages that change nothing.
+fn chatter(messages: Inbox, count: Int) {
+  for _ in 0..count { send(messages, :leave(Presence { reviewer: "di" })) }
+}
+
+// The first few reviewers vote in time, behind however many other messages.
+fn vote_in_time(messages: Inbox, voters: Int) {
+  chatter(messages, each(0, queued_messages - 2, 4 * queued_messages))
+  for i, reviewer in reviewers[..voters] {
+    send(messages, :vote(Ballot { reviewer, offer: i + 1, category: "books" }))
+  }
+}
+
 with Stdout = FakeStdout.new()
 
 test "votes that queued before their deadline settle the listing" {
-  [line] = lines_after_a_stall(3) else panic("only the decision should be printed")
-  expect line.starts_with(`{"type":"settled","listing":"L1",`)
+  lines = lines_after_a_stall(messages => vote_in_time(messages, 3))
+  expect lines.size == 1 and lines[0].starts_with(`{"type":"settled","listing":"L1",`)
 }
 
 test "after a stall, only the offer that wasn't answered times out" {
   votes = `"votes":[{"reviewer":"ann","category":"books","weight":1},`
     + `{"reviewer":"bob","category":"books","weight":1}]}`
-  expect lines_after_a_stall(2) == [
+  expect lines_after_a_stall(messages => vote_in_time(messages, 2)) == [
     `{"type":"taken_back","offer":3,"reviewer":"cy","reason":"timed_out"}`,
     `{"type":"escalated","listing":"L1","seller":"sam","text":"Atlas","reason":"overdue",` + votes,
     `{"type":"unsettled","id":"L1","seller":"sam","text":"Atlas",` + votes,
   ]
+}
+
+test "messages that never let up only put a deadline off for a second" {
+  _ = lines_after_a_stall(messages => {
+    chatter(messages, 2 * queued_messages)
+    for _ in 0..1100 {
+      chatter(messages, 1)
+      _ = tasks.sleep(1ms)
+    }
+
+    expect Stdout.out.utf8_lossy().count("timed_out") == 3
+  })
 }
