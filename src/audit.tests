@@ -2,12 +2,14 @@
 // NOTES.md and README.md. The model calls none of the desk's code.
 import random { Rng }
 import ./desk { Desk, Rules }
-import ./protocol { Ballot, Disqualification, Event, Message, Offered, Presence, Ruling }
+import ./protocol { Ballot, Disqualification, Event, Message, Offered, Presence, Refusal, Ruling }
 import ./review { Listing }
 import ./setup { Question }
 import ./tally { Vote }
 
 const reviewers: List<Text> = ["ann", "bob", "cy", "di", "ed", "flo"]
+const supervisors: List<Text> = ["sue", "sam"]
+const sellers: List<Text> = reviewers + ["sam", "tim"]
 const categories: List<Text> = ["books", "toys", "tools"]
 
 // A listing's text is its id, which begins with L. Every question's answer is books.
@@ -23,6 +25,7 @@ type Held { offer: Int, text: Text, since: Duration }
 type Model {
   rules: Rules,
   now: Duration = 0s,
+  accepted: List<Text> = [],
   open: Map<Text, Open> = Map(),
   held: Map<Text, Held> = Map(),
   present: Set<Text> = Set(),
@@ -68,31 +71,45 @@ fn Model.check_votes(self, id: Str, votes: [Vote]) {
   expect votes.all(vote => vote.weight == @weight(vote.reviewer))
 }
 
-// Returns whether the desk should take the message.
-fn Model.tell(edit self, message: Message) -> Bool {
+// This and `tell` return why the desk should refuse the input, or none if it should take it.
+fn Model.list(edit self, listing: Listing) -> Refusal? {
+  if @accepted.has(listing.id) { return :repeated_listing }
+
+  @accepted.push(listing.id)
+  @open[listing.id] = Open { seller: listing.seller, since: @now }
+  none
+}
+
+fn Model.tell(edit self, message: Message) -> Refusal? {
   match message {
     :ready(presence) => {
-      if @banned.has(presence.reviewer) { return false }
+      if supervisors.has(presence.reviewer) { return :is_supervisor }
+      if @banned.has(presence.reviewer) { return :disqualified }
       @present.add(presence.reviewer)
     }
     :leave(presence) => @present.swap_remove(presence.reviewer)
     :vote(ballot) => return @tell_vote(ballot)
     :rule(ruling) => {
-      if ruling.supervisor != "sue" or not @open.has(ruling.listing) { return false }
+      if not supervisors.has(ruling.supervisor) { return :not_supervisor }
+      if not @open.has(ruling.listing) { return :not_open }
+      if @open[ruling.listing].seller == ruling.supervisor { return :own_listing }
+      if not categories.has(ruling.category) { return :unknown_category }
       @ruling = ruling
     }
     :disqualify(order) => {
-      if order.supervisor != "sue" { return false }
+      if not supervisors.has(order.supervisor) { return :not_supervisor }
+      if supervisors.has(order.reviewer) { return :is_supervisor }
       @banned.add(order.reviewer)
     }
   }
 
-  true
+  none
 }
 
-fn Model.tell_vote(edit self, ballot: Ballot) -> Bool {
+fn Model.tell_vote(edit self, ballot: Ballot) -> Refusal? {
   Ballot { reviewer, offer, category } = ballot
-  if @held.get(reviewer)?.offer != offer { return false }
+  if @held.get(reviewer)?.offer != offer { return :not_held }
+  if not categories.has(category) { return :unknown_category }
 
   held = @held.swap_remove(reviewer) else panic("it's held")
   if held.text.starts_with("L") {
@@ -102,7 +119,7 @@ fn Model.tell_vote(edit self, ballot: Ballot) -> Bool {
     if @score(reviewer) <= -3 { @banned.add(reviewer) }
   }
 
-  true
+  none
 }
 
 fn Model.check_offer(edit self, offered: Offered) {
@@ -177,26 +194,40 @@ fn Model.check_nothing_is_due(self) {
 
 fn pick(edit rng: Rng, names: [Text]) -> Text { copy names[rng.below(names.size)] }
 
-// Most messages are sound. Ann nearly always says books, and each later reviewer guesses more.
+// One listing in ten has the id of an earlier one, which may be open or settled.
+fn Model.random_listing(self, edit rng: Rng) -> Listing {
+  fresh = "L{@accepted.size}"
+  id = if rng.chance(0.1) { pick(edit rng, @accepted.last_items(6) + [fresh]) } else { fresh }
+  Listing { id, seller: pick(edit rng, sellers), text: id }
+}
+
+// Ann nearly always says books, and each later reviewer guesses more.
+fn random_category(edit rng: Rng, who: Int) -> Text {
+  if rng.chance(0.05) { return pick(edit rng, ["Books", ""]) }
+  if rng.below(6) <= who and rng.chance(0.9) { pick(edit rng, categories) } else { "books" }
+}
+
+// Most messages are sound, but any name can turn up in any role.
 fn Model.random_message(self, edit rng: Rng) -> Message {
   who = rng.below(reviewers.size)
-  reviewer = reviewers[who]
-  supervisor = if rng.chance(0.8) { "sue" } else { reviewer }
-  category = if rng.below(6) <= who and rng.chance(0.9) {
-    pick(edit rng, categories)
-  } else {
-    "books"
-  }
-
+  reviewer = if rng.chance(0.95) { copy reviewers[who] } else { pick(edit rng, supervisors) }
+  supervisor = pick(edit rng, if rng.chance(0.8) { supervisors } else { reviewers })
+  category = random_category(edit rng, who)
+  listing = pick(edit rng, @open.keys() + ["L0"])
   offer = @held.get(reviewer)?.offer else 1
   match rng.below(200) {
     0 => :disqualify(Disqualification { supervisor, reviewer })
-    1..=8 => :rule(Ruling { supervisor, listing: pick(edit rng, @open.keys() + ["L0"]), category })
+    1..=8 => :rule(Ruling { supervisor, listing, category })
     9..=14 => :leave(Presence { reviewer })
     15..=22 => :vote(Ballot { reviewer, offer: offer - 1, category })
     23..=60 => :ready(Presence { reviewer })
     else => :vote(Ballot { reviewer, offer, category })
   }
+}
+
+fn refusal_of(input: fn() fails Refusal) -> Refusal? {
+  input() catch refusal { return refusal }
+  none
 }
 
 type Small = Int where 1 <= it <= 5
@@ -209,7 +240,7 @@ test "a day at the desk follows every rule" (
 ) {
   rules = Rules {
     categories: Set.of(categories),
-    supervisors: Set.of(["sue"]),
+    supervisors: Set.of(supervisors),
     margin,
     max_votes,
     max_backlog,
@@ -221,24 +252,16 @@ test "a day at the desk follows every rule" (
   }
 
   var office = Desk.new(rules, seed), model = Model { rules }, rng = random.new(seed)
-  for step in 0..500 {
+  for _ in 0..500 {
     if rng.chance(0.1) {
       model.now += 1m
       office.advance(model.now)
     } else if rng.chance(0.2) and office.next_intake() is not none {
-      (id, seller) = ("L{step}", pick(edit rng, reviewers + ["sam"]))
-      model.open[id] = Open { seller, since: model.now }
-      office.accept(Listing { id, seller, text: id }, model.now)
+      listing = model.random_listing(edit rng)
+      expect refusal_of(() => office.accept(listing, model.now)) == model.list(listing)
     } else {
       message = model.random_message(edit rng)
-      was_taken = {
-        office.handle(message, model.now)
-        true
-      } catch _ {
-        false
-      }
-
-      expect was_taken == model.tell(message)
+      expect refusal_of(() => office.handle(message, model.now)) == model.tell(message)
     }
 
     for event in office.take_events() { model.check(event) }
