@@ -2,7 +2,9 @@
 // NOTES.md and README.md. The model calls none of the desk's code.
 import random { Rng }
 import ./desk { Desk, Rules }
-import ./protocol { Ballot, Disqualification, Event, Message, Offered, Presence, Refusal, Ruling }
+import ./protocol {
+  Ballot, Disqualification, Event, Message, Offered, Presence, Refusal, Ruling, Standing, TakenBack,
+}
 import ./review { Listing }
 import ./setup { Question }
 import ./tally { Vote }
@@ -14,6 +16,7 @@ const categories: List<Text> = ["books", "toys", "tools"]
 
 // A listing's text is its id, which begins with L. Every question's answer is books.
 type Open {
+  arrival: Int,
   seller: Text,
   since: Duration,
   votes: List<(Text, Text)> = [],
@@ -28,10 +31,17 @@ type Model {
   accepted: List<Text> = [],
   open: Map<Text, Open> = Map(),
   held: Map<Text, Held> = Map(),
-  present: Set<Text> = Set(),
+  last_offer: Int = 0,
+  waiting: List<Text> = [],               // whoever has waited longest is first
+  answered: Set<(Text, Text)> = Set(),    // each reviewer, with each question that they've answered
   answers: Map<Text, List<Int>> = Map(),  // 1 for each right answer, and -1 for each wrong one
   banned: Set<Text> = Set(),
+  // What the latest input still has to lead to.
   ruling: Ruling? = none,
+  unannounced_listing: Text? = none,
+  unannounced_record: Text? = none,
+  leaver: Text? = none,
+  is_stopped: Bool = false,
 }
 
 fn Model.score(self, reviewer: Str) -> Int { (@answers.get(reviewer) else []).last_items(10).sum() }
@@ -76,7 +86,8 @@ fn Model.list(edit self, listing: Listing) -> Refusal? {
   if @accepted.has(listing.id) { return :repeated_listing }
 
   @accepted.push(listing.id)
-  @open[listing.id] = Open { seller: listing.seller, since: @now }
+  @open[listing.id] = Open { arrival: @accepted.size, seller: listing.seller, since: @now }
+  @unannounced_listing = listing.id
   none
 }
 
@@ -85,9 +96,12 @@ fn Model.tell(edit self, message: Message) -> Refusal? {
     :ready(presence) => {
       if supervisors.has(presence.reviewer) { return :is_supervisor }
       if @banned.has(presence.reviewer) { return :disqualified }
-      @present.add(presence.reviewer)
+      if not @held.has(presence.reviewer) { @waiting.push_unique(presence.reviewer) }
     }
-    :leave(presence) => @present.swap_remove(presence.reviewer)
+    :leave(presence) => {
+      @waiting.retain(name => name != presence.reviewer)
+      if @held.has(presence.reviewer) { @leaver = presence.reviewer }
+    }
     :vote(ballot) => return @tell_vote(ballot)
     :rule(ruling) => {
       if not supervisors.has(ruling.supervisor) { return :not_supervisor }
@@ -99,7 +113,8 @@ fn Model.tell(edit self, message: Message) -> Refusal? {
     :disqualify(order) => {
       if not supervisors.has(order.supervisor) { return :not_supervisor }
       if supervisors.has(order.reviewer) { return :is_supervisor }
-      @banned.add(order.reviewer)
+      @ban(order.reviewer)
+      @unannounced_record = order.reviewer
     }
   }
 
@@ -112,11 +127,28 @@ fn Model.tell_vote(edit self, ballot: Ballot) -> Refusal? {
   if not categories.has(category) { return :unknown_category }
 
   held = @held.swap_remove(reviewer) else panic("it's held")
+  @waiting.push(reviewer)
   if held.text.starts_with("L") {
     @open[held.text].votes.push((reviewer, category))
   } else {
     @answers.get_or_insert(reviewer, []).push(if category == "books" { 1 } else { -1 })
-    if @score(reviewer) <= -3 { @banned.add(reviewer) }
+    @answered.add((reviewer, held.text))
+    @unannounced_record = reviewer
+    if @score(reviewer) <= -3 { @ban(reviewer) }
+  }
+
+  none
+}
+
+fn Model.ban(edit self, reviewer: Str) {
+  @banned.add(reviewer)
+  @waiting.retain(name => name != reviewer)
+}
+
+// The oldest listing that anyone waiting should be asked about, and who of them has waited longest.
+fn Model.next_offer(self) -> (Text, Text)? {
+  for id in @open.keys().sorted_by(id => @open[id].arrival) {
+    if @waiting.first_where(name => @is_worth_asking(id, name)) is some(name) { return (id, name) }
   }
 
   none
@@ -124,36 +156,68 @@ fn Model.tell_vote(edit self, ballot: Ballot) -> Refusal? {
 
 fn Model.check_offer(edit self, offered: Offered) {
   Offered { offer, reviewer, text } = offered
-  expect @present.has(reviewer) and not @banned.has(reviewer) and not @held.has(reviewer)
+  (id, next_reviewer) = @next_offer() else panic("no opinion is needed")
+  expect reviewer == next_reviewer and offer > @last_offer
+  expect not @banned.has(reviewer) and not @held.has(reviewer)
   if text.starts_with("L") {
-    expect @is_worth_asking(text, reviewer)
+    expect text == id
   } else {
-    expect text != "Q of {reviewer}" and @open.any((id, _) => @is_worth_asking(id, reviewer))
+    expect text != "Q of {reviewer}" and not @answered.has((reviewer, text))
   }
 
+  @last_offer = offer
+  @waiting.retain(name => name != reviewer)
   @held[reviewer] = Held { offer, text, since: @now }
+}
+
+fn Model.check_taken_back(edit self, taken: TakenBack) {
+  held = @held.swap_remove(taken.reviewer) else panic("nothing was held")
+  expect held.offer == taken.offer
+  match taken.reason {
+    :timed_out => { expect @now - held.since >= @rules.timeout }
+    :left => { expect @leaver.take() == taken.reviewer }
+    :disqualified => { expect @banned.has(taken.reviewer) }
+    :stopped => { expect @is_stopped }
+    :settled => {
+      expect @ruling?.listing == held.text or @lead(held.text) >= @rules.margin
+      @waiting.push(taken.reviewer)
+    }
+  }
+}
+
+fn Model.standing(self, reviewer: Str) -> Standing {
+  latest = (@answers.get(reviewer) else []).last_items(10)
+  Standing {
+    reviewer,
+    right: latest.count(answer => answer == 1),
+    wrong: latest.count(answer => answer == -1),
+    weight: @weight(reviewer),
+    disqualified: @banned.has(reviewer),
+  }
 }
 
 fn Model.check(edit self, event: Event) {
   match event {
-    :accepted(accepted) => { expect accepted.backlog == @open.size <= @rules.max_backlog }
-    :offer(offered) => @check_offer(offered)
-    :taken_back(taken) => {
-      held = @held.swap_remove(taken.reviewer) else panic("nothing was held")
-      expect held.offer == taken.offer
-      if taken.reason is :timed_out {
-        expect @now - held.since >= @rules.timeout
-        @present.swap_remove(taken.reviewer)
-      }
+    :accepted(accepted) => {
+      expect @unannounced_listing.take() == accepted.listing
+      expect accepted.backlog == @open.size <= @rules.max_backlog
     }
-    :record(standing) => { expect standing.weight == @weight(standing.reviewer) }
+    :offer(offered) => @check_offer(offered)
+    :taken_back(taken) => @check_taken_back(taken)
+    :record(standing) => {
+      expect @unannounced_record.take() == standing.reviewer
+      expect standing == @standing(standing.reviewer)
+    }
     :escalated(stuck) => {
       @check_votes(stuck.listing, stuck.votes)
+      expect stuck.seller == @open[stuck.listing].seller and stuck.text == stuck.listing
       expect not @open[stuck.listing].is_escalated and @is_stuck(stuck.listing)
+      expect (stuck.reason is :no_agreement) == (@counted(stuck.listing) >= @rules.max_votes)
       @open[stuck.listing].is_escalated = true
     }
     :settled(made) => {
       @check_votes(made.listing, made.votes)
+      expect made.seller == @open[made.listing].seller
       if made.supervisor is some(supervisor) {
         expect @ruling.take()
           == Ruling { supervisor, listing: made.listing, category: made.category }
@@ -165,6 +229,7 @@ fn Model.check(edit self, event: Event) {
     }
     :unsettled(left) => {
       @check_votes(left.id, left.votes)
+      expect @is_stopped and left.seller == @open[left.id].seller and left.text == left.id
       @open.swap_remove(left.id)
     }
     :refused(_) => panic("only the worker reports a refusal")
@@ -177,19 +242,25 @@ fn Model.is_stuck(self, id: Str) -> Bool {
 
 // Nothing that should have happened by now is still waiting to.
 fn Model.check_nothing_is_due(self) {
-  expect @ruling is none
+  expect @ruling is none and @leaver is none
+  expect @unannounced_listing is none and @unannounced_record is none
   for reviewer, held in @held {
-    expect @present.has(reviewer) and not @banned.has(reviewer)
+    expect not @banned.has(reviewer)
     expect @now - held.since < @rules.timeout
     expect @open.has(held.text) or held.text.starts_with("Q")
   }
 
-  idle = @present.filter(name => not @held.has(name) and not @banned.has(name))
+  expect @next_offer() is none
   for id, listing in @open {
     expect @lead(id) < @rules.margin
     expect listing.is_escalated or not @is_stuck(id)
-    expect not idle.any(reviewer => @is_worth_asking(id, reviewer))
   }
+}
+
+fn Model.next_deadline(self) -> Duration? {
+  timeouts = @held.map((_, held) => held.since + @rules.timeout)
+  unescalated = @open.filter((_, listing) => not listing.is_escalated)
+  (timeouts + unescalated.map((_, listing) => listing.since + @rules.escalate_after)).min()
 }
 
 fn pick(edit rng: Rng, names: [Text]) -> Text { copy names[rng.below(names.size)] }
@@ -238,6 +309,7 @@ test "a day at the desk follows every rule" (
   max_votes: Small,
   max_backlog: Small,
 ) {
+  set_time_limit(120s)
   rules = Rules {
     categories: Set.of(categories),
     supervisors: Set.of(supervisors),
@@ -266,8 +338,11 @@ test "a day at the desk follows every rule" (
 
     for event in office.take_events() { model.check(event) }
     model.check_nothing_is_due()
+    expect office.next_deadline() == model.next_deadline()
+    expect (office.next_intake() is none) == (model.open.size == max_backlog)
   }
 
+  model.is_stopped = true
   office.stop()
   for event in office.take_events() { model.check(event) }
   expect model.open.is_empty() and model.held.is_empty()
