@@ -322,6 +322,7 @@ fn Desk.make_offers(edit self, now: Duration) {
 // A question only ever takes the place of real work, and its offer looks just the same.
 fn Desk.offer(edit self, id: Str, reviewer: Str, now: Duration) {
   proved require @open.get(id) is some(case) and case.review.may_offer_to(reviewer)
+  proved require @roster.is_waiting(reviewer)
   claim @is_fair_since(old self) and identical(@records, old @records)
 
   if @quiz.due_question(reviewer) is some(question) {
@@ -333,6 +334,8 @@ fn Desk.offer(edit self, id: Str, reviewer: Str, now: Duration) {
 }
 
 fn Desk.send_offer(edit self, reviewer: Str, take subject: Subject, text: Str, now: Duration) {
+  proved require @roster.is_waiting(reviewer)
+
   offer = @roster.offer(reviewer, subject, now)
   @events.push(:offer(protocol.Offered { offer, reviewer, text }))
 }

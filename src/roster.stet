@@ -18,11 +18,44 @@ pub type Roster {
   last_ticket: Int = 0,
   last_offer: Int = 0,
 }
+  claim @line.is_valid() and @offers.is_valid()
 
-pub fn Roster.new(time_limit: Duration) -> Roster { Roster { time_limit } }
+  // The line and the offers agree with the places, and no number is used twice.
+  claim every reviewer, place in @places {
+    match place {
+      :waiting(ticket) => @line.get(ticket) == reviewer
+      :holding(number) => @offers.get(number) is some(offer) and offer.reviewer == reviewer
+    }
+  }
+  claim every entry in @line.entries() {
+    entry.key <= @last_ticket and @places.get(entry.value) == :waiting(entry.key)
+  }
+  claim every entry in @offers.entries() {
+    entry.key == entry.value.number <= @last_offer
+      and @places.get(entry.value.reviewer) == :holding(entry.key)
+  }
+
+pub spec fn Roster.offer_of(self, reviewer: Str) -> Offer? {
+  opaque
+  if @places.get(reviewer) is some(:holding(number)) { @offers.get(number) } else { none }
+}
+
+pub spec fn Roster.is_waiting(self, reviewer: Str) -> Bool {
+  opaque
+  @places.get(reviewer) is some(:waiting(_))
+}
+
+pub fn Roster.new(time_limit: Duration) -> Roster {
+  claim every reviewer: Text { result.offer_of(reviewer) is none }
+
+  Roster { time_limit }
+}
 
 // Puts the reviewer at the end of the line, unless they're already waiting or hold an offer.
 pub fn Roster.join(edit self, reviewer: Str) {
+  claim every anyone: Text { @offer_of(anyone) == (old self).offer_of(anyone) }
+  claim @is_waiting(reviewer) or @offer_of(reviewer) is not none
+
   if @places.has(reviewer) { return }
 
   @last_ticket += 1
@@ -32,6 +65,12 @@ pub fn Roster.join(edit self, reviewer: Str) {
 
 // Marks the reviewer as away, and returns the offer that they held.
 pub fn Roster.remove(edit self, reviewer: Str) -> Offer? {
+  claim result == (old self).offer_of(reviewer)
+  claim @offer_of(reviewer) is none and not @is_waiting(reviewer)
+  claim every other: Text {
+    other == reviewer or @offer_of(other) == (old self).offer_of(other)
+  }
+
   match try @places.swap_remove(reviewer) {
     :waiting(ticket) => {
       _ = @line.remove(ticket)
@@ -44,7 +83,9 @@ pub fn Roster.remove(edit self, reviewer: Str) -> Offer? {
 pub fn Roster.is_anyone_waiting(self) -> Bool { not @line.is_empty() }
 
 pub fn Roster.first_waiting(self, is_suitable: fn(Str) -> Bool) -> Text? {
-  claim if result is some(reviewer) { is_suitable(reviewer) }
+  claim if result is some(reviewer) {
+    is_suitable(reviewer) and @is_waiting(reviewer) and @offer_of(reviewer) is none
+  }
 
   for (_, reviewer) in @line.pairs() {
     if is_suitable(reviewer) { return reviewer }
@@ -55,7 +96,11 @@ pub fn Roster.first_waiting(self, is_suitable: fn(Str) -> Bool) -> Text? {
 
 // Gives a waiting reviewer an offer, and returns its number.
 pub fn Roster.offer(edit self, reviewer: Str, take subject: Subject, now: Duration) -> Int {
-  require @places.get(reviewer) is some(:waiting(_))
+  proved require @is_waiting(reviewer)
+  claim @offer_of(reviewer) is some(held) and held.number == result and held.subject == old subject
+  claim every other: Text {
+    other == reviewer or @offer_of(other) == (old self).offer_of(other)
+  }
 
   _ = @remove(reviewer)
   @last_offer += 1
@@ -66,8 +111,17 @@ pub fn Roster.offer(edit self, reviewer: Str, take subject: Subject, now: Durati
 }
 
 pub fn Roster.held_by(self, reviewer: Str) -> Offer? {
+  claim result == @offer_of(reviewer)
+
   :holding(number) = try @places.get(reviewer) else return none
   @offers.get(number)
 }
 
-pub fn Roster.oldest_offer(self) -> Offer? { @offers.first()?.value }
+pub fn Roster.oldest_offer(self) -> Offer? {
+  claim if result is some(offer) { @offer_of(offer.reviewer) == offer }
+  claim if result is none {
+    every reviewer: Text { @offer_of(reviewer) is none }
+  }
+
+  @offers.first()?.value
+}
