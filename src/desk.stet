@@ -50,6 +50,17 @@ pub type Desk {
   events: List<Event> = [],
 }
   claim @open.size <= @rules.max_backlog
+  claim every id, case in @open { case.review.listing.id == id and @accepted.has(id) }
+
+  // A listing's holders are exactly the reviewers whose offers are for it.
+  claim every id, case in @open {
+    every holder in case.review.holders { @listing_held_by(holder) == id }
+  }
+  claim every reviewer: Text {
+    if @listing_held_by(reviewer) is some(id) {
+      @open.get(id) is some(case) and case.review.holders.has(reviewer)
+    }
+  }
 
   // Each decision met this run's margin, or came from one of its supervisors.
   claim every event in @events {
@@ -61,6 +72,14 @@ pub type Desk {
       if (old @records).is_disqualified(reviewer) { @records.is_disqualified(reviewer) }
     }
   }
+
+spec fn Desk.listing_held_by(self, reviewer: Str) -> Text? {
+  if @roster.offer_of(reviewer) is some(offer) and offer.subject is :listing(id) {
+    id
+  } else {
+    none
+  }
+}
 
 // Each new decision weighs votes by the records as they are now. So it gives nothing to a reviewer
 // who's disqualified, even by the very message that led to it.
@@ -173,7 +192,6 @@ fn Desk.vote(edit self, ballot: Ballot) {
   match offer.subject {
     :question(answer) => @grade(ballot.reviewer, ballot.category == answer)
     :listing(id) => {
-      // allow(slow-guard): a listing has no more holders than its margin.
       @open[id].review.vote(ballot.reviewer, ballot.category)
       @quiz.note_vote(ballot.reviewer)
       @recount(id)
@@ -267,14 +285,18 @@ fn Desk.settle(edit self, take made: Decision) {
   proved require @rules.allow(made) and made.is_weighed_by(@records)
   claim @is_fair_since(old self) and identical(@records, old @records)
 
-  case = @open.swap_remove(made.listing) else panic("only an open listing is settled")
-  _ = @wanting.remove(case.arrival)
-  _ = @unescalated.remove(case.arrival)
-  for holder in case.review.holders {
+  holders = copy @open[made.listing].review.holders
+  for done, holder in holders {
+    invariant @open.get(made.listing) is some(left)
+      and every name in left.review.holders { holders[done..].has(name) }
+
     _ = @withdraw(holder, :settled)
     @roster.join(holder)
   }
 
+  case = @open.swap_remove(made.listing) else panic("only an open listing is settled")
+  _ = @wanting.remove(case.arrival)
+  _ = @unescalated.remove(case.arrival)
   @events.push(:settled(made))
 }
 
@@ -282,10 +304,7 @@ fn Desk.settle(edit self, take made: Decision) {
 fn Desk.take_back(edit self, reviewer: Str, reason: Withdrawal) {
   claim @is_fair_since(old self) and identical(@records, old @records)
 
-  if @withdraw(reviewer, reason) is some(:listing(id)) {
-    @open[id].review.take_back(reviewer)
-    @recount(id)
-  }
+  if @withdraw(reviewer, reason) is some(:listing(id)) { @recount(id) }
 }
 
 // Marks the reviewer as away, and cancels any offer that they held.
@@ -293,6 +312,7 @@ fn Desk.withdraw(edit self, reviewer: Str, reason: Withdrawal) -> Subject? {
   claim @is_fair_since(old self) and identical(@records, old @records)
 
   offer = try @roster.remove(reviewer)
+  if offer.subject is :listing(id) { @open[id].review.take_back(reviewer) }
   @events.push(:taken_back(protocol.TakenBack { offer: offer.number, reviewer, reason }))
   offer.subject
 }
@@ -322,19 +342,16 @@ fn Desk.make_offers(edit self, now: Duration) {
 // A question only ever takes the place of real work, and its offer looks just the same.
 fn Desk.offer(edit self, id: Str, reviewer: Str, now: Duration) {
   proved require @open.get(id) is some(case) and case.review.may_offer_to(reviewer)
-  proved require @roster.is_waiting(reviewer)
+  proved require @roster.is_waiting(reviewer) and @roster.offer_of(reviewer) is none
   claim @is_fair_since(old self) and identical(@records, old @records)
 
+  var subject = Subject.listing(id), text = @open[id].review.listing.text
   if @quiz.due_question(reviewer) is some(question) {
-    return @send_offer(reviewer, :question(question.category), question.text, now)
+    subject = :question(question.category)
+    text = question.text
+  } else {
+    @open[id].review.offer_to(reviewer)
   }
-
-  @open[id].review.offer_to(reviewer)
-  @send_offer(reviewer, :listing(id), @open[id].review.listing.text, now)
-}
-
-fn Desk.send_offer(edit self, reviewer: Str, take subject: Subject, text: Str, now: Duration) {
-  proved require @roster.is_waiting(reviewer)
 
   offer = @roster.offer(reviewer, subject, now)
   @events.push(:offer(protocol.Offered { offer, reviewer, text }))

@@ -52,7 +52,7 @@ pub fn Review.offer_to(edit self, reviewer: Str) {
 pub fn Review.take_back(edit self, reviewer: Str) { @holders.retain(holder => holder != reviewer) }
 
 pub fn Review.vote(edit self, reviewer: Str, category: Str) {
-  require @holders.has(reviewer)
+  proved require @holders.has(reviewer)
   claim @choices == old @choices + [Choice { reviewer, category }]
 
   @take_back(reviewer)
