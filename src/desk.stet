@@ -48,9 +48,16 @@ pub type Desk {
   // By arrival, and so by deadline too, the open listings that haven't gone to a supervisor.
   unescalated: SortedMap<Int, Due> = SortedMap.new(),
   events: List<Event> = [],
+  collected: ProofOnly<List<Event>> = proof_only([]),  // all that `take_events` has returned
 }
   claim @open.size <= @rules.max_backlog
   claim every id, case in @open { case.review.listing.id == id and @accepted.has(id) }
+
+  // Over the whole run, an accepted listing is either still open or has been closed exactly once.
+  claim every id: Text {
+    closings(@collected, id) + closings(@events, id)
+      == if @accepted.has(id) and not @open.has(id) { 1 } else { 0 }
+  }
 
   // A listing's holders are exactly the reviewers whose offers are for it.
   claim every id, case in @open {
@@ -72,6 +79,16 @@ pub type Desk {
       if (old @records).is_disqualified(reviewer) { @records.is_disqualified(reviewer) }
     }
   }
+
+spec fn closes(event: Event, id: Str) -> Bool {
+  match event {
+    :settled(made) => made.listing == id
+    :unsettled(left) => left.id == id
+    else => false
+  }
+}
+
+spec fn closings(events: [Event], id: Str) -> Int { events.count(event => closes(event, id)) }
 
 spec fn Desk.listing_held_by(self, reviewer: Str) -> Text? {
   if @roster.offer_of(reviewer) is some(offer) and offer.subject is :listing(id) {
@@ -99,7 +116,12 @@ pub fn Desk.new(rules: Rules, seed: Int) -> Desk {
 
 pub fn Desk.backlog(self) -> Size { @open.size }
 
-pub fn Desk.take_events(edit self) -> List<Event> { replace(edit @events, []) }
+pub fn Desk.take_events(edit self) -> List<Event> {
+  claim result == old @events and @collected == old @collected + result
+
+  @collected = proof_only(@collected + @events)
+  replace(edit @events, [])
+}
 
 // When the next listing may be accepted, or none while the backlog is full.
 pub fn Desk.next_intake(self) -> Duration? {
@@ -160,16 +182,30 @@ pub fn Desk.advance(edit self, now: Duration) {
 
 // Ends the run, so that no offer or open listing goes unmentioned.
 pub fn Desk.stop(edit self) {
-  while @roster.oldest_offer() is some(offer) { _ = @withdraw(offer.reviewer, :stopped) }
-  for case in @open.values().sorted_by(case => case.arrival) {
-    Listing { id, seller, text } = case.review.listing
-    votes = case.review.votes(@records)
-    @events.push(:unsettled(protocol.Unsettled { id, seller, text, votes }))
-  }
+  claim @open.is_empty() and @roster.is_idle()
 
-  @open.clear()
-  @wanting.clear()
-  @unescalated.clear()
+  while @roster.oldest_offer() is some(offer) { _ = @withdraw(offer.reviewer, :stopped) }
+
+  ids = @open.keys().sorted_by(id => @open[id].arrival)
+  for done, id in ids {
+    invariant @roster.is_idle()
+    invariant every left, _ in @open { ids[done..].has(left) }
+
+    @report_unsettled(id)
+  }
+}
+
+fn Desk.report_unsettled(edit self, id: Str) {
+  proved require @roster.is_idle()
+  claim @roster.is_idle()
+  claim every left, _ in @open { left != id and (old @open).has(left) }
+
+  case = @open.swap_remove(id) else panic("only an open listing is left unsettled")
+  _ = @wanting.remove(case.arrival)
+  _ = @unescalated.remove(case.arrival)
+  Listing { seller, text, .. } = case.review.listing
+  votes = case.review.votes(@records)
+  @events.push(:unsettled(protocol.Unsettled { id, seller, text, votes }))
 }
 
 fn Desk.welcome(edit self, reviewer: Str) {

@@ -40,13 +40,18 @@ pub spec fn Roster.offer_of(self, reviewer: Str) -> Offer? {
   if @places.get(reviewer) is some(:holding(number)) { @offers.get(number) } else { none }
 }
 
+// Nobody holds an offer.
+pub spec fn Roster.is_idle(self) -> Bool {
+  every reviewer: Text { @offer_of(reviewer) is none }
+}
+
 pub spec fn Roster.is_waiting(self, reviewer: Str) -> Bool {
   opaque
   @places.get(reviewer) is some(:waiting(_))
 }
 
 pub fn Roster.new(time_limit: Duration) -> Roster {
-  claim every reviewer: Text { result.offer_of(reviewer) is none }
+  claim result.is_idle()
 
   Roster { time_limit }
 }
@@ -119,9 +124,7 @@ pub fn Roster.held_by(self, reviewer: Str) -> Offer? {
 
 pub fn Roster.oldest_offer(self) -> Offer? {
   claim if result is some(offer) { @offer_of(offer.reviewer) == offer }
-  claim if result is none {
-    every reviewer: Text { @offer_of(reviewer) is none }
-  }
+  claim if result is none { @is_idle() }
 
   @offers.first()?.value
 }
