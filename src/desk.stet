@@ -2,13 +2,14 @@
 // callers pass the time since the run began, and then collect the events to print.
 import sorted { SortedMap }
 import ./decision { Decision }
+import ./history { Ledger, closings }
 import ./intake
 import ./protocol { Ballot, Event, Impasse, Message, Refusal, Ruling, Withdrawal }
 import ./quiz { Interval, Quiz }
 import ./review { Listing, Review }
 import ./roster { Roster, Subject }
 import ./setup { Question }
-import ./tally { Margin }
+import ./tally { Margin, Vote }
 import ./trust { Trust }
 
 pub type Count = Int where it >= 1
@@ -49,9 +50,29 @@ pub type Desk {
   unescalated: SortedMap<Int, Due> = SortedMap.new(),
   events: List<Event> = [],
   collected: ProofOnly<List<Event>> = proof_only([]),  // all that `take_events` has returned
+  ledger: ProofOnly<Ledger> = proof_only(Ledger { entries: SpecMap() }),
 }
   claim @open.size <= @rules.max_backlog
-  claim every id, case in @open { case.review.listing.id == id and @accepted.has(id) }
+  claim every id, case in @open { case.review.listing.id == id }
+  claim every id: Text { @accepted.has(id) == @ledger.entries.has(id) }
+
+  // An open listing is as it was accepted, and holds exactly the votes that were taken for it.
+  claim every id, case in @open {
+    @ledger.entries.get(id) is some(entry)
+      and entry.listing == case.review.listing
+      and entry.choices == case.review.choices
+  }
+
+  // A listing that's reported as accepted was, and one that's closed shows exactly its own votes.
+  claim every event in @events {
+    match event {
+      :accepted(accepted) => @accepted.has(accepted.listing)
+      :settled(made) => @was_closed_with(made.listing, made.seller, made.votes)
+      :unsettled(left) => @was_closed_with(left.id, left.seller, left.votes)
+        and @ledger.entries.get(left.id)?.listing.text == left.text
+      else => true
+    }
+  }
 
   // Over the whole run, an accepted listing is either still open or has been closed exactly once.
   claim every id: Text {
@@ -80,15 +101,18 @@ pub type Desk {
     }
   }
 
-spec fn closes(event: Event, id: Str) -> Bool {
-  match event {
-    :settled(made) => made.listing == id
-    :unsettled(left) => left.id == id
-    else => false
-  }
+spec fn Desk.was_closed_with(self, id: Str, seller: Str, votes: [Vote]) -> Bool {
+  not @open.has(id) and @ledger.entries.get(id) is some(entry) and entry.is_shown_by(seller, votes)
 }
 
-spec fn closings(events: [Event], id: Str) -> Int { events.count(event => closes(event, id)) }
+// A vote is for the listing that its reviewer holds. The answer to a question is for none.
+spec fn Desk.ledger_after(self, ballot: Ballot) -> Ledger {
+  if @listing_held_by(ballot.reviewer) is some(id) {
+    @ledger.with_vote(id, ballot)
+  } else {
+    @ledger
+  }
+}
 
 spec fn Desk.listing_held_by(self, reviewer: Str) -> Text? {
   if @roster.offer_of(reviewer) is some(offer) and offer.subject is :listing(id) {
@@ -99,11 +123,22 @@ spec fn Desk.listing_held_by(self, reviewer: Str) -> Text? {
 }
 
 // Each new decision weighs votes by the records as they are now. So it gives nothing to a reviewer
-// who's disqualified, even by the very message that led to it.
+// who's disqualified, even by the very message that led to it. No listing is given up on.
 spec fn Desk.is_fair_since(self, before: Desk) -> Bool {
   before.events.is_prefix_of(@events) and every i in before.events.size..@events.size {
-    if @events[i] is :settled(made) { made.is_weighed_by(@records) }
+    match @events[i] {
+      :settled(made) => made.is_weighed_by(@records)
+      :unsettled(_) => false
+      else => true
+    }
   }
+}
+
+// What has happened since is fair, and took in no listing, vote or answer.
+spec fn Desk.follows(self, before: Desk) -> Bool {
+  @is_fair_since(before)
+    and identical(@records, before.records)
+    and identical(@ledger, before.ledger)
 }
 
 pub fn Desk.new(rules: Rules, seed: Int) -> Desk {
@@ -131,9 +166,17 @@ pub fn Desk.next_intake(self) -> Duration? {
 pub fn Desk.accept(edit self, listing: Listing, now: Duration) {
   require @backlog() < @rules.max_backlog
   claim @is_fair_since(old self)
+  claim fails == (old @accepted).has(listing.id)
+  claim if fails {
+    identical(self, old self)
+  } else {
+    identical(@ledger, (old @ledger).with_listing(listing))
+  }
 
-  if not @accepted.add(listing.id) { fail Refusal.repeated_listing }
+  if @accepted.has(listing.id) { fail Refusal.repeated_listing }
 
+  @accepted.add(listing.id)
+  @ledger = proof_only(@ledger.with_listing(listing))
   arrival = @accepted.size
   @last_accepted_at = now
   @open[listing.id] = Case { review: Review.new(listing), arrival }
@@ -145,6 +188,12 @@ pub fn Desk.accept(edit self, listing: Listing, now: Duration) {
 
 pub fn Desk.handle(edit self, message: Message, now: Duration) {
   claim @is_fair_since(old self)
+  claim if fails { identical(self, old self) }
+  claim if succeeds and message is :vote(ballot) {
+    identical(@ledger, (old self).ledger_after(ballot))
+  } else {
+    identical(@ledger, old @ledger)
+  }
 
   match message {
     :ready(presence) => @welcome(presence.reviewer)
@@ -166,7 +215,7 @@ pub fn Desk.next_deadline(self) -> Duration? {
 // A reviewer who runs out of time is away until they say that they're ready again. Otherwise
 // someone who had walked off would hold up one listing after another.
 pub fn Desk.advance(edit self, now: Duration) {
-  claim @is_fair_since(old self)
+  claim @follows(old self)
 
   while @roster.oldest_offer() is some(offer) and offer.deadline <= now {
     @take_back(offer.reviewer, :timed_out)
@@ -182,7 +231,7 @@ pub fn Desk.advance(edit self, now: Duration) {
 
 // Ends the run, so that no offer or open listing goes unmentioned.
 pub fn Desk.stop(edit self) {
-  claim @open.is_empty() and @roster.is_idle()
+  claim @open.is_empty() and @roster.is_idle() and identical(@ledger, old @ledger)
 
   while @roster.oldest_offer() is some(offer) { _ = @withdraw(offer.reviewer, :stopped) }
 
@@ -197,7 +246,7 @@ pub fn Desk.stop(edit self) {
 
 fn Desk.report_unsettled(edit self, id: Str) {
   proved require @roster.is_idle()
-  claim @roster.is_idle()
+  claim @roster.is_idle() and identical(@ledger, old @ledger)
   claim every left, _ in @open { left != id and (old @open).has(left) }
 
   case = @open.swap_remove(id) else panic("only an open listing is left unsettled")
@@ -218,6 +267,11 @@ fn Desk.welcome(edit self, reviewer: Str) {
 
 fn Desk.vote(edit self, ballot: Ballot) {
   claim @is_fair_since(old self)
+  claim if fails {
+    identical(self, old self)
+  } else {
+    identical(@ledger, (old self).ledger_after(ballot))
+  }
 
   offer = @roster.held_by(ballot.reviewer) else fail Refusal.not_held
   if offer.number != ballot.offer { fail Refusal.not_held }
@@ -229,6 +283,7 @@ fn Desk.vote(edit self, ballot: Ballot) {
     :question(answer) => @grade(ballot.reviewer, ballot.category == answer)
     :listing(id) => {
       @open[id].review.vote(ballot.reviewer, ballot.category)
+      @ledger = proof_only(@ledger.with_vote(id, ballot))
       @quiz.note_vote(ballot.reviewer)
       @recount(id)
     }
@@ -236,7 +291,7 @@ fn Desk.vote(edit self, ballot: Ballot) {
 }
 
 fn Desk.grade(edit self, reviewer: Str, is_right: Bool) {
-  claim @is_fair_since(old self)
+  claim @is_fair_since(old self) and identical(@ledger, old @ledger)
 
   weight_before = @records.weight(reviewer)
   @records.grade(reviewer, is_right)
@@ -247,7 +302,8 @@ fn Desk.grade(edit self, reviewer: Str, is_right: Bool) {
 }
 
 fn Desk.rule(edit self, ruling: Ruling) {
-  claim @is_fair_since(old self)
+  claim @follows(old self)
+  claim if fails { identical(self, old self) }
 
   Ruling { supervisor, listing, category } = ruling
   if not @rules.supervisors.has(supervisor) { fail Refusal.not_supervisor }
@@ -259,7 +315,8 @@ fn Desk.rule(edit self, ruling: Ruling) {
 }
 
 fn Desk.disqualify(edit self, supervisor: Str, reviewer: Str) {
-  claim @is_fair_since(old self)
+  claim @is_fair_since(old self) and identical(@ledger, old @ledger)
+  claim if fails { identical(self, old self) }
 
   if not @rules.supervisors.has(supervisor) { fail Refusal.not_supervisor }
   if @rules.supervisors.has(reviewer) { fail Refusal.is_supervisor }
@@ -283,7 +340,7 @@ fn Desk.announce_record(edit self, reviewer: Str) {
 
 // A change of weight can settle a listing, or leave it needing more opinions.
 fn Desk.recount_votes_of(edit self, reviewer: Str) {
-  claim @is_fair_since(old self) and identical(@records, old @records)
+  claim @follows(old self)
 
   voted_on: List<(Int, Text)> = @open.filter_map((id, case) => {
     if case.review.has_vote_from(reviewer) { (case.arrival, copy id) } else { none }
@@ -294,7 +351,7 @@ fn Desk.recount_votes_of(edit self, reviewer: Str) {
 
 // This has to follow any change to an open listing's votes, holders or weights.
 fn Desk.recount(edit self, id: Str) {
-  claim @is_fair_since(old self) and identical(@records, old @records)
+  claim @follows(old self)
 
   case = @open[id]
   if decision.by_agreement(case.review, @records, @rules.margin) is some(made) {
@@ -307,7 +364,7 @@ fn Desk.recount(edit self, id: Str) {
 
 // A listing goes to a supervisor once at most. It stays open, so votes may still settle it.
 fn Desk.escalate(edit self, id: Str, reason: Impasse) {
-  claim @is_fair_since(old self) and identical(@records, old @records)
+  claim @follows(old self)
 
   case = @open[id]
   if @unescalated.remove(case.arrival) is none { return }
@@ -318,34 +375,50 @@ fn Desk.escalate(edit self, id: Str, reason: Impasse) {
 }
 
 fn Desk.settle(edit self, take made: Decision) {
-  proved require @rules.allow(made) and made.is_weighed_by(@records)
-  claim @is_fair_since(old self) and identical(@records, old @records)
+  proved require @rules.allow(made)
+  proved require @open.get(made.listing) is some(case)
+    and made.is_about(case.review, @records, @rules.margin)
+  claim @follows(old self)
 
-  holders = copy @open[made.listing].review.holders
-  for done, holder in holders {
-    invariant @open.get(made.listing) is some(left)
-      and every name in left.review.holders { holders[done..].has(name) }
-
-    _ = @withdraw(holder, :settled)
-    @roster.join(holder)
-  }
-
+  @free_holders(made.listing)
   case = @open.swap_remove(made.listing) else panic("only an open listing is settled")
   _ = @wanting.remove(case.arrival)
   _ = @unescalated.remove(case.arrival)
   @events.push(:settled(made))
 }
 
+// Puts the holders of a listing that's being settled back in line.
+fn Desk.free_holders(edit self, id: Str) {
+  proved require @open.has(id)
+  claim @follows(old self)
+  claim @open.get(id) is some(case) and case.review.holders.is_empty()
+
+  holders = copy @open[id].review.holders
+  for done, holder in holders {
+    invariant @open.has(id) and every name: Text {
+      if @listing_held_by(name) == id { holders[done..].has(name) }
+    }
+
+    _ = @withdraw(holder, :settled)
+    @roster.join(holder)
+  }
+}
+
 // Withdraws the reviewer's offer, and lets someone else have its listing.
 fn Desk.take_back(edit self, reviewer: Str, reason: Withdrawal) {
-  claim @is_fair_since(old self) and identical(@records, old @records)
+  claim @follows(old self)
 
   if @withdraw(reviewer, reason) is some(:listing(id)) { @recount(id) }
 }
 
 // Marks the reviewer as away, and cancels any offer that they held.
 fn Desk.withdraw(edit self, reviewer: Str, reason: Withdrawal) -> Subject? {
-  claim @is_fair_since(old self) and identical(@records, old @records)
+  claim @follows(old self)
+  claim every id: Text { @open.has(id) == (old @open).has(id) }
+  claim every anyone: Text {
+    @roster.offer_of(anyone)
+      == if anyone == reviewer { none } else { (old @roster).offer_of(anyone) }
+  }
 
   offer = try @roster.remove(reviewer)
   if offer.subject is :listing(id) { @open[id].review.take_back(reviewer) }
@@ -355,7 +428,7 @@ fn Desk.withdraw(edit self, reviewer: Str, reason: Withdrawal) -> Subject? {
 
 // The oldest listing gets all the opinions that it needs before the next one gets any.
 fn Desk.make_offers(edit self, now: Duration) {
-  claim @is_fair_since(old self) and identical(@records, old @records)
+  claim @follows(old self)
 
   var from = 0
   while @roster.is_anyone_waiting() {
@@ -379,7 +452,7 @@ fn Desk.make_offers(edit self, now: Duration) {
 fn Desk.offer(edit self, id: Str, reviewer: Str, now: Duration) {
   proved require @open.get(id) is some(case) and case.review.may_offer_to(reviewer)
   proved require @roster.is_waiting(reviewer) and @roster.offer_of(reviewer) is none
-  claim @is_fair_since(old self) and identical(@records, old @records)
+  claim @follows(old self)
 
   var subject = Subject.listing(id), text = @open[id].review.listing.text
   if @quiz.due_question(reviewer) is some(question) {
