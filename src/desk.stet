@@ -122,23 +122,52 @@ spec fn Desk.listing_held_by(self, reviewer: Str) -> Text? {
   }
 }
 
+// The decision names no supervisor, or else it's just what this ruling says.
+spec fn is_backed_by(made: Decision, ruling: Ruling?) -> Bool {
+  if made.supervisor is none { return true }
+
+  ruling is some(sent)
+    and made.supervisor == sent.supervisor
+    and made.listing == sent.listing
+    and made.category == sent.category
+}
+
 // Each new decision weighs votes by the records as they are now. So it gives nothing to a reviewer
 // who's disqualified, even by the very message that led to it. No listing is given up on.
-spec fn Desk.is_fair_since(self, before: Desk) -> Bool {
+spec fn Desk.is_fair_since(self, before: Desk, ruling: Ruling?) -> Bool {
   before.events.is_prefix_of(@events) and every i in before.events.size..@events.size {
     match @events[i] {
-      :settled(made) => made.is_weighed_by(@records)
+      :settled(made) => made.is_weighed_by(@records) and is_backed_by(made, ruling)
       :unsettled(_) => false
       else => true
     }
   }
 }
 
-// What has happened since is fair, and took in no listing, vote or answer.
+// What has happened since is fair, and took in no listing, vote, answer or ruling.
 spec fn Desk.follows(self, before: Desk) -> Bool {
-  @is_fair_since(before)
+  @is_fair_since(before, none)
     and identical(@records, before.records)
     and identical(@ledger, before.ledger)
+}
+
+spec fn Desk.has_disqualified(self, reviewer: Str, before: Desk) -> Bool {
+  @records.is_disqualified(reviewer) and not before.records.is_disqualified(reviewer)
+}
+
+// It takes a supervisor's order, or the reviewer's own wrong answer to a question that they hold.
+spec fn Desk.could_disqualify(self, message: Message, reviewer: Str) -> Bool {
+  match message {
+    :disqualify(order) => order.reviewer == reviewer and @rules.supervisors.has(order.supervisor)
+    :vote(ballot) => ballot.reviewer == reviewer and @is_wrong_answer(ballot)
+    else => false
+  }
+}
+
+spec fn Desk.is_wrong_answer(self, ballot: Ballot) -> Bool {
+  @roster.offer_of(ballot.reviewer) is some(offer)
+    and offer.subject is :question(answer)
+    and ballot.category != answer
 }
 
 pub fn Desk.new(rules: Rules, seed: Int) -> Desk {
@@ -165,7 +194,7 @@ pub fn Desk.next_intake(self) -> Duration? {
 
 pub fn Desk.accept(edit self, listing: Listing, now: Duration) {
   require @backlog() < @rules.max_backlog
-  claim @is_fair_since(old self)
+  claim @is_fair_since(old self, none) and identical(@records, old @records)
   claim fails == (old @accepted).has(listing.id)
   claim if fails {
     identical(self, old self)
@@ -187,12 +216,16 @@ pub fn Desk.accept(edit self, listing: Listing, now: Duration) {
 }
 
 pub fn Desk.handle(edit self, message: Message, now: Duration) {
-  claim @is_fair_since(old self)
+  claim @is_fair_since(old self, if message is :rule(ruling) { ruling } else { none })
   claim if fails { identical(self, old self) }
   claim if succeeds and message is :vote(ballot) {
     identical(@ledger, (old self).ledger_after(ballot))
   } else {
     identical(@ledger, old @ledger)
+  }
+
+  claim every reviewer: Text {
+    if @has_disqualified(reviewer, old self) { (old self).could_disqualify(message, reviewer) }
   }
 
   match message {
@@ -231,7 +264,8 @@ pub fn Desk.advance(edit self, now: Duration) {
 
 // Ends the run, so that no offer or open listing goes unmentioned.
 pub fn Desk.stop(edit self) {
-  claim @open.is_empty() and @roster.is_idle() and identical(@ledger, old @ledger)
+  claim @open.is_empty() and @roster.is_idle()
+  claim identical(@records, old @records) and identical(@ledger, old @ledger)
 
   while @roster.oldest_offer() is some(offer) { _ = @withdraw(offer.reviewer, :stopped) }
 
@@ -266,11 +300,17 @@ fn Desk.welcome(edit self, reviewer: Str) {
 }
 
 fn Desk.vote(edit self, ballot: Ballot) {
-  claim @is_fair_since(old self)
+  claim @is_fair_since(old self, none)
   claim if fails {
     identical(self, old self)
   } else {
     identical(@ledger, (old self).ledger_after(ballot))
+  }
+
+  claim every reviewer: Text {
+    if @has_disqualified(reviewer, old self) {
+      reviewer == ballot.reviewer and (old self).is_wrong_answer(ballot)
+    }
   }
 
   offer = @roster.held_by(ballot.reviewer) else fail Refusal.not_held
@@ -291,7 +331,10 @@ fn Desk.vote(edit self, ballot: Ballot) {
 }
 
 fn Desk.grade(edit self, reviewer: Str, is_right: Bool) {
-  claim @is_fair_since(old self) and identical(@ledger, old @ledger)
+  claim @is_fair_since(old self, none) and identical(@ledger, old @ledger)
+  claim every anyone: Text {
+    if @has_disqualified(anyone, old self) { anyone == reviewer and not is_right }
+  }
 
   weight_before = @records.weight(reviewer)
   @records.grade(reviewer, is_right)
@@ -302,7 +345,8 @@ fn Desk.grade(edit self, reviewer: Str, is_right: Bool) {
 }
 
 fn Desk.rule(edit self, ruling: Ruling) {
-  claim @follows(old self)
+  claim @is_fair_since(old self, ruling)
+  claim identical(@records, old @records) and identical(@ledger, old @ledger)
   claim if fails { identical(self, old self) }
 
   Ruling { supervisor, listing, category } = ruling
@@ -315,7 +359,7 @@ fn Desk.rule(edit self, ruling: Ruling) {
 }
 
 fn Desk.disqualify(edit self, supervisor: Str, reviewer: Str) {
-  claim @is_fair_since(old self) and identical(@ledger, old @ledger)
+  claim @is_fair_since(old self, none) and identical(@ledger, old @ledger)
   claim if fails { identical(self, old self) }
 
   if not @rules.supervisors.has(supervisor) { fail Refusal.not_supervisor }
@@ -378,7 +422,7 @@ fn Desk.settle(edit self, take made: Decision) {
   proved require @rules.allow(made)
   proved require @open.get(made.listing) is some(case)
     and made.is_about(case.review, @records, @rules.margin)
-  claim @follows(old self)
+  claim if made.supervisor is none { @follows(old self) }
 
   @free_holders(made.listing)
   case = @open.swap_remove(made.listing) else panic("only an open listing is settled")

@@ -38,6 +38,10 @@ fn Record.add(edit self, is_right: Bool) {
 }
 
 pub type Trust { records: Map<Text, Record> }
+  claim every _, record in @records {
+    record.is_disqualified or record.score() > disqualifying_score
+  }
+
   // A disqualification is never undone.
   claim every method {
     every reviewer: Text {
@@ -59,12 +63,25 @@ pub fn Trust.weight(self, reviewer: Str) -> Weight {
   if @records.get(reviewer) is some(record) { record.weight() } else { Record {}.weight() }
 }
 
+pub spec fn Trust.is_same_except(self, reviewer: Str, before: Trust) -> Bool {
+  every other: Text {
+    other == reviewer or @records.get(other) == before.records.get(other)
+  }
+}
+
 pub fn Trust.grade(edit self, reviewer: Str, is_right: Bool) {
+  claim @is_same_except(reviewer, old self)
+
+  // A right answer never disqualifies anyone, and nor do fewer than three wrong ones.
+  claim if @is_disqualified(reviewer) and not (old self).is_disqualified(reviewer) {
+    not is_right and @record(reviewer).wrong() >= @record(reviewer).right() + 3
+  }
+
   @records.get_or_insert(reviewer, Record {}).add(is_right)
 }
 
 pub fn Trust.disqualify(edit self, reviewer: Str) {
-  claim @is_disqualified(reviewer)
+  claim @is_disqualified(reviewer) and @is_same_except(reviewer, old self)
 
   @records.get_or_insert(reviewer, Record {}).is_disqualified = true
 }
