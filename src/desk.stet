@@ -4,7 +4,7 @@ import sorted { SortedMap }
 import ./decision { Decision }
 import ./history { Ledger, closings }
 import ./intake
-import ./protocol { Ballot, Event, Impasse, Message, Refusal, Ruling, Withdrawal }
+import ./protocol { Ballot, Event, Impasse, Message, Offered, Refusal, Ruling, Withdrawal }
 import ./quiz { Interval, Quiz }
 import ./review { Listing, Review }
 import ./roster { Roster, Subject }
@@ -90,6 +90,13 @@ pub type Desk {
     }
   }
 
+  // Whoever holds an offer was sent it.
+  claim every reviewer: Text {
+    @roster.offer_of(reviewer) is none or any event in @collected + @events {
+      event is :offer(offered) and offered.reviewer == reviewer and @is_held(offered)
+    }
+  }
+
   // Each decision met this run's margin, or came from one of its supervisors.
   claim every event in @events {
     if event is :settled(made) { @rules.allow(made) }
@@ -122,6 +129,24 @@ spec fn Desk.listing_held_by(self, reviewer: Str) -> Text? {
   }
 }
 
+// The reviewer holds an offer with this number. If that's for a listing, this is the listing's
+// text.
+spec fn Desk.is_held(self, offered: Offered) -> Bool {
+  @roster.offer_of(offered.reviewer) is some(offer)
+    and offer.number == offered.offer
+    and if offer.subject is :listing(id) { @ledger.entries.get(id)?.listing.text == offered.text }
+}
+
+spec fn Desk.sent_only_held_offers(self, before: Desk) -> Bool {
+  every i in before.events.size..@events.size {
+    if @events[i] is :offer(offered) { @is_held(offered) }
+  }
+}
+
+spec fn Desk.sent_no_offers(self, before: Desk) -> Bool {
+  every i in before.events.size..@events.size { @events[i] is not :offer(_) }
+}
+
 // The decision names no supervisor, or else it's just what this ruling says.
 spec fn is_backed_by(made: Decision, ruling: Ruling?) -> Bool {
   if made.supervisor is none { return true }
@@ -144,11 +169,14 @@ spec fn Desk.is_fair_since(self, before: Desk, ruling: Ruling?) -> Bool {
   }
 }
 
-// What has happened since is fair, and took in no listing, vote, answer or ruling.
+// No listing, vote or answer has been taken in since.
+spec fn Desk.took_nothing(self, before: Desk) -> Bool {
+  identical(@records, before.records) and identical(@ledger, before.ledger)
+}
+
+// The desk has only worked out what follows from earlier inputs, and has yet to make offers.
 spec fn Desk.follows(self, before: Desk) -> Bool {
-  @is_fair_since(before, none)
-    and identical(@records, before.records)
-    and identical(@ledger, before.ledger)
+  @is_fair_since(before, none) and @took_nothing(before) and @sent_no_offers(before)
 }
 
 spec fn Desk.has_disqualified(self, reviewer: Str, before: Desk) -> Bool {
@@ -195,6 +223,7 @@ pub fn Desk.next_intake(self) -> Duration? {
 pub fn Desk.accept(edit self, listing: Listing, now: Duration) {
   require @backlog() < @rules.max_backlog
   claim @is_fair_since(old self, none) and identical(@records, old @records)
+  claim @sent_only_held_offers(old self)
   claim fails == (old @accepted).has(listing.id)
   claim if fails {
     identical(self, old self)
@@ -217,6 +246,7 @@ pub fn Desk.accept(edit self, listing: Listing, now: Duration) {
 
 pub fn Desk.handle(edit self, message: Message, now: Duration) {
   claim @is_fair_since(old self, if message is :rule(ruling) { ruling } else { none })
+  claim @sent_only_held_offers(old self)
   claim if fails { identical(self, old self) }
   claim if succeeds and message is :vote(ballot) {
     identical(@ledger, (old self).ledger_after(ballot))
@@ -248,14 +278,19 @@ pub fn Desk.next_deadline(self) -> Duration? {
 // A reviewer who runs out of time is away until they say that they're ready again. Otherwise
 // someone who had walked off would hold up one listing after another.
 pub fn Desk.advance(edit self, now: Duration) {
-  claim @follows(old self)
+  claim @is_fair_since(old self, none) and @took_nothing(old self)
+  claim @sent_only_held_offers(old self)
 
   while @roster.oldest_offer() is some(offer) and offer.deadline <= now {
+    invariant @follows(old self)
+
     @take_back(offer.reviewer, :timed_out)
   }
 
   // This rescues a listing that has run out of people who may vote on it.
   while @unescalated.first() is some(entry) and entry.value.deadline <= now {
+    invariant @follows(old self)
+
     @escalate(entry.value.listing, :overdue)
   }
 
@@ -264,8 +299,10 @@ pub fn Desk.advance(edit self, now: Duration) {
 
 // Ends the run, so that no offer or open listing goes unmentioned.
 pub fn Desk.stop(edit self) {
-  claim @open.is_empty() and @roster.is_idle()
-  claim identical(@records, old @records) and identical(@ledger, old @ledger)
+  claim @open.is_empty()
+    and @roster.is_idle()
+    and @took_nothing(old self)
+    and @sent_no_offers(old self)
 
   while @roster.oldest_offer() is some(offer) { _ = @withdraw(offer.reviewer, :stopped) }
 
@@ -280,7 +317,7 @@ pub fn Desk.stop(edit self) {
 
 fn Desk.report_unsettled(edit self, id: Str) {
   proved require @roster.is_idle()
-  claim @roster.is_idle() and identical(@ledger, old @ledger)
+  claim @roster.is_idle() and @took_nothing(old self)
   claim every left, _ in @open { left != id and (old @open).has(left) }
 
   case = @open.swap_remove(id) else panic("only an open listing is left unsettled")
@@ -300,7 +337,7 @@ fn Desk.welcome(edit self, reviewer: Str) {
 }
 
 fn Desk.vote(edit self, ballot: Ballot) {
-  claim @is_fair_since(old self, none)
+  claim @is_fair_since(old self, none) and @sent_no_offers(old self)
   claim if fails {
     identical(self, old self)
   } else {
@@ -331,7 +368,8 @@ fn Desk.vote(edit self, ballot: Ballot) {
 }
 
 fn Desk.grade(edit self, reviewer: Str, is_right: Bool) {
-  claim @is_fair_since(old self, none) and identical(@ledger, old @ledger)
+  claim @is_fair_since(old self, none) and @sent_no_offers(old self)
+  claim identical(@ledger, old @ledger)
   claim every anyone: Text {
     if @has_disqualified(anyone, old self) { anyone == reviewer and not is_right }
   }
@@ -345,8 +383,7 @@ fn Desk.grade(edit self, reviewer: Str, is_right: Bool) {
 }
 
 fn Desk.rule(edit self, ruling: Ruling) {
-  claim @is_fair_since(old self, ruling)
-  claim identical(@records, old @records) and identical(@ledger, old @ledger)
+  claim @is_fair_since(old self, ruling) and @took_nothing(old self) and @sent_no_offers(old self)
   claim if fails { identical(self, old self) }
 
   Ruling { supervisor, listing, category } = ruling
@@ -359,7 +396,8 @@ fn Desk.rule(edit self, ruling: Ruling) {
 }
 
 fn Desk.disqualify(edit self, supervisor: Str, reviewer: Str) {
-  claim @is_fair_since(old self, none) and identical(@ledger, old @ledger)
+  claim @is_fair_since(old self, none) and @sent_no_offers(old self)
+  claim identical(@ledger, old @ledger)
   claim if fails { identical(self, old self) }
 
   if not @rules.supervisors.has(supervisor) { fail Refusal.not_supervisor }
@@ -472,10 +510,13 @@ fn Desk.withdraw(edit self, reviewer: Str, reason: Withdrawal) -> Subject? {
 
 // The oldest listing gets all the opinions that it needs before the next one gets any.
 fn Desk.make_offers(edit self, now: Duration) {
-  claim @follows(old self)
+  claim @is_fair_since(old self, none) and @took_nothing(old self)
+  claim @sent_only_held_offers(old self)
 
   var from = 0
   while @roster.is_anyone_waiting() {
+    invariant @is_fair_since(old self, none) and @sent_only_held_offers(old self)
+
     entry = @wanting.iter().at_least(from).first() else break
     (arrival, id) = (entry.key, copy entry.value)
     open = @open[id].review
@@ -496,7 +537,11 @@ fn Desk.make_offers(edit self, now: Duration) {
 fn Desk.offer(edit self, id: Str, reviewer: Str, now: Duration) {
   proved require @open.get(id) is some(case) and case.review.may_offer_to(reviewer)
   proved require @roster.is_waiting(reviewer) and @roster.offer_of(reviewer) is none
-  claim @follows(old self)
+  claim @is_fair_since(old self, none) and @took_nothing(old self)
+  claim @sent_only_held_offers(old self)
+  claim every offered: Offered {
+    if (old self).is_held(offered) { @is_held(offered) }
+  }
 
   var subject = Subject.listing(id), text = @open[id].review.listing.text
   if @quiz.due_question(reviewer) is some(question) {
@@ -507,5 +552,5 @@ fn Desk.offer(edit self, id: Str, reviewer: Str, now: Duration) {
   }
 
   offer = @roster.offer(reviewer, subject, now)
-  @events.push(:offer(protocol.Offered { offer, reviewer, text }))
+  @events.push(:offer(Offered { offer, reviewer, text }))
 }
