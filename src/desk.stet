@@ -536,6 +536,7 @@ fn Desk.make_offers(edit self, now: Duration) {
 // A question only ever takes the place of real work, and its offer looks just the same.
 fn Desk.offer(edit self, id: Str, reviewer: Str, now: Duration) {
   proved require @open.get(id) is some(case) and case.review.may_offer_to(reviewer)
+  proved require @open[id].review.lacks_opinions(@records, @rules.margin, @rules.max_votes)
   proved require @roster.is_waiting(reviewer) and @roster.offer_of(reviewer) is none
   claim @is_fair_since(old self, none) and @took_nothing(old self)
   claim @sent_only_held_offers(old self)

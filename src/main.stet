@@ -8,10 +8,14 @@ import sockets
 import system
 import ./desk { Count, Rules }
 import ./quiz { Interval }
+import ./roster
 import ./setup { Setup }
 import ./tally { Margin }
 import ./trust
 import ./worker
+
+// Every offer goes through the one function whose callers have to prove that it's needed.
+claim never uses roster.Roster.offer except [desk.Desk.offer]
 
 // How long the last lines have to get out after a signal.
 const grace = 10s

@@ -111,9 +111,22 @@ pub fn Review.counted_votes(self, records: Trust) -> Int {
   @choices.count(choice => not records.is_disqualified(choice.reviewer))
 }
 
+// If the holders all voted for this category, it would be agreed.
+pub spec fn Review.is_in_reach(self, records: Trust, category: Str, margin: Int) -> Bool {
+  @is_agreed(records, category, margin - @holders.sum(holder => records.weight(holder)))
+}
+
+// No answers from the holders could settle the listing, and they don't use up its opinions.
+pub spec fn Review.lacks_opinions(self, records: Trust, margin: Int, max_votes: Int) -> Bool {
+  @choices.count(choice => not records.is_disqualified(choice.reviewer)) + @holders.size < max_votes
+    and every category: Text { not @is_in_reach(records, category, margin) }
+}
+
 // Another opinion is only worth buying if the lead would fall short of the margin even with every
 // holder on its side.
 pub fn Review.needs_opinion(self, records: Trust, margin: Margin, max_votes: Int) -> Bool {
+  claim result == @lacks_opinions(records, margin, max_votes)
+
   lead = tally.lead(@votes(records))?.points else 0
   best_case = lead + @holders.sum(holder => Int(records.weight(holder)))
   best_case < margin and @counted_votes(records) + @holders.size < max_votes
