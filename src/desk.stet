@@ -198,6 +198,25 @@ spec fn Desk.is_wrong_answer(self, ballot: Ballot) -> Bool {
     and ballot.category != answer
 }
 
+// The backlog has no part in this, so a full one can't get a vote refused.
+spec fn Desk.should_take(self, message: Message) -> Bool {
+  match message {
+    :ready(presence) => not @rules.supervisors.has(presence.reviewer)
+      and not @records.is_disqualified(presence.reviewer)
+    :leave(_) => true
+    :vote(ballot) => @roster.offer_of(ballot.reviewer)?.number == ballot.offer
+      and @rules.categories.has(ballot.category)
+    :rule(ruling) => @rules.supervisors.has(ruling.supervisor)
+      and @open.get(ruling.listing) is some(case)
+      and case.review.listing.seller != ruling.supervisor
+      and @rules.categories.has(ruling.category)
+    :disqualify(order) =>
+      @rules.supervisors.has(order.supervisor) and not @rules.supervisors.has(order.reviewer)
+  }
+}
+
+pub spec fn Desk.has_room(self) -> Bool { @open.size < @rules.max_backlog }
+
 pub fn Desk.new(rules: Rules, seed: Int) -> Desk {
   Desk {
     rules,
@@ -217,11 +236,13 @@ pub fn Desk.take_events(edit self) -> List<Event> {
 
 // When the next listing may be accepted, or none while the backlog is full.
 pub fn Desk.next_intake(self) -> Duration? {
+  claim (result is not none) == @has_room()
+
   @last_accepted_at + try intake.pause(@backlog(), @rules.max_backlog)
 }
 
 pub fn Desk.accept(edit self, listing: Listing, now: Duration) {
-  require @backlog() < @rules.max_backlog
+  proved require @has_room()
   claim @is_fair_since(old self, none) and identical(@records, old @records)
   claim @sent_only_held_offers(old self)
   claim fails == (old @accepted).has(listing.id)
@@ -246,6 +267,9 @@ pub fn Desk.accept(edit self, listing: Listing, now: Duration) {
 
 pub fn Desk.handle(edit self, message: Message, now: Duration) {
   claim @is_fair_since(old self, if message is :rule(ruling) { ruling } else { none })
+  claim succeeds == (old self).should_take(message)
+  claim if succeeds and message is :rule(ruling) { not @open.has(ruling.listing) }
+  claim if succeeds and message is :disqualify(order) { @records.is_disqualified(order.reviewer) }
   claim @sent_only_held_offers(old self)
   claim if fails { identical(self, old self) }
   claim if succeeds and message is :vote(ballot) {
@@ -338,6 +362,7 @@ fn Desk.welcome(edit self, reviewer: Str) {
 
 fn Desk.vote(edit self, ballot: Ballot) {
   claim @is_fair_since(old self, none) and @sent_no_offers(old self)
+  claim succeeds == (old self).should_take(:vote(ballot))
   claim if fails {
     identical(self, old self)
   } else {
@@ -399,6 +424,7 @@ fn Desk.disqualify(edit self, supervisor: Str, reviewer: Str) {
   claim @is_fair_since(old self, none) and @sent_no_offers(old self)
   claim identical(@ledger, old @ledger)
   claim if fails { identical(self, old self) }
+  claim @records.is_same_except(reviewer, old @records)
 
   if not @rules.supervisors.has(supervisor) { fail Refusal.not_supervisor }
   if @rules.supervisors.has(reviewer) { fail Refusal.is_supervisor }

@@ -138,6 +138,8 @@ fn Worker.outcome(self) -> Outcome? {
 }
 
 fn Worker.receive(edit self, source: Source, input: Input) {
+  proved require if source is :listings and input is :line(_, _) { @desk.has_room() }
+
   match (input, source) {
     (:line(number, bytes), _) => @apply(source, bytes) catch e {
       @refuse(source, number, match e {
@@ -152,6 +154,8 @@ fn Worker.receive(edit self, source: Source, input: Input) {
 }
 
 fn Worker.apply(edit self, source: Source, line: [u8]) {
+  proved require if source is :listings { @desk.has_room() }
+
   match source {
     :listings => @desk.accept(json.decode<Listing>(line), @now())
     :messages => @desk.handle(json.decode<Message>(line), @now())
