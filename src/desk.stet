@@ -1,5 +1,9 @@
 // All of the worker's state, and what each input does to it. Nothing here waits or uses a port:
 // callers pass the time since the run began, and then collect the events to print.
+
+// A crash would lose every open listing.
+must only panic explicitly
+
 import sorted { SortedMap }
 import ./decision { Decision }
 import ./history { Ledger, closings }
@@ -31,7 +35,7 @@ spec fn Rules.allow(self, made: Decision) -> Bool {
 }
 
 // `arrival` numbers the listings in the order that they were accepted.
-type Case { review: Review, arrival: Int }
+type Case { review: Review, arrival: Size }
 
 type Due { listing: Text, deadline: Duration }
 
@@ -55,6 +59,13 @@ pub type Desk {
   claim @open.size <= @rules.max_backlog
   claim every id, case in @open { case.review.listing.id == id }
   claim every id: Text { @accepted.has(id) == @ledger.entries.has(id) }
+
+  // The two indexes only name open listings.
+  claim @wanting.is_valid() and @unescalated.is_valid()
+  claim every entry in @wanting.entries() { @open.get(entry.value)?.arrival == entry.key }
+  claim every entry in @unescalated.entries() {
+    @open.get(entry.value.listing)?.arrival == entry.key
+  }
 
   // An open listing is as it was accepted, and holds exactly the votes that were taken for it.
   claim every id, case in @open {
@@ -177,6 +188,10 @@ spec fn Desk.took_nothing(self, before: Desk) -> Bool {
 // The desk has only worked out what follows from earlier inputs, and has yet to make offers.
 spec fn Desk.follows(self, before: Desk) -> Bool {
   @is_fair_since(before, none) and @took_nothing(before) and @sent_no_offers(before)
+}
+
+spec fn Desk.kept_open_except(self, id: Str, before: Desk) -> Bool {
+  every other: Text { other == id or @open.has(other) == before.open.has(other) }
 }
 
 spec fn Desk.has_disqualified(self, reviewer: Str, before: Desk) -> Bool {
@@ -409,7 +424,8 @@ fn Desk.grade(edit self, reviewer: Str, is_right: Bool) {
 
 fn Desk.rule(edit self, ruling: Ruling) {
   claim @is_fair_since(old self, ruling) and @took_nothing(old self) and @sent_no_offers(old self)
-  claim if fails { identical(self, old self) }
+  claim succeeds == (old self).should_take(:rule(ruling))
+  claim if fails { identical(self, old self) } else { not @open.has(ruling.listing) }
 
   Ruling { supervisor, listing, category } = ruling
   if not @rules.supervisors.has(supervisor) { fail Refusal.not_supervisor }
@@ -423,7 +439,8 @@ fn Desk.rule(edit self, ruling: Ruling) {
 fn Desk.disqualify(edit self, supervisor: Str, reviewer: Str) {
   claim @is_fair_since(old self, none) and @sent_no_offers(old self)
   claim identical(@ledger, old @ledger)
-  claim if fails { identical(self, old self) }
+  claim succeeds == (@rules.supervisors.has(supervisor) and not @rules.supervisors.has(reviewer))
+  claim if fails { identical(self, old self) } else { @records.is_disqualified(reviewer) }
   claim @records.is_same_except(reviewer, old @records)
 
   if not @rules.supervisors.has(supervisor) { fail Refusal.not_supervisor }
@@ -454,12 +471,18 @@ fn Desk.recount_votes_of(edit self, reviewer: Str) {
     if case.review.has_vote_from(reviewer) { (case.arrival, copy id) } else { none }
   })
 
-  for (_, id) in voted_on.sorted() { @recount(id) }
+  in_order = voted_on.sorted()
+  for done, (_, id) in in_order {
+    invariant every i in done..in_order.size { @open.has(in_order[i].1) }
+
+    @recount(id)
+  }
 }
 
 // This has to follow any change to an open listing's votes, holders or weights.
 fn Desk.recount(edit self, id: Str) {
-  claim @follows(old self)
+  proved require @open.has(id)
+  claim @follows(old self) and @kept_open_except(id, old self)
 
   case = @open[id]
   if decision.by_agreement(case.review, @records, @rules.margin) is some(made) {
@@ -472,6 +495,7 @@ fn Desk.recount(edit self, id: Str) {
 
 // A listing goes to a supervisor once at most. It stays open, so votes may still settle it.
 fn Desk.escalate(edit self, id: Str, reason: Impasse) {
+  proved require @open.has(id)
   claim @follows(old self)
 
   case = @open[id]
@@ -487,6 +511,7 @@ fn Desk.settle(edit self, take made: Decision) {
   proved require @open.get(made.listing) is some(case)
     and made.is_about(case.review, @records, @rules.margin)
   claim if made.supervisor is none { @follows(old self) }
+  claim @kept_open_except(old made.listing, old self)
 
   @free_holders(made.listing)
   case = @open.swap_remove(made.listing) else panic("only an open listing is settled")
@@ -500,6 +525,7 @@ fn Desk.free_holders(edit self, id: Str) {
   proved require @open.has(id)
   claim @follows(old self)
   claim @open.get(id) is some(case) and case.review.holders.is_empty()
+  claim @kept_open_except(id, old self)
 
   holders = copy @open[id].review.holders
   for done, holder in holders {
@@ -538,6 +564,7 @@ fn Desk.withdraw(edit self, reviewer: Str, reason: Withdrawal) -> Subject? {
 fn Desk.make_offers(edit self, now: Duration) {
   claim @is_fair_since(old self, none) and @took_nothing(old self)
   claim @sent_only_held_offers(old self)
+  claim every id: Text { @open.has(id) == (old @open).has(id) }
 
   var from = 0
   while @roster.is_anyone_waiting() {
