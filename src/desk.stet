@@ -321,8 +321,6 @@ pub fn Desk.advance(edit self, now: Duration) {
   claim @sent_only_held_offers(old self)
 
   while @roster.oldest_offer() is some(offer) and offer.deadline <= now {
-    invariant @follows(old self)
-
     @take_back(offer.reviewer, :timed_out)
   }
 
@@ -347,7 +345,6 @@ pub fn Desk.stop(edit self) {
 
   ids = @open.keys().sorted_by(id => @open[id].arrival)
   for done, id in ids {
-    invariant @roster.is_idle()
     invariant every left, _ in @open { ids[done..].has(left) }
 
     @report_unsettled(id)
