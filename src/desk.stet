@@ -158,6 +158,11 @@ spec fn Desk.sent_no_offers(self, before: Desk) -> Bool {
   every i in before.events.size..@events.size { @events[i] is not :offer(_) }
 }
 
+spec fn Desk.only_wound_down(self, before: Desk) -> Bool {
+  before.events.is_prefix_of(@events)
+    and every i in before.events.size..@events.size { @events[i] is :taken_back(_) | :unsettled(_) }
+}
+
 // The decision names no supervisor, or else it's just what this ruling says.
 spec fn is_backed_by(made: Decision, ruling: Ruling?) -> Bool {
   if made.supervisor is none { return true }
@@ -233,6 +238,9 @@ spec fn Desk.should_take(self, message: Message) -> Bool {
 pub spec fn Desk.has_room(self) -> Bool { @open.size < @rules.max_backlog }
 
 pub fn Desk.new(rules: Rules, seed: Int) -> Desk {
+  claim identical(result.rules, rules) and result.accepted.is_empty()
+  claim every reviewer: Text { not result.records.is_disqualified(reviewer) }
+
   Desk {
     rules,
     roster: Roster.new(rules.timeout),
@@ -244,6 +252,7 @@ pub fn Desk.backlog(self) -> Size { @open.size }
 
 pub fn Desk.take_events(edit self) -> List<Event> {
   claim result == old @events and @collected == old @collected + result
+  claim @took_nothing(old self)
 
   @collected = proof_only(@collected + @events)
   replace(edit @events, [])
@@ -336,10 +345,8 @@ pub fn Desk.advance(edit self, now: Duration) {
 
 // Ends the run, so that no offer or open listing goes unmentioned.
 pub fn Desk.stop(edit self) {
-  claim @open.is_empty()
-    and @roster.is_idle()
-    and @took_nothing(old self)
-    and @sent_no_offers(old self)
+  claim @open.is_empty() and @roster.is_idle()
+  claim @took_nothing(old self) and @only_wound_down(old self)
 
   while @roster.oldest_offer() is some(offer) { _ = @withdraw(offer.reviewer, :stopped) }
 
@@ -353,7 +360,7 @@ pub fn Desk.stop(edit self) {
 
 fn Desk.report_unsettled(edit self, id: Str) {
   proved require @roster.is_idle()
-  claim @roster.is_idle() and @took_nothing(old self)
+  claim @roster.is_idle() and @took_nothing(old self) and @only_wound_down(old self)
   claim every left, _ in @open { left != id and (old @open).has(left) }
 
   case = @open.swap_remove(id) else panic("only an open listing is left unsettled")
@@ -544,7 +551,7 @@ fn Desk.take_back(edit self, reviewer: Str, reason: Withdrawal) {
 
 // Marks the reviewer as away, and cancels any offer that they held.
 fn Desk.withdraw(edit self, reviewer: Str, reason: Withdrawal) -> Subject? {
-  claim @follows(old self)
+  claim @follows(old self) and @only_wound_down(old self)
   claim every id: Text { @open.has(id) == (old @open).has(id) }
   claim every anyone: Text {
     @roster.offer_of(anyone)
