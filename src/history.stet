@@ -1,4 +1,4 @@
-// The terms in which the desk's claims describe a whole run. None of this is built.
+// The record of a whole run, which only the desk's proofs keep. None of this is built.
 import ./protocol { Ballot, Event }
 import ./review { Choice, Listing }
 import ./tally { Vote }
