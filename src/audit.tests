@@ -230,6 +230,7 @@ fn Model.check(edit self, event: Event) {
     :unsettled(left) => {
       @check_votes(left.id, left.votes)
       expect @is_stopped and left.seller == @open[left.id].seller and left.text == left.id
+      expect @open.all((_, listing) => listing.arrival >= @open[left.id].arrival)
       @open.swap_remove(left.id)
     }
     :refused(_) => panic("only the worker reports a refusal")

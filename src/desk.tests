@@ -220,6 +220,19 @@ test "disqualifying a dissenter settles what they were holding up" {
     == "ann weighs 0, back from di: settled, L1 is books (ann:toys:0 bob:books:1 cy:books:1)"
 }
 
+test "one disqualification settles all that it frees, oldest first" {
+  var desk = desk_with([])
+  for id in ["L1", "L2", "L3"] { _ = desk.list(id) }
+  for (name, category) in [("ann", "toys"), ("bob", "books"), ("cy", "books")] {
+    _ = desk.ready(name)
+    for _ in 0..3 { _ = desk.answer(name, category) }
+  }
+
+  _ = desk.overrule("sue", "L1", "books")
+  votes = "(ann:toys:0 bob:books:1 cy:books:1)"
+  expect desk.ban("ann") == "ann weighs 0, L2 is books {votes}, L3 is books {votes}"
+}
+
 test "only a supervisor can disqualify, and only a reviewer can be disqualified" {
   var desk = desk_with(["ann", "bob"])
   expect desk.ban("ann", supervisor: "bob") fails :not_supervisor

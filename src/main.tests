@@ -93,6 +93,25 @@ test "a bad line is refused by its number, and the run goes on" with scenarios {
   })
 }
 
+test "a refusal is printed after what the lines before it did" with scenarios {
+  with_files(listing_lines(1), () => {
+    var run = start("")
+    _ = run.wait()
+    lines = run.send("{ready("ann")}\n{ready("sue")}")
+    expect lines == [
+      `{"type":"offer","offer":1,"reviewer":"ann","text":"Atlas"}`,
+      `{"type":"refused","input":"messages","line":2,`
+        + `"reason":"a supervisor can't also be a reviewer"}`,
+    ]
+  })
+}
+
+test "a misspelled field in the setup is refused at the start" with scenarios {
+  with_files("", marketplace_with_questions(1).replace("questions", "question"), () => {
+    expect run_command("setup listings").exit_code == 2
+  })
+}
+
 test "with no listings there's nothing to do" with scenarios {
   with_files("", () => { expect start("").process.wait_for_exit(1s) == 0 })
 }
@@ -295,6 +314,14 @@ test "intake slows as the backlog grows, stops at its limit, and goes on after a
     lines = run.send(vote("ann", 1, "books"))
     expect lines[0].starts_with(`{"type":"settled","listing":"L1",`)
     expect lines[2..] == [`{"type":"accepted","listing":"L11","backlog":10}`]
+  })
+}
+
+test "by default, intake stops at a backlog of 1,000" with scenarios {
+  with_files(listing_lines(1001), () => {
+    var run = start("")
+    lines = run.wait(10m)
+    expect lines.last() == `{"type":"accepted","listing":"L1000","backlog":1000}`
   })
 }
 
