@@ -8,6 +8,8 @@
 - **Which weight does a vote have if its reviewer's record changes afterwards?** We use the
   reviewer's weight when the listing is settled, just as a disqualification reaches back to votes
   already cast. A settled listing is never reopened.
+- **Who settles a listing whose seller is the only supervisor?** Nobody may rule on their own, so if
+  reviewers can't agree, it stays in the backlog until the run stops.
 
 ## Rules that must always hold
 1. Nobody votes twice on a listing.
@@ -26,12 +28,15 @@
 - A reviewer who timed out or left hasn't voted, and may be offered the same listing again.
 - A vote for an offer that was taken back is refused. One with an unknown category is refused too,
   and the reviewer keeps the offer.
+- If the worker is held up past a deadline, as when nobody reads its output, the votes that are
+  waiting come first. It spends at most a second more on reading them.
 - A supervisor may rule on any open listing, escalated or not, unless it's their own. A supervisor
   can't be a reviewer, and can't be disqualified.
 - A listing is escalated once at most, and stays in the backlog. While it has fewer than
   `--max-votes` votes that count, it still draws reviewers, and they may settle it first.
 - A disqualified reviewer's votes are still shown, with a weight of 0, and don't count toward
   `--max-votes`. Losing them can settle a listing that they were holding up.
+- Listings that one change of weight settles, or that a stop reports, come out oldest first.
 - A question is only asked in place of real work. A reviewer answers each one once, and never one
   whose optional `seller` is them. It stays due until it's answered. When a reviewer has had them
   all, their record stays as it is.

@@ -72,18 +72,42 @@ It exits with 0 if every listing was settled, 1 if any was refused or left over,
 or an unreadable file, and 3 if output was lost. After a signal, it ends by that signal.
 
 ## What's proved
-- No decision has two votes from one reviewer, or a vote or a ruling from the listing's seller.
-  Nobody holds a listing that they're selling or have voted on.
-- In each decision, either the votes shown give the category a lead of `--margin` over every other,
-  or it names one of the supervisors. That this supervisor really sent the ruling is only tested.
-- A decision shows every vote that its listing holds. A vote there weighs 0 exactly when its
-  reviewer is disqualified, and a disqualification is never undone.
+These hold at the desk (src/desk.stet), which takes each listing and message and makes the events.
+- **One vote each.** No decision has two votes from one reviewer, or a vote or a ruling from the
+  listing's seller. Nobody holds a listing that they're selling or have voted on.
+- **Offers.** Each offer that's sent is one that its reviewer then holds, and each that's held was
+  sent. Unless it's a question, it has the text of an open listing, and their vote goes to that one.
+- **Decisions.** Either the votes shown give the category a lead of the margin over every other, or
+  the decision answers a `rule` message from a supervisor, for that very listing and category.
+- **Nothing is lost.** An accepted listing stays open until it's settled, or a stop reports it as
+  `unsettled`. Only one of those happens, and only once, and a stop leaves none open. Either event
+  shows the listing's own seller, and exactly the votes that were taken for it, in order.
+- **Disqualification.** A vote in a decision weighs 0 exactly when its reviewer is disqualified.
+  It takes a supervisor's `disqualify` message or the reviewer's own wrong answer to a question,
+  and it's never undone.
+- **No needless opinion.** A listing is only offered if its holders couldn't settle it however they
+  voted, and they and its votes that count come to fewer than the most allowed. A question is only
+  asked in place of such an offer.
+- **The backlog** never passes its limit. However full it is, a vote is taken exactly when it names
+  the reviewer's offer and a real category. Other sound messages are always taken too, and a refused
+  message or listing changes nothing.
 
-**Checked at run time,** on every call: a vote is only recorded for someone who holds the listing,
-and a listing is only accepted while the backlog has room.
+The proofs stop at the desk's edge, apart from showing that the worker only gives it a listing when
+there's room. They take Stet's libraries as given. They're about calls that return, so they don't
+rule out a crash or an endless loop, and a crash would lose the open listings.
 
-**Only tested:** that listings do get offered, escalated and settled, each once; that no needless
-opinion is bought; the scores and weights; the questions; all timing; and reading and printing.
+**Checked at run time:** that a listing which a stop reports, or a question that's answered, is
+still on file, and that a question's index is in range and no count overflows.
+
+**Only tested:**
+- That listings do get offered, escalated and settled by agreement as soon as they can be, and that
+  the oldest listing and the reviewer who has waited longest go first.
+- The scores and weights, which question is asked and when, and all timing, including that votes
+  which have arrived come before deadlines.
+- The `taken_back`, `record` and `escalated` events, that each listing gets its `accepted` event,
+  the weights in an `unsettled` one, and the reasons for refusals.
+- Options, signals and exit codes, and that lines are read, and events printed, once and in order.
+
 src/audit.tests checks long random runs against a plain model, src/main.tests runs the command on a
-simulated machine, and test/crowd.py puts 20,000 listings through the built program with 100
-reviewers at once.
+simulated machine, src/worker.tests stalls it with votes waiting, and test/crowd.py puts 20,000
+listings through the built program with 100 reviewers at once.
