@@ -1,4 +1,5 @@
 // These tests run the real main on a simulated machine.
+import sim
 import tasks
 import server/scenarios { CommandResult, HostProcess, run_command, start_command }
 
@@ -149,6 +150,28 @@ test "an offer is taken back on time, while both inputs are silent" with scenari
       `{"type":"taken_back","offer":1,"reviewer":"ann","reason":"timed_out"}`,
       `{"type":"offer","offer":2,"reviewer":"bob","text":"Atlas"}`,
     ]
+  })
+}
+
+// Freezes the worker, as SIGSTOP does, and sends it some lines meanwhile. Its tasks then wake in
+// any order. Returns what it prints in the next two minutes.
+fn Session.send_while_frozen(edit self, time: Duration, lines: Str) -> List<Text> {
+  // If the reading task alone were held for 10 ms, that would look just like a silent front end.
+  sim.set_max_delay(1ms)
+  simulate(only: [], () => {
+    scenarios.main_host().pause(time)
+    @process.type_text(lines)
+    @wait(2m)
+  })
+}
+
+test "a vote that's sent in time counts, though the worker is frozen past its deadline"
+    with scenarios {
+  with_files(listing_lines(1), () => {
+    var run = start("--margin 1 --timeout 30s")
+    _ = run.send(ready("ann"))
+    lines = run.send_while_frozen(1m, vote("ann", 1, "books") + "\n")
+    expect lines.size == 1 and lines[0].starts_with(`{"type":"settled","listing":"L1",`)
   })
 }
 
