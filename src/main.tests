@@ -175,6 +175,38 @@ test "a vote that's sent in time counts, though the worker is frozen past its de
   })
 }
 
+// When a freeze ends, and what piles up during it.
+data Freeze {
+  ms_past_deadline: i8,                      // which is negative if it ends just in time
+  other_messages: Int where 0 <= it <= 600,  // these come before the votes
+  padding: Int where 0 <= it <= 5000,        // extra bytes in each vote
+}
+
+test "after any freeze, each vote counts and each unanswered offer times out" (
+  has_voted: [Bool; 4],
+  freeze: Freeze,
+) with scenarios {
+  set_time_limit(120s)
+  offers: List<Int> = [1, 2, 3, 4]
+  var waiting = (`{"type":"leave","reviewer":"di"}` + "\n").repeat(freeze.other_messages)
+  for offer in offers.filter(offer => has_voted[offer - 1]) {
+    waiting.add("{vote("r{offer}", offer, "books")}{" ".repeat(freeze.padding)}\n")
+  }
+
+  with_files(listing_lines(4), () => {
+    var run = start("--margin 1 --timeout 30s")
+    _ = run.wait()
+    _ = run.send(offers.map(offer => ready("r{offer}")).join("\n"))
+    lines = run.send_while_frozen(29s + Duration.from_ms(freeze.ms_past_deadline), waiting)
+    for offer in offers {
+      timeout = `"reviewer":"r` + "{offer}" + `","reason":"timed_out"`
+      settlement = `{"type":"settled","listing":"L` + "{offer}"
+      expect lines.any(line => line.contains(settlement)) == has_voted[offer - 1]
+      if not has_voted[offer - 1] { expect lines.any(line => line.contains(timeout)) }
+    }
+  })
+}
+
 test "an overdue listing goes to a supervisor, whose ruling settles it" with scenarios {
   with_files(listing_lines(1), () => {
     var run = start("--escalate-after 10s")
