@@ -28,8 +28,9 @@
 - A reviewer who timed out or left hasn't voted, and may be offered the same listing again.
 - A vote for an offer that was taken back is refused. One with an unknown category is refused too,
   and the reviewer keeps the offer.
-- If the worker is held up past a deadline, as when nobody reads its output, the votes that are
-  waiting come first. It spends at most a second more on reading them.
+- Votes that are waiting come before a deadline, even after the worker was frozen or nobody read its
+  output. So it acts on a deadline once messages have paused for 10 ms, or after a second more of
+  reading them. While they never pause, a deadline can be three seconds late, and an event one.
 - A supervisor may rule on any open listing, escalated or not, unless it's their own. A supervisor
   can't be a reviewer, and can't be disqualified.
 - A listing is escalated once at most, and stays in the backlog. While it has fewer than

@@ -328,7 +328,7 @@ test "a day at the desk follows every rule" (
   for _ in 0..500 {
     if rng.chance(0.1) {
       model.now += 1m
-      office.advance(model.now)
+      office.advance(model.now, model.now)
     } else if rng.chance(0.2) and office.next_intake() is not none {
       listing = model.random_listing(edit rng)
       expect refusal_of(() => office.accept(listing, model.now)) == model.list(listing)

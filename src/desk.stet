@@ -206,18 +206,19 @@ pub fn Desk.next_deadline(self) -> Duration? {
   deadlines.filter_map(deadline => deadline).min()
 }
 
+// Acts on the deadlines up to `cutoff`, the time by which the caller has passed on every message.
 // A reviewer who runs out of time is away until they say that they're ready again. Otherwise
 // someone who had walked off would hold up one listing after another.
-pub fn Desk.advance(edit self, now: Duration) {
+pub fn Desk.advance(edit self, cutoff: Duration, now: Duration) {
   claim @is_fair_since(old self, none) and @took_nothing(old self)
   claim @sent_only_held_offers(old self)
 
-  while @roster.oldest_offer() is some(offer) and offer.deadline <= now {
+  while @roster.oldest_offer() is some(offer) and offer.deadline <= cutoff {
     @take_back(offer.reviewer, :timed_out)
   }
 
   // This rescues a listing that has run out of people who may vote on it.
-  while @unescalated.first() is some(entry) and entry.value.deadline <= now {
+  while @unescalated.first() is some(entry) and entry.value.deadline <= cutoff {
     invariant @follows(old self)
 
     @escalate(entry.value.listing, :overdue)

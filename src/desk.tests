@@ -64,7 +64,7 @@ fn Desk.ban(edit self, reviewer: Str, supervisor: Str = "sue") -> Text {
 }
 
 fn Desk.at(edit self, now: Duration) -> Text {
-  @advance(now)
+  @advance(now, now)
   @news()
 }
 
@@ -130,6 +130,15 @@ test "an offer that times out goes to someone else, and its late vote is refused
   expect desk.at(5m - 1us) == ""
   expect desk.at(5m) == "back from ann: timed_out, L1 to cy"
   expect desk.send(:vote(Ballot { reviewer: "ann", offer: 1, category: "books" })) fails :not_held
+}
+
+test "deadlines after the cutoff have to wait, and a new offer gets its full time" {
+  var desk = desk_with(["ann"])
+  _ = desk.list("L1")
+  for reviewer in ["bob", "cy"] { _ = desk.ready(reviewer, 1m) }
+  desk.advance(cutoff: 5m, now: 2h)
+  expect desk.news() == "back from ann: timed_out, L1 to cy"
+  expect desk.roster.held_by("cy")?.deadline == 2h + 5m
 }
 
 test "a reviewer who timed out gets nothing more until they're ready again" {

@@ -207,6 +207,21 @@ test "after any freeze, each vote counts and each unanswered offer times out" (
   })
 }
 
+test "intake and timeouts both go on while messages never let up" with scenarios {
+  with_files(listing_lines(200), () => {
+    var run = start("--timeout 1s --max-backlog 200")
+    for i in 0..1200 {
+      run.process.type_text(ready("r{i}") + "\n")
+      _ = tasks.sleep(5ms)
+    }
+
+    // The pauses allow 114 listings in the first second, when nothing times out, and 134 in all.
+    lines = run.wait(0s)
+    expect lines.count(line => line.contains("accepted")) >= 125
+    expect lines.count(line => line.contains("timed_out")) >= 400
+  })
+}
+
 test "an overdue listing goes to a supervisor, whose ruling settles it" with scenarios {
   with_files(listing_lines(1), () => {
     var run = start("--escalate-after 10s")

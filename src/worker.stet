@@ -30,6 +30,7 @@ const longest_catch_up = 1s
 type Worker {
   desk: Desk,
   started: MonotonicTime,
+  earliest_sweep: Duration = 0s,
   next_listing: Input? = none,
   has_all_listings: Bool = false,
   refused_listings: Int = 0,
@@ -72,10 +73,8 @@ fn feed_lines(file: Path?, inbox: Inbox) -> Input {
 fn Worker.serve(edit self, listings: Inbox, messages: Inbox) -> Outcome {
   loop {
     tasks.limit_waits(@time_to_wait(), () => @wait_for_input(listings, messages))
-
-    // Votes that have arrived come before the deadlines, which may have passed while they queued.
-    @catch_up(messages)
-    @desk.advance(@now())
+    @receive_queued(messages)
+    if @next_sweep() <= @now() { @sweep(messages) }
     @admit_listing()
 
     if tasks.is_canceled() { @interruption = :canceled }
@@ -90,7 +89,7 @@ fn Worker.now(self) -> Duration { Clock.monotonic() - @started }
 
 fn Worker.time_to_wait(self) -> Duration {
   intake = if @next_listing is none { none } else { @desk.next_intake() }
-  until = min(intake else forever, @desk.next_deadline() else forever)
+  until = min(intake else forever, @next_sweep())
   max(until - @now(), 0s)
 }
 
@@ -104,24 +103,30 @@ fn Worker.wait_for_input(edit self, listings: Inbox, messages: Inbox) {
   }
 }
 
-// If the queue was full, more votes may be waiting behind it. They get their turn before a deadline
-// does, but only for so long, or a flood of messages could put every deadline off.
-fn Worker.catch_up(edit self, messages: Inbox) {
-  // `wait_for_input` may have taken one message from a full queue.
-  if @receive_queued(messages) < queued_messages - 1 { return }
+fn Worker.next_sweep(self) -> Duration { max(@desk.next_deadline() else forever, @earliest_sweep) }
 
-  until = @now() + longest_catch_up
-  while (@desk.next_deadline() else forever) <= @now() < until {
+// Acts on the deadlines that have passed, after the votes that were sent in time to meet them.
+fn Worker.sweep(edit self, messages: Inbox) {
+  cutoff = @now()
+  @catch_up(messages, cutoff)
+  now = @now()
+  @desk.advance(cutoff, now)
+
+  // Intake and output wait during a sweep, so they get as long again before the next one.
+  @earliest_sweep = now + min(now - cutoff, longest_catch_up)
+}
+
+// An empty queue doesn't show that no votes are waiting, since whatever held this task up may have
+// held up the reading task too. Only a silence does. But a flood mustn't put every deadline off.
+fn Worker.catch_up(edit self, messages: Inbox, cutoff: Duration) {
+  while (@desk.next_deadline() else forever) <= cutoff and @now() < cutoff + longest_catch_up {
     if not tasks.limit_waits(lull, () => queue.wait_for_item(messages)) { return }
-    _ = @receive_queued(messages)
+    @receive_queued(messages)
   }
 }
 
-// Returns how many messages there were.
-fn Worker.receive_queued(edit self, messages: Inbox) -> Size {
-  inputs = queue.drain(messages)
-  for input in inputs { @receive(:messages, input) }
-  inputs.size
+fn Worker.receive_queued(edit self, messages: Inbox) {
+  for input in queue.drain(messages) { @receive(:messages, input) }
 }
 
 // Only a line needs room in the backlog. The end of the listings is noticed at once.
