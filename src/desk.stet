@@ -5,7 +5,7 @@ part desk_terms
 // A crash would lose every open listing.
 must only panic explicitly
 
-import sorted { SortedMap }
+import sorted { SortedMap, SortedSet }
 import ./decision { Decision }
 import ./history { Ledger, closings }
 import ./intake
@@ -51,6 +51,10 @@ pub type Desk {
   // By arrival, the open listings that may need another opinion. Each change to a listing puts it
   // here, and `make_offers` drops those that turn out to need none.
   wanting: SortedMap<Int, Text> = SortedMap.new(),
+  // Those in line up to this ticket were waiting when `make_offers` last ended. They had nothing to
+  // take then, so they can only take a listing that has changed since. `changed` has its arrival.
+  idle_up_to: Int = 0,
+  changed: SortedSet<Int> = SortedSet.new(),
   // By arrival, and so by deadline too, the open listings that haven't gone to a supervisor.
   unescalated: SortedMap<Int, Due> = SortedMap.new(),
   events: List<Event> = [],
@@ -378,6 +382,7 @@ fn Desk.recount(edit self, id: Str) {
   }
 
   _ = @wanting.put(case.arrival, id)
+  _ = @changed.add(case.arrival)
   if case.review.counted_votes(@records) >= @rules.max_votes { @escalate(id, :no_agreement) }
 }
 
@@ -458,6 +463,8 @@ fn Desk.make_offers(edit self, now: Duration) {
   while @roster.is_anyone_waiting() {
     invariant @is_fair_since(old self, none) and @sent_only_held_offers(old self)
 
+    is_everyone_idle = @roster.newest_ticket() <= @idle_up_to
+    if is_everyone_idle { from = @changed.iter().at_least(from).first() else break }
     entry = @wanting.iter().at_least(from).first() else break
     (arrival, id) = (entry.key, copy entry.value)
     open = @open[id].review
@@ -472,6 +479,9 @@ fn Desk.make_offers(edit self, now: Duration) {
       _ = @wanting.remove(arrival)
     }
   }
+
+  @idle_up_to = @roster.newest_ticket()
+  @changed.clear()
 }
 
 // A question only ever takes the place of real work, and its offer looks just the same.

@@ -87,6 +87,9 @@ pub fn Roster.remove(edit self, reviewer: Str) -> Offer? {
 
 pub fn Roster.is_anyone_waiting(self) -> Bool { not @line.is_empty() }
 
+// The ticket of the last in line, or 0 if nobody's waiting. Whoever joins later gets a higher one.
+pub fn Roster.newest_ticket(self) -> Int { @line.last()?.key else 0 }
+
 pub fn Roster.first_waiting(self, is_suitable: fn(Str) -> Bool) -> Text? {
   claim if result is some(reviewer) {
     is_suitable(reviewer) and @is_waiting(reviewer) and @offer_of(reviewer) is none
