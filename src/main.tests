@@ -370,6 +370,15 @@ test "a question whose answer isn't a category is refused at the start" with sce
   })
 }
 
+test "a question that's listed twice is refused at the start" with scenarios {
+  with_files("", marketplace_with_questions(3).replace("Q2", "Q0"), () => {
+    expect run_command("setup listings") == CommandResult {
+      exit_code: 2,
+      stderr: "agreement: setup: no two questions may have the same text\n",
+    }
+  })
+}
+
 test "intake slows as the backlog grows, stops at its limit, and goes on after a vote"
     with scenarios {
   with_files(listing_lines(20), () => {
