@@ -379,6 +379,34 @@ test "a question that's listed twice is refused at the start" with scenarios {
   })
 }
 
+// One of a few texts, so that they're often the same.
+data DrawnQuestion { text: Int where 0 <= it <= 3, is_book: Bool, has_seller: Bool }
+type DrawnQuestions = List<DrawnQuestion> where it.size <= 5
+
+fn DrawnQuestion.to_json(self) -> Text {
+  fields =
+    json.object().put("text", "Q{@text}").put("category", if @is_book { "books" } else { "toys" })
+  if @has_seller { fields.put("seller", "sam").finish() } else { fields.finish() }
+}
+
+test "no setup has a reviewer asked the same thing twice" (questions: DrawnQuestions)
+    with scenarios {
+  listed = questions.map(question => question.to_json()).join(",")
+  setup_json = marketplace.replace("]}", `],"questions":[` + listed + "]}")
+  with_files(listing_lines(20), setup_json, () => {
+    var run = start("--question-interval 1")
+    _ = run.wait()
+    if run.process.exit_code() is some(code) {
+      expect code == 2 and Set.of(questions.map(question => question.text)).size < questions.size
+      return
+    }
+
+    asked: List<Text> =
+      questions_in(run.work(15, "books")).map(line => json.parse(line).at("text").text())
+    expect Set.of(asked).size == asked.size
+  })
+}
+
 test "intake slows as the backlog grows, stops at its limit, and goes on after a vote"
     with scenarios {
   with_files(listing_lines(20), () => {
