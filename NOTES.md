@@ -44,4 +44,4 @@
 - A `--margin` that `--max-votes` of the heaviest votes couldn't reach is refused at the start.
 - A named pipe of listings ends when its last writer closes it, so a feed has to keep it open.
 - Blank lines are skipped, and so are unknown fields in a line. In the setup file, an unknown
-  field is an error.
+  field is an error, and so are two questions with the same text.
