@@ -1,6 +1,7 @@
 fn review_with(choices: [(Str, Str)]) -> Review {
   var review = Review.new(Listing { id: "L1", seller: "sam", text: "Oak bookcase" })
   for (reviewer, category) in choices {
+    if not review.may_offer_to(reviewer) { panic("a test gave a vote to a voter or the seller") }
     review.offer_to(reviewer)
     review.vote(reviewer, category)
   }
