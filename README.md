@@ -10,6 +10,9 @@ does. LISTINGS is a file or a named pipe with a line for each listing, as in
 [demo/listings.jsonl](demo/listings.jsonl). Your front end writes people's messages to standard
 input, and reads events from standard output. Each line is JSON.
 
+Lines that are added to a file during a run aren't read. For listings that keep arriving, use a
+named pipe and keep it open. LISTINGS can't be /dev/stdin, since the messages come from there.
+
 ## Try it
 `stet build` writes the program to tmp/main. In this run, Bob's first offer is a known question.
 
@@ -66,7 +69,8 @@ only their own `offer` and `taken_back` events, since the others give away quest
 The run ends when LISTINGS has ended and every listing is settled. If standard input ends first, or
 on SIGINT, SIGTERM or SIGHUP, it takes back its offers and prints each open listing as `unsettled`.
 Those lines can be the next run's listings, along with any that were never `accepted`. Nothing is
-saved, so that run starts with no votes and no records.
+saved, so that run starts with no votes and no records. After a signal, the front end has 10 seconds
+to read the last events. Any that are left then are lost.
 
 It exits with 0 if every listing was settled, 1 if any was refused or left over, 2 for a bad option
 or an unreadable file, and 3 if output was lost. After a signal, it ends by that signal.
