@@ -89,7 +89,7 @@ These hold at the desk (src/desk.stet), which takes each listing and message and
 - **Disqualification.** A vote in a decision weighs 0 exactly when its reviewer is disqualified.
   It takes a supervisor's `disqualify` message or the reviewer's own wrong answer to a question,
   and it's never undone.
-- **No needless opinion.** A listing is only offered if its holders couldn't settle it however they
+- **Extra opinions.** A listing is only offered if its holders couldn't settle it however they
   voted, and they and its votes that count come to fewer than the most allowed. A question is only
   asked in place of such an offer.
 - **The backlog** never passes its limit. However full it is, a vote is taken exactly when it names
@@ -106,12 +106,15 @@ still on file, and that a question's index is in range and no count overflows.
 **Only tested:**
 - That listings do get offered, escalated and settled by agreement as soon as they can be, and that
   the oldest listing and the reviewer who has waited longest go first.
-- The scores and weights, which question is asked and when, and all timing, including that votes
-  which have arrived come before deadlines.
+- That `ready`, `leave` and timeouts take effect, and that an old offer's number is never reused.
+- The scores and weights, which question is asked and when, and that it's graded by the setup's
+  answer.
+- All timing, including that votes which have arrived come before deadlines.
 - The `taken_back`, `record` and `escalated` events, that each listing gets its `accepted` event,
   the weights in an `unsettled` one, and the reasons for refusals.
 - Options, signals and exit codes, and that lines are read, and events printed, once and in order.
 
-src/audit.tests checks long random runs against a plain model, src/main.tests runs the command on a
-simulated machine, src/worker.tests stalls it with votes waiting, and test/crowd.py puts 20,000
-listings through the built program with 100 reviewers at once.
+src/audit.tests checks long random runs against a plain model. src/main.tests runs the command on a
+simulated machine, and it and src/worker.tests hold it up with votes waiting. With the built program,
+test/crowd.py settles 20,000 listings with 100 reviewers at once, test/backlog.py takes in 200,000,
+and test/idle.py checks that a reviewer with nothing to take doesn't slow the others.

@@ -20,7 +20,7 @@ pub type Roster {
 }
   claim @line.is_valid() and @offers.is_valid()
 
-  // The line and the offers agree with the places, and no number is used twice.
+  // The line and the offers agree with the places, and no two offers share a number.
   claim every reviewer, place in @places {
     match place {
       :waiting(ticket) => @line.get(ticket) == reviewer
