@@ -12,7 +12,7 @@
 - **Who settles a listing whose seller is the only supervisor?** Nobody may rule on their own, so if
   reviewers can't agree, it stays in the backlog until the run stops. Enough of those stop intake.
 - **May a supervisor disqualify someone who voted on the supervisor's own listing?** They may, and
-  so can settle it their way without ruling on it. Refusing would let a bad reviewer hide there.
+  so can settle it their way without ruling on it. We could require another supervisor for that.
 - **What happens once a reviewer has had every question?** Their record stays as it is, so someone
   with a weight of 3 keeps it however they vote. We could repeat questions, or let weights fade.
 - **Should a question that's given up come back?** It does, so that nobody can dodge it. But a real
@@ -45,7 +45,7 @@
   and the reviewer keeps the offer.
 - Votes that are waiting come before a deadline, even after the worker was frozen or nobody read its
   output. So it acts on a deadline once messages have paused for 10 ms, or after a second more of
-  reading them. While they never pause, a deadline can be three seconds late, and an event one.
+  reading them. While they never pause, a deadline can be 3 s late, and any event 1 s.
 - A supervisor may rule on any open listing, escalated or not, unless it's their own. A supervisor
   can't be a reviewer, and can't be disqualified. Any other id can be, even an unknown one.
 - A listing is escalated once at most, and stays in the backlog. While it has fewer than
