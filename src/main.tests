@@ -524,6 +524,74 @@ test "a damaged line never ends a run" (position: u16, new_byte: u8?) with scena
   })
 }
 
+const shop = `{"categories":["home","toys"],"supervisors":["sue","tom"],"questions":[]}`
+const bookcase = `{"id":"L1","seller":"sam","text":"Oak bookcase"}`
+const kite = `{"id":"L2","seller":"sam","text":"Red kite"}`
+const shelf = `{"id":"L3","seller":"sam","text":"Pine shelf"}`
+
+fn text_of(lines: [Str]) -> Text { lines.map(line => "{line}\n").join("") }
+
+// Runs the command with all of its messages waiting from the start, and the end of input too.
+fn expect_replay(options: Str, messages: [Str], exit_code: Int, events: [Str]) {
+  ended = run_command("setup listings {options}", input: text_of(messages))
+  expect ended.stdout == text_of(events) and ended.exit_code == exit_code
+}
+
+test "a file's listings are all reported, though there are no messages" with scenarios {
+  with_files(text_of([bookcase, kite, shelf]), shop, () => {
+    expect_replay("--margin 2", messages: [], exit_code: 1, events: [
+      `{"type":"accepted","listing":"L1","backlog":1}`,
+      `{"type":"accepted","listing":"L2","backlog":2}`,
+      `{"type":"accepted","listing":"L3","backlog":3}`,
+      `{"type":"unsettled","id":"L1","seller":"sam","text":"Oak bookcase","votes":[]}`,
+      `{"type":"unsettled","id":"L2","seller":"sam","text":"Red kite","votes":[]}`,
+      `{"type":"unsettled","id":"L3","seller":"sam","text":"Pine shelf","votes":[]}`,
+    ])
+  })
+}
+
+test "a file's lines come before the first message, until the backlog is full" with scenarios {
+  with_files(text_of([bookcase, bookcase, kite, shelf]), shop, () => {
+    expect_replay("--margin 2 --max-backlog 2", messages: [ready("ann")], exit_code: 1, events: [
+      `{"type":"accepted","listing":"L1","backlog":1}`,
+      `{"type":"refused","input":"listings","line":2,`
+        + `"reason":"a listing with this id has already been accepted"}`,
+      `{"type":"accepted","listing":"L2","backlog":2}`,
+      `{"type":"offer","offer":1,"reviewer":"ann","text":"Oak bookcase"}`,
+      `{"type":"taken_back","offer":1,"reviewer":"ann","reason":"stopped"}`,
+      `{"type":"unsettled","id":"L1","seller":"sam","text":"Oak bookcase","votes":[]}`,
+      `{"type":"unsettled","id":"L2","seller":"sam","text":"Red kite","votes":[]}`,
+    ])
+  })
+}
+
+test "a replay that settles every listing is finished" with scenarios {
+  messages: List<Str> = [
+    `{"type":"ready","reviewer":"ann"}`,
+    `{"type":"ready","reviewer":"bob"}`,
+    `{"type":"vote","reviewer":"ann","offer":1,"category":"home"}`,
+    `{"type":"vote","reviewer":"bob","offer":2,"category":"home"}`,
+    `{"type":"vote","reviewer":"ann","offer":3,"category":"toys"}`,
+    `{"type":"vote","reviewer":"bob","offer":4,"category":"toys"}`,
+  ]
+  with_files(text_of([bookcase, kite]), shop, () => {
+    expect_replay("--margin 2", messages, exit_code: 0, events: [
+      `{"type":"accepted","listing":"L1","backlog":1}`,
+      `{"type":"accepted","listing":"L2","backlog":2}`,
+      `{"type":"offer","offer":1,"reviewer":"ann","text":"Oak bookcase"}`,
+      `{"type":"offer","offer":2,"reviewer":"bob","text":"Oak bookcase"}`,
+      `{"type":"offer","offer":3,"reviewer":"ann","text":"Red kite"}`,
+      `{"type":"settled","listing":"L1","seller":"sam","category":"home","margin":2,"votes":[`
+        + `{"reviewer":"ann","category":"home","weight":1},`
+        + `{"reviewer":"bob","category":"home","weight":1}]}`,
+      `{"type":"offer","offer":4,"reviewer":"bob","text":"Red kite"}`,
+      `{"type":"settled","listing":"L2","seller":"sam","category":"toys","margin":2,"votes":[`
+        + `{"reviewer":"ann","category":"toys","weight":1},`
+        + `{"reviewer":"bob","category":"toys","weight":1}]}`,
+    ])
+  })
+}
+
 const demo_setup: [u8] = embed "../demo/setup.json"
 const demo_listings: [u8] = embed "../demo/listings.jsonl"
 const demo_messages: [u8] = embed "../demo/messages.jsonl"
@@ -532,11 +600,8 @@ const readme: [u8] = embed "../README.md"
 test "the demo prints what README.md says" with scenarios {
   files: List<(Str, [u8])> = [("setup", demo_setup), ("listings", demo_listings)]
   scenarios.run(main, autostart: false, files: files, () => {
-    var run = start("--margin 2 --seed 6")
-    before = run.wait()
-    run.process.type_bytes(demo_messages)
-    lines = before + run.wait()
-    expect readme.contains("It prints:\n\n    {lines.join("\n    ")}\n\n")
-    expect run.process.exit_code() == 0
+    ended = run_command("setup listings --margin 2 --seed 6", input: demo_messages)
+    expect readme.contains("It prints:\n\n    {ended.stdout.lines().join("\n    ")}\n\n")
+    expect ended.exit_code == 0
   })
 }
