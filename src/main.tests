@@ -351,8 +351,7 @@ test "by default an offer lasts five minutes, and a listing is overdue in an hou
 }
 
 test "a ruling among the listings is refused, since only messages are vouched for" with scenarios {
-  ruling = `{"type":"rule","supervisor":"sue","listing":"L1","category":"toys"}`
-  with_files(listing_lines(1) + ruling, () => {
+  with_files(listing_lines(1) + ruling("sue", "L1", "toys"), () => {
     var run = start("")
     lines = run.wait()
     expect lines.size == 2
@@ -589,6 +588,81 @@ test "a replay that settles every listing is finished" with scenarios {
         + `{"reviewer":"ann","category":"toys","weight":1},`
         + `{"reviewer":"bob","category":"toys","weight":1}]}`,
     ])
+  })
+}
+
+type Digit = Int where 0 <= it <= 9
+type DrawnLine = listing(Digit) | damaged | blank
+type DrawnLines = List<DrawnLine> where it.size <= 10
+type SmallBacklog = Int where 1 <= it <= 12
+
+fn DrawnLine.text(self) -> Text {
+  match self {
+    :listing(number) => bookcase.replace("L1", "L{number}")
+    :damaged => "hello"
+    :blank => ""
+  }
+}
+
+// What README.md says that a file leads to before the first message.
+type Opening { events: List<Text> = [], accepted: List<Text> = [], has_ended: Bool = false }
+
+fn opening_of(lines: [DrawnLine], max_backlog: Int) -> Opening {
+  var opening = Opening {}
+  for line in lines {
+    if line is :blank { continue }
+    if 2 * opening.accepted.size > max_backlog { return opening }
+    if line is :listing(number) and not opening.accepted.has("L{number}") {
+      opening.accepted.push("L{number}")
+      opening.events.push(`{"type":"accepted","listing":"L` + "{number}")
+    } else {
+      opening.events.push(`{"type":"refused","input":"listings"`)
+    }
+  }
+
+  Opening { ..opening, has_ended: true }
+}
+
+fn ruling(supervisor: Str, listing: Str, category: Str) -> Text {
+  json.object()
+    .put("type", "rule")
+    .put("supervisor", supervisor)
+    .put("listing", listing)
+    .put("category", category)
+    .finish()
+}
+
+test "whichever input is read first, messages wait for just the lines that need no pause" (
+  lines: DrawnLines,
+  max_backlog: SmallBacklog,
+) with scenarios {
+  set_time_limit(120s)
+  opening = opening_of(lines, max_backlog)
+  messages = opening.accepted.map(id => ruling("sue", id, "toys") + "\n").join("")
+  with_files(lines.map(line => line.text() + "\n").join(""), () => {
+    sim.set_max_delay(1ms)  // A delay that outlasted a pause would let another listing in.
+    ended = simulate(only: [], () => {
+      run_command("setup listings --max-backlog {max_backlog}", input: messages)
+    })
+
+    printed = ended.stdout.lines()
+    settled = opening.accepted.map(id => `{"type":"settled","listing":"` + id)
+    expected = opening.events + if opening.has_ended { settled } else { [copy settled[0]] }
+    expect printed.size >= expected.size
+    for i, beginning in expected { expect printed[i].starts_with(beginning) }
+    if opening.has_ended {
+      refused = opening.events.size - opening.accepted.size
+      expect printed.size == expected.size and ended.exit_code == min(refused, 1)
+      expect not ended.stderr.contains("standard input ended")
+    }
+  })
+}
+
+test "no message overtakes the news that LISTINGS is empty or can't be read" with scenarios {
+  (listings, exit_code) = each(("listings", 0), (".", 2), ("missing", 2))
+  with_files("", () => {
+    ended = simulate(only: [], () => run_command("setup {listings}", input: ready("sue")))
+    expect ended.stdout == "" and ended.exit_code == exit_code
   })
 }
 
