@@ -10,13 +10,15 @@ does. LISTINGS is a file or a named pipe with a line for each listing, as in
 [demo/listings.jsonl](demo/listings.jsonl). Your front end writes people's messages to standard
 input, and reads events from standard output. Each line is JSON.
 
-Lines that are added to a file during a run aren't read. For listings that keep arriving, use a
-named pipe and keep it open. LISTINGS can't be /dev/stdin, since the messages come from there.
+A file's lines are taken before the first message, until it ends or intake has to pause or stop. So
+a short session can be replayed, with the same `--seed`. Lines that are added to a file during a run
+aren't read. For listings that keep arriving, use a named pipe and keep it open. Messages never wait
+for a pipe. LISTINGS can't be /dev/stdin, since the messages come from there.
 
 ## Try it
 `stet build` writes the program to tmp/main. In this run, Bob's first offer is a known question.
 
-    { sleep 1; cat demo/messages.jsonl; } | tmp/main demo/setup.json demo/listings.jsonl --margin 2 --seed 6
+    tmp/main demo/setup.json demo/listings.jsonl --margin 2 --seed 6 < demo/messages.jsonl
 
 It prints:
 

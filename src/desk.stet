@@ -152,6 +152,12 @@ pub fn Desk.next_intake(self) -> Duration? {
   @last_accepted_at + try intake.pause(@backlog(), @rules.max_backlog)
 }
 
+pub fn Desk.needs_no_pause(self) -> Bool {
+  claim if result { @has_room() }
+
+  intake.pause(@backlog(), @rules.max_backlog) == 0s
+}
+
 pub fn Desk.accept(edit self, listing: Listing, now: Duration) {
   proved require @has_room()
   claim @is_fair_since(old self, none) and identical(@records, old @records)

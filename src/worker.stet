@@ -1,5 +1,5 @@
 // The event loop, which owns the desk. Listings and messages are each read by a task of their own,
-// so that neither input can hold up the other.
+// so that an input that's silent can't hold up the other.
 import io
 import json
 import queue
@@ -30,6 +30,7 @@ const longest_catch_up = 1s
 type Worker {
   desk: Desk,
   started: MonotonicTime,
+  has_head_start: Bool = false,  // while it's true, only the listings are read
   earliest_sweep: Duration = 0s,
   next_listing: Input? = none,
   has_all_listings: Bool = false,
@@ -38,8 +39,9 @@ type Worker {
   output: Text = "",
 }
 
-pub fn run(rules: Rules, seed: Int, listings_file: Path?) -> Outcome {
-  var worker = Worker { desk: Desk.new(rules, seed), started: Clock.monotonic() }
+pub fn run(rules: Rules, seed: Int, listings_file: Path) -> Outcome {
+  has_head_start = answers_at_once(listings_file) catch e { return :unreadable("{e}") }
+  var worker = Worker { desk: Desk.new(rules, seed), started: Clock.monotonic(), has_head_start }
   queue.Queue<Input>.new(1).with_handle(listings => {
     queue.Queue<Input>.new(queued_messages).with_handle(messages => {
       tasks.cancel_when(
@@ -52,6 +54,10 @@ pub fn run(rules: Rules, seed: Int, listings_file: Path?) -> Outcome {
     })
   })
 }
+
+// An ordinary file is all there, and reading a folder or a missing file fails at once. But a pipe
+// or a device can be silent for any length of time.
+fn answers_at_once(file: Path) -> Bool { io.stat(file)?.kind is none | some(:file | :folder) }
 
 // Reads standard input if there's no file.
 fn feed(file: Path?, inbox: Inbox) {
@@ -72,10 +78,14 @@ fn feed_lines(file: Path?, inbox: Inbox) -> Input {
 
 fn Worker.serve(edit self, listings: Inbox, messages: Inbox) -> Outcome {
   loop {
-    tasks.limit_waits(@time_to_wait(), () => @wait_for_input(listings, messages))
-    @receive_queued(messages)
-    if @next_sweep() <= @now() { @sweep(messages) }
-    @admit_listing()
+    if @has_head_start {
+      @read_ahead(listings)
+    } else {
+      tasks.limit_waits(@time_to_wait(), () => @wait_for_input(listings, messages))
+      @receive_queued(messages)
+      if @next_sweep() <= @now() { @sweep(messages) }
+      @admit_listing()
+    }
 
     if tasks.is_canceled() { @interruption = :canceled }
     outcome = @outcome()
@@ -83,6 +93,15 @@ fn Worker.serve(edit self, listings: Inbox, messages: Inbox) -> Outcome {
     @flush() catch e { return :output_lost("{e}") }
     if outcome is some(final) { return final }
   }
+}
+
+// The head start lasts until the file ends or a line would have to wait. That goes by the backlog
+// and not the clock, so that it's the same in every run.
+fn Worker.read_ahead(edit self, listings: Inbox) {
+  :ok(input) = queue.pop(listings) else return
+  is_line = input is :line(_, _)
+  @has_head_start = is_line and @desk.needs_no_pause()
+  if is_line and not @has_head_start { @next_listing = input } else { @receive(:listings, input) }
 }
 
 fn Worker.now(self) -> Duration { Clock.monotonic() - @started }
