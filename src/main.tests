@@ -666,6 +666,14 @@ test "no message overtakes the news that LISTINGS is empty or can't be read" wit
   })
 }
 
+test "LISTINGS can't be standard input" with scenarios {
+  with_files("", shop, () => {
+    ended = run_command("setup {each("/dev/stdin", "/dev/fd/0")}", input: text_of([bookcase]))
+    expect ended.exit_code == 2 and ended.stdout == ""
+    expect ended.stderr.contains("LISTINGS")
+  })
+}
+
 const demo_setup: [u8] = embed "../demo/setup.json"
 const demo_listings: [u8] = embed "../demo/listings.jsonl"
 const demo_messages: [u8] = embed "../demo/messages.jsonl"
