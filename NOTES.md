@@ -38,6 +38,7 @@
 - Ids and categories are compared exactly, so "Ann" isn't "ann". A reviewer owns a listing when
   their id is its `seller`.
 - A listing's id is accepted once in a run, even after it's settled. So every id stays in memory.
+- A pipe that is standard input is refused as LISTINGS under any name, just as /dev/stdin is.
 - While a file's first lines are being taken, deadlines wait along with the messages. If that leaves
   nothing to settle, or LISTINGS can't be read, the run ends without taking any message.
 - The oldest listing gets its opinions first, from the reviewers who have waited longest.

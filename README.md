@@ -13,7 +13,7 @@ input, and reads events from standard output. Each line is JSON.
 A file's lines are taken before the first message, until it ends or intake has to pause or stop. So
 a short session can be replayed, with the same `--seed`. Lines that are added to a file during a run
 aren't read. For listings that keep arriving, use a named pipe and keep it open. Messages never wait
-for a pipe. LISTINGS can't be /dev/stdin, since the messages come from there.
+for a pipe. LISTINGS can't be /dev/stdin or /dev/fd/0, since the messages come from there.
 
 ## Try it
 `stet build` writes the program to tmp/main. In this run, Bob's first offer is a known question.

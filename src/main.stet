@@ -57,6 +57,13 @@ fn rules_of(options: Options, marketplace: Setup) -> Rules {
   }
 }
 
+// Two readers of one pipe would each get only some of its lines, whatever names they opened it by.
+fn is_standard_input(file: cli.File) -> Bool {
+  if file.text() is "/dev/stdin" | "/dev/fd/0" { return true }
+
+  io.stat(file.path())?.kind == :pipe and io.is_same_file(file.path(), "/dev/stdin")
+}
+
 fn report(exit_code: u8, message: Str) -> u8 {
   io.report(exit_code, "agreement: {system.unquoted_line(message)}")
 }
@@ -74,6 +81,11 @@ fn report_outcome(outcome: worker.Outcome) -> u8 {
 
 fn main() -> u8 {
   options = cli.read<Options>("agreement") catch e { return cli.report(e) }
+  shares_input = is_standard_input(options.listings) catch e { return report(2, "{e}") }
+  if shares_input {
+    return report(2, "LISTINGS can't be standard input, since the messages come from there")
+  }
+
   contents = io.read(options.setup.path()) catch e { return report(2, "{e}") }
   marketplace = json.decode_strict<Setup>(contents) catch e {
     return report(2, "{options.setup}: {e}")
