@@ -528,10 +528,10 @@ const bookcase = `{"id":"L1","seller":"sam","text":"Oak bookcase"}`
 const kite = `{"id":"L2","seller":"sam","text":"Red kite"}`
 const shelf = `{"id":"L3","seller":"sam","text":"Pine shelf"}`
 
-fn text_of(lines: [Str]) -> Text { lines.map(line => "{line}\n").join("") }
+fn text_of(lines: [Text]) -> Text { lines.map(line => "{line}\n").join("") }
 
 // Runs the command with all of its messages waiting from the start, and the end of input too.
-fn expect_replay(options: Str, messages: [Str], exit_code: Int, events: [Str]) {
+fn expect_replay(options: Str, messages: [Text], exit_code: Int, events: [Text]) {
   ended = run_command("setup listings {options}", input: text_of(messages))
   expect ended.stdout == text_of(events) and ended.exit_code == exit_code
 }
@@ -565,7 +565,7 @@ test "a file's lines come before the first message, until the backlog is full" w
 }
 
 test "a replay that settles every listing is finished" with scenarios {
-  messages: List<Str> = [
+  messages: List<Text> = [
     `{"type":"ready","reviewer":"ann"}`,
     `{"type":"ready","reviewer":"bob"}`,
     `{"type":"vote","reviewer":"ann","offer":1,"category":"home"}`,
@@ -671,6 +671,98 @@ test "LISTINGS can't be standard input" with scenarios {
     ended = run_command("setup {each("/dev/stdin", "/dev/fd/0")}", input: text_of([bookcase]))
     expect ended.exit_code == 2 and ended.stdout == ""
     expect ended.stderr.contains("LISTINGS")
+  })
+}
+
+const sues_bookcase = `{"id":"L1","seller":"sue","text":"Oak bookcase"}`
+
+fn disqualify(supervisor: Str, reviewer: Str) -> Text {
+  json.object()
+    .put("type", "disqualify")
+    .put("supervisor", supervisor)
+    .put("reviewer", reviewer)
+    .finish()
+}
+
+test "a supervisor can't settle their own listing by disqualifying a voter, but another can"
+    with scenarios {
+  messages: List<Text> = [
+    ready("ann"),
+    vote("ann", 1, "toys"),
+    ready("bob"),
+    vote("bob", 2, "home"),
+    ready("cy"),
+    vote("cy", 3, "toys"),
+    disqualify("sue", "bob"),
+    disqualify("tom", "bob"),
+  ]
+  with_files(text_of([sues_bookcase]), shop, () => {
+    expect_replay("--margin 2", messages, exit_code: 0, events: [
+      `{"type":"accepted","listing":"L1","backlog":1}`,
+      `{"type":"offer","offer":1,"reviewer":"ann","text":"Oak bookcase"}`,
+      `{"type":"offer","offer":2,"reviewer":"bob","text":"Oak bookcase"}`,
+      `{"type":"offer","offer":3,"reviewer":"cy","text":"Oak bookcase"}`,
+      `{"type":"refused","input":"messages","line":7,`
+        + `"reason":"nobody may disqualify a voter on their own listing"}`,
+      `{"type":"record","reviewer":"bob","right":0,"wrong":0,"weight":0,"disqualified":true}`,
+      `{"type":"settled","listing":"L1","seller":"sue","category":"toys","margin":2,"votes":[`
+        + `{"reviewer":"ann","category":"toys","weight":1},`
+        + `{"reviewer":"bob","category":"home","weight":0},`
+        + `{"reviewer":"cy","category":"toys","weight":1}]}`,
+    ])
+  })
+}
+
+test "neither an offer nor a vote that no longer counts protects a reviewer" with scenarios {
+  messages: List<Text> = [
+    ready("ann"),
+    ready("bob"),
+    vote("ann", 1, "toys"),
+    disqualify("sue", "ann"),
+    disqualify("sue", "bob"),
+    disqualify("tom", "ann"),
+    disqualify("sue", "ann"),
+  ]
+  with_files(text_of([sues_bookcase]), shop, () => {
+    expect_replay("--margin 2", messages, exit_code: 1, events: [
+      `{"type":"accepted","listing":"L1","backlog":1}`,
+      `{"type":"offer","offer":1,"reviewer":"ann","text":"Oak bookcase"}`,
+      `{"type":"offer","offer":2,"reviewer":"bob","text":"Oak bookcase"}`,
+      `{"type":"refused","input":"messages","line":4,`
+        + `"reason":"nobody may disqualify a voter on their own listing"}`,
+      `{"type":"record","reviewer":"bob","right":0,"wrong":0,"weight":0,"disqualified":true}`,
+      `{"type":"taken_back","offer":2,"reviewer":"bob","reason":"disqualified"}`,
+      `{"type":"record","reviewer":"ann","right":0,"wrong":0,"weight":0,"disqualified":true}`,
+      `{"type":"record","reviewer":"ann","right":0,"wrong":0,"weight":0,"disqualified":true}`,
+      `{"type":"unsettled","id":"L1","seller":"sue","text":"Oak bookcase","votes":[`
+        + `{"reviewer":"ann","category":"toys","weight":0}]}`,
+    ])
+  })
+}
+
+test "a supervisor may disqualify a voter once their own listing is settled" with scenarios {
+  messages: List<Text> = [
+    ready("bob"),
+    vote("bob", 1, "home"),
+    vote("bob", 2, "toys"),
+    disqualify("sue", "bob"),
+    ruling("tom", "L1", "home"),
+    disqualify("sue", "bob"),
+  ]
+  with_files(text_of([sues_bookcase, kite]), shop, () => {
+    expect_replay("--margin 2", messages, exit_code: 1, events: [
+      `{"type":"accepted","listing":"L1","backlog":1}`,
+      `{"type":"accepted","listing":"L2","backlog":2}`,
+      `{"type":"offer","offer":1,"reviewer":"bob","text":"Oak bookcase"}`,
+      `{"type":"offer","offer":2,"reviewer":"bob","text":"Red kite"}`,
+      `{"type":"refused","input":"messages","line":4,`
+        + `"reason":"nobody may disqualify a voter on their own listing"}`,
+      `{"type":"settled","listing":"L1","seller":"sue","category":"home","margin":2,`
+        + `"supervisor":"tom","votes":[{"reviewer":"bob","category":"home","weight":1}]}`,
+      `{"type":"record","reviewer":"bob","right":0,"wrong":0,"weight":0,"disqualified":true}`,
+      `{"type":"unsettled","id":"L2","seller":"sam","text":"Red kite","votes":[`
+        + `{"reviewer":"bob","category":"toys","weight":0}]}`,
+    ])
   })
 }
 
