@@ -187,6 +187,7 @@ pub fn Desk.handle(edit self, message: Message, now: Duration) {
   claim succeeds == (old self).should_take(message)
   claim if succeeds and message is :rule(ruling) { not @open.has(ruling.listing) }
   claim if succeeds and message is :disqualify(order) { @records.is_disqualified(order.reviewer) }
+  claim if message is :disqualify(order) { @kept_weights_for(order.supervisor, old self) }
   claim @sent_only_held_offers(old self)
   claim if fails { identical(self, old self) }
   claim if succeeds and message is :vote(ballot) {

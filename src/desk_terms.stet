@@ -81,6 +81,15 @@ spec fn Desk.kept_open_except(self, id: Str, before: Desk) -> Bool {
   every other: Text { other == id or @open.has(other) == before.open.has(other) }
 }
 
+// Every vote on the listings that this seller had open weighs just what it did.
+spec fn Desk.kept_weights_for(self, seller: Str, before: Desk) -> Bool {
+  every _, case in before.open {
+    case.review.listing.seller != seller or every choice in case.review.choices {
+      @records.weight(choice.reviewer) == before.records.weight(choice.reviewer)
+    }
+  }
+}
+
 spec fn Desk.has_disqualified(self, reviewer: Str, before: Desk) -> Bool {
   @records.is_disqualified(reviewer) and not before.records.is_disqualified(reviewer)
 }
