@@ -11,8 +11,6 @@
   already cast. A settled listing is never reopened.
 - **Who settles a listing whose seller is the only supervisor?** Nobody may rule on their own, so if
   reviewers can't agree, it stays in the backlog until the run stops. Enough of those stop intake.
-- **May a supervisor disqualify someone who voted on the supervisor's own listing?** They may, and
-  so can settle it their way without ruling on it. We could require another supervisor for that.
 - **What happens once a reviewer has had every question?** Their record stays as it is, so someone
   with a weight of 3 keeps it however they vote. We could repeat questions, or let weights fade.
 - **Should a question that's given up come back?** It does, so that nobody can dodge it. But a real
@@ -33,6 +31,7 @@
 5. No accepted listing is lost or settled twice, and each decision shows the votes behind it.
 6. Nobody is asked for an opinion while those already asked could settle the listing.
 7. The backlog never passes its limit, and a full backlog never holds up a vote.
+8. A supervisor's `disqualify` never changes the count of votes on an open listing that they sell.
 
 ## Other rules
 - Ids and categories are compared exactly, so "Ann" isn't "ann". A reviewer owns a listing when

@@ -36,7 +36,8 @@ It prints:
 - **Agreement.** A listing is settled as soon as one category leads the next by `--margin` (4). It's
   offered to another reviewer only if those who already hold it couldn't reach the margin.
 - **Supervisors.** A listing goes to one when it has `--max-votes` (8) votes that count, or has been
-  open for `--escalate-after` (1h).
+  open for `--escalate-after` (1h). They may not rule on a listing that they sell. While it's open,
+  it also takes another supervisor to disqualify anyone who has a vote that counts on it.
 - **Timeouts.** An offer is taken back after `--timeout` (5m), and its reviewer is away until they
   send `ready` again.
 - **Questions.** A reviewer gets one at random, after `--question-interval` (10) votes on average.
@@ -90,7 +91,8 @@ These hold at the desk (src/desk.stet), which takes each listing and message and
   shows the listing's own seller, and exactly the votes that were taken for it, in order.
 - **Disqualification.** A vote in a decision weighs 0 exactly when its reviewer is disqualified.
   It takes a supervisor's `disqualify` message or the reviewer's own wrong answer to a question,
-  and it's never undone.
+  and it's never undone. A supervisor's `disqualify` never changes a vote, or its weight, on an open
+  listing that they sell.
 - **Extra opinions.** A listing is only offered if its holders couldn't settle it however they
   voted, and they and its votes that count come to fewer than the most allowed. A question is only
   asked in place of such an offer.

@@ -68,6 +68,12 @@ fn Model.lead(self, id: Str) -> Int { categories.map(each => @lead_of(id, each))
 
 fn Model.counted(self, id: Str) -> Int { @open[id].votes.count(vote => not @banned.has(vote.0)) }
 
+fn Model.is_counted_for(self, seller: Str, reviewer: Str) -> Bool {
+  @weight(reviewer) > 0 and @open.any((_, listing) => {
+    listing.seller == seller and listing.votes.any(vote => vote.0 == reviewer)
+  })
+}
+
 fn Model.is_worth_asking(self, id: Str, reviewer: Str) -> Bool {
   holders = @held.filter((_, held) => held.text == id).keys()
   reviewer != @open[id].seller
@@ -113,6 +119,7 @@ fn Model.tell(edit self, message: Message) -> Refusal? {
     :disqualify(order) => {
       if not supervisors.has(order.supervisor) { return :not_supervisor }
       if supervisors.has(order.reviewer) { return :is_supervisor }
+      if @is_counted_for(order.supervisor, order.reviewer) { return :own_voter }
       @ban(order.reviewer)
       @unannounced_record = order.reviewer
     }

@@ -338,17 +338,25 @@ fn Desk.rule(edit self, ruling: Ruling) {
 fn Desk.disqualify(edit self, supervisor: Str, reviewer: Str) {
   claim @is_fair_since(old self, none) and @sent_no_offers(old self)
   claim identical(@ledger, old @ledger)
-  claim succeeds == (@rules.supervisors.has(supervisor) and not @rules.supervisors.has(reviewer))
+  claim succeeds == (old self).may_disqualify(supervisor, reviewer)
   claim if fails { identical(self, old self) } else { @records.is_disqualified(reviewer) }
   claim @records.is_same_except(reviewer, old @records)
 
   if not @rules.supervisors.has(supervisor) { fail Refusal.not_supervisor }
   if @rules.supervisors.has(reviewer) { fail Refusal.is_supervisor }
+  if @counts_vote_for(supervisor, reviewer) { fail Refusal.own_voter }
 
   @records.disqualify(reviewer)
   @announce_record(reviewer)
   @take_back(reviewer, :disqualified)
   @recount_votes_of(reviewer)
+}
+
+// Whether the reviewer has a vote that counts on any of this seller's open listings.
+fn Desk.counts_vote_for(self, seller: Str, reviewer: Str) -> Bool {
+  not @records.is_disqualified(reviewer) and @open.any((_, case) => {
+    case.review.listing.seller == seller and case.review.has_vote_from(reviewer)
+  })
 }
 
 fn Desk.announce_record(edit self, reviewer: Str) {

@@ -121,9 +121,18 @@ spec fn Desk.should_take(self, message: Message) -> Bool {
       and @open.get(ruling.listing) is some(case)
       and case.review.listing.seller != ruling.supervisor
       and @rules.categories.has(ruling.category)
-    :disqualify(order) =>
-      @rules.supervisors.has(order.supervisor) and not @rules.supervisors.has(order.reviewer)
+    :disqualify(order) => @may_disqualify(order.supervisor, order.reviewer)
   }
+}
+
+spec fn Desk.may_disqualify(self, supervisor: Str, reviewer: Str) -> Bool {
+  @rules.supervisors.has(supervisor)
+    and not @rules.supervisors.has(reviewer)
+    and every _, case in @open {
+      case.review.listing.seller != supervisor or every choice in case.review.choices {
+        choice.reviewer != reviewer or @records.weight(reviewer) == 0
+      }
+    }
 }
 
 pub spec fn Desk.has_room(self) -> Bool { @open.size < @rules.max_backlog }

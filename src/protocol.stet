@@ -58,5 +58,6 @@ pub table Refusal  | reason: Str {
   not_supervisor   | "only a supervisor may do this"
   is_supervisor    | "a supervisor can't also be a reviewer"
   own_listing      | "nobody may rule on their own listing"
+  own_voter        | "nobody may disqualify a voter on their own listing"
   disqualified     | "the reviewer is disqualified"
 }
