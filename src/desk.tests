@@ -277,3 +277,15 @@ test "no question is asked while there's no real work" (seed: Int) {
     desk_with([], Rules { ..usual, questions: [Question { text: "Q", category: "toys" }] }, seed)
   expect desk.ready("ann") == ""
 }
+
+test "a reviewer who has had every question is still caught when they stop trying" {
+  questions = List.filled_by(20, i => Question { text: "Q{i}", category: "books" })
+  rules = Rules { ..usual, margin: 4, max_backlog: 600, questions, question_interval: 10 }
+  var desk = desk_with(["ann"], rules)
+  for i in 0..600 { _ = desk.list("L{i}") }
+  for _ in 0..400 { _ = desk.answer("ann", "books") }
+  expect desk.records.weight("ann") == 3
+
+  while desk.roster.held_by("ann") is not none { _ = desk.answer("ann", "toys") }
+  expect desk.records.is_disqualified("ann")
+}
