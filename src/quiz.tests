@@ -29,8 +29,47 @@ test "a reviewer gets each question once, apart from their own" (seed: Int) {
   expect asked(edit quiz, "bob", 100).size == 5
 }
 
-test "questions come at the interval, on average" {
-  var quiz = Quiz.new(questions(2000), 10, 1)
+// For each question, whether Ann sells it.
+type Ownership = List<Bool> where it.size <= 6
+type ShortInterval = u32 where 1 <= it <= 5
+
+fn questions_sold(by_ann: [Bool]) -> List<Question> {
+  List.filled_by(by_ann.size, i => Question {
+    text: "Q{i}",
+    category: "books",
+    seller: if by_ann[i] { "ann" } else { "sam" },
+  })
+}
+
+test "whoever keeps voting goes round and round the questions that they don't sell" (
+  by_ann: Ownership,
+  interval: ShortInterval,
+  seed: Int,
+) {
+  listed = questions_sold(by_ann)
+  allowed: List<Text> = listed.filter(one => one.seller != "ann").map(one => copy one.text)
+  var quiz = Quiz.new(listed, interval, seed), texts = List<Text>()
+  for _ in 0..30 {
+    latest = asked(edit quiz, "ann", 2 * Int(interval) + 1)
+    expect latest.is_empty() == allowed.is_empty()
+    texts += latest
+  }
+
+  first = texts.first() else return
+  start = allowed.find(first) else panic("Ann was asked her own question")
+  for i, text in texts { expect text == allowed[(start + i) % allowed.size] }
+}
+
+test "a newcomer is only hurried to questions that they haven't had" (
+  by_ann: Ownership,
+  seed: Int,
+) {
+  var quiz = Quiz.new(questions_sold(by_ann), 4_000_000_000, seed)
+  expect asked(edit quiz, "ann", 20).size == min(by_ann.count(is_hers => not is_hers), 3)
+}
+
+test "questions come at the interval, on average, however few there are" {
+  var quiz = Quiz.new(questions(each(2000, 20, 2, 1)), 10, 1)
   expect 950 <= asked(edit quiz, "ann", 11_000).size <= 1050
 }
 
