@@ -11,8 +11,6 @@
   already cast. A settled listing is never reopened.
 - **Who settles a listing whose seller is the only supervisor?** Nobody may rule on their own, so if
   reviewers can't agree, it stays in the backlog until the run stops. Enough of those stop intake.
-- **What happens once a reviewer has had every question?** Their record stays as it is, so someone
-  with a weight of 3 keeps it however they vote. We could repeat questions, or let weights fade.
 - **Should a question that's given up come back?** It does, so that nobody can dodge it. But a real
   listing goes to others, so a reviewer who leaves and returns can often tell which they were given.
 - **Is an opinion worth buying if it can't reach the margin?** We buy up to `--max-votes`, as with
@@ -32,6 +30,9 @@
 6. Nobody is asked for an opinion while those already asked could settle the listing.
 7. The backlog never passes its limit, and a full backlog never holds up a vote.
 8. A supervisor's `disqualify` never changes the count of votes on an open listing that they sell.
+9. No question counts twice in a reviewer's record.
+10. Anyone who keeps voting keeps getting questions, if there's one that they don't sell, and never
+    gets one that they do.
 
 ## Other rules
 - Ids and categories are compared exactly, so "Ann" isn't "ann". A reviewer owns a listing when
@@ -55,8 +56,8 @@
 - A disqualified reviewer's votes are still shown, with a weight of 0, and don't count toward
   `--max-votes`. Losing them can settle a listing that they were holding up.
 - Listings that one change of weight settles, or that a stop reports, come out oldest first.
-- A question is only asked in place of real work. A reviewer answers each one once, and never one
-  whose optional `seller` is them. It stays due until it's answered.
+- A question is only asked in place of real work. Its optional `seller` says who sells it. Each
+  reviewer goes through the setup's questions in order, from a random one.
 - A `--margin` that `--max-votes` of the heaviest votes couldn't reach is refused at the start.
 - Blank lines are skipped, and so are unknown fields in a line. In the setup file, an unknown
   field is an error, and so are two questions with the same text.

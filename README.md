@@ -41,7 +41,11 @@ It prints:
 - **Timeouts.** An offer is taken back after `--timeout` (5m), and its reviewer is away until they
   send `ready` again.
 - **Questions.** A reviewer gets one at random, after `--question-interval` (10) votes on average.
-  A newcomer's first three come within nine offers. `--seed` makes the choices repeatable.
+  A newcomer's first three come within nine offers, unless they're repeats. Once a reviewer has had
+  every question that they don't sell, the questions come round again in the same order. A new
+  answer replaces their earlier one to that question. `--seed` makes the choices repeatable.
+- **How many questions.** Give plenty, since a short list can be learned by heart. With fewer than
+  three, answers can't raise a weight or disqualify anyone.
 - **Intake.** Once the backlog is over half of `--max-backlog` (1000), there's a pause between
   listings, which grows toward a second. At the limit, no more are taken until one is settled.
 
@@ -96,6 +100,9 @@ These hold at the desk (src/desk.stet), which takes each listing and message and
 - **Extra opinions.** A listing is only offered if its holders couldn't settle it however they
   voted, and they and its votes that count come to fewer than the most allowed. A question is only
   asked in place of such an offer.
+- **Questions.** No record holds two answers to one question. The question that's chosen for a
+  reviewer is never one that they sell. Once their turn for one has come, one is always chosen,
+  unless they sell them all.
 - **The backlog** never passes its limit. However full it is, a vote is taken exactly when it names
   the reviewer's offer and a real category. Other sound messages are always taken too, and a refused
   message or listing changes nothing.
@@ -105,14 +112,14 @@ there's room. They take Stet's libraries as given. They're about calls that retu
 rule out a crash or an endless loop, and a crash would lose the open listings.
 
 **Checked at run time:** that a listing which a stop reports, or a question that's answered, is
-still on file, and that a question's index is in range and no count overflows.
+still on file, that the question was due, and that no count overflows.
 
 **Only tested:**
 - That listings do get offered, escalated and settled by agreement as soon as they can be, and that
   the oldest listing and the reviewer who has waited longest go first.
 - That `ready`, `leave` and timeouts take effect, and that an old offer's number is never reused.
-- The scores and weights, which question is asked and when, and that it's graded by the setup's
-  answer.
+- The scores and weights, the order of questions, and that a reviewer's turn for one keeps coming.
+  Also that the chosen question is the one that's offered, graded by the setup's answer and recorded.
 - All timing, including that votes which have arrived come before deadlines.
 - The `taken_back`, `record` and `escalated` events, that each listing gets its `accepted` event,
   the weights in an `unsettled` one, and the reasons for refusals.

@@ -25,6 +25,9 @@ type Open {
 
 type Held { offer: Int, text: Text, since: Duration }
 
+// `points` is 1 for a right answer, and -1 for a wrong one.
+type Answer { question: Text, points: Int }
+
 type Model {
   rules: Rules,
   now: Duration = 0s,
@@ -32,9 +35,9 @@ type Model {
   open: Map<Text, Open> = Map(),
   held: Map<Text, Held> = Map(),
   last_offer: Int = 0,
-  waiting: List<Text> = [],               // whoever has waited longest is first
-  answered: Set<(Text, Text)> = Set(),    // each reviewer, with each question that they've answered
-  answers: Map<Text, List<Int>> = Map(),  // 1 for each right answer, and -1 for each wrong one
+  waiting: List<Text> = [],  // whoever has waited longest is first
+  answers: Map<Text, List<Answer>> = Map(),
+  unchecked_votes: Map<Text, Int> = Map(),  // how many each has cast since their last question
   banned: Set<Text> = Set(),
   // What the latest input still has to lead to.
   ruling: Ruling? = none,
@@ -44,7 +47,15 @@ type Model {
   is_stopped: Bool = false,
 }
 
-fn Model.score(self, reviewer: Str) -> Int { (@answers.get(reviewer) else []).last_items(10).sum() }
+fn Model.latest(self, reviewer: Str) -> List<Int> {
+  (@answers.get(reviewer) else []).last_items(10).map(answer => answer.points)
+}
+
+fn Model.score(self, reviewer: Str) -> Int { @latest(reviewer).sum() }
+
+fn Model.questions_for(self, reviewer: Str) -> List<Text> {
+  @rules.questions.map(question => copy question.text).filter(text => text != "Q of {reviewer}")
+}
 
 fn Model.weight(self, reviewer: Str) -> Int {
   if @banned.has(reviewer) { return 0 }
@@ -137,9 +148,12 @@ fn Model.tell_vote(edit self, ballot: Ballot) -> Refusal? {
   @waiting.push(reviewer)
   if held.text.starts_with("L") {
     @open[held.text].votes.push((reviewer, category))
+    @unchecked_votes.increment(reviewer)
   } else {
-    @answers.get_or_insert(reviewer, []).push(if category == "books" { 1 } else { -1 })
-    @answered.add((reviewer, held.text))
+    edit answers = @answers.get_or_insert(reviewer, [])
+    answers.retain(answer => answer.question != held.text)
+    answers.push(Answer { question: held.text, points: if category == "books" { 1 } else { -1 } })
+    @unchecked_votes[reviewer] = 0
     @unannounced_record = reviewer
     if @score(reviewer) <= -3 { @ban(reviewer) }
   }
@@ -166,10 +180,16 @@ fn Model.check_offer(edit self, offered: Offered) {
   (id, next_reviewer) = @next_offer() else panic("no opinion is needed")
   expect reviewer == next_reviewer and offer > @last_offer
   expect not @banned.has(reviewer) and not @held.has(reviewer)
+  allowed = @questions_for(reviewer)
   if text.starts_with("L") {
     expect text == id
+    expect allowed.is_empty()
+      or (@unchecked_votes.get(reviewer) else 0) < 2 * Int(@rules.question_interval)
   } else {
-    expect text != "Q of {reviewer}" and not @answered.has((reviewer, text))
+    index = allowed.find(text) else panic("they may not be asked this")
+    if (@answers.get(reviewer) else []).last() is some(previous) {
+      expect previous.question == allowed[(index - 1).floor_mod(allowed.size)]
+    }
   }
 
   @last_offer = offer
@@ -193,7 +213,7 @@ fn Model.check_taken_back(edit self, taken: TakenBack) {
 }
 
 fn Model.standing(self, reviewer: Str) -> Standing {
-  latest = (@answers.get(reviewer) else []).last_items(10)
+  latest = @latest(reviewer)
   Standing {
     reviewer,
     right: latest.count(answer => answer == 1),
@@ -311,11 +331,20 @@ fn refusal_of(input: fn() fails Refusal) -> Refusal? {
 
 type Small = Int where 1 <= it <= 5
 
+const all_questions: List<Question> = reviewers.map(seller => Question {
+  text: "Q of {seller}",
+  category: "books",
+  seller,
+}) + List.filled_by(12, i => Question { text: "Q{i}", category: "books" })
+
+type QuestionCount = Int where 1 <= it <= 18
+
 test "a day at the desk follows every rule" (
   seed: Int,
   margin: Small,
   max_votes: Small,
   max_backlog: Small,
+  question_count: QuestionCount,
 ) {
   set_time_limit(120s)
   rules = Rules {
@@ -326,8 +355,7 @@ test "a day at the desk follows every rule" (
     max_backlog,
     timeout: 3m,
     escalate_after: 10m,
-    questions: List.filled_by(12, i => Question { text: "Q{i}", category: "books" })
-      + reviewers.map(seller => Question { text: "Q of {seller}", category: "books", seller }),
+    questions: copy all_questions[..question_count],
     question_interval: 1,
   }
 

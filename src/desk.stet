@@ -296,7 +296,7 @@ fn Desk.vote(edit self, ballot: Ballot) {
   _ = @roster.remove(ballot.reviewer)
   @roster.join(ballot.reviewer)
   match offer.subject {
-    :question(answer) => @grade(ballot.reviewer, ballot.category == answer)
+    :question(text, answer) => @grade(ballot.reviewer, text, ballot.category == answer)
     :listing(id) => {
       @open[id].review.vote(ballot.reviewer, ballot.category)
       @ledger = proof_only(@ledger.with_vote(id, ballot))
@@ -306,7 +306,7 @@ fn Desk.vote(edit self, ballot: Ballot) {
   }
 }
 
-fn Desk.grade(edit self, reviewer: Str, is_right: Bool) {
+fn Desk.grade(edit self, reviewer: Str, question: Str, is_right: Bool) {
   claim @is_fair_since(old self, none) and @sent_no_offers(old self)
   claim identical(@ledger, old @ledger)
   claim every anyone: Text {
@@ -314,7 +314,7 @@ fn Desk.grade(edit self, reviewer: Str, is_right: Bool) {
   }
 
   weight_before = @records.weight(reviewer)
-  @records.grade(reviewer, is_right)
+  @records.grade(reviewer, question, is_right)
   @quiz.note_answer(reviewer)
   @announce_record(reviewer)
   if @records.is_disqualified(reviewer) { @take_back(reviewer, :disqualified) }
@@ -512,7 +512,7 @@ fn Desk.offer(edit self, id: Str, reviewer: Str, now: Duration) {
 
   var subject = Subject.listing(id), text = @open[id].review.listing.text
   if @quiz.due_question(reviewer) is some(question) {
-    subject = :question(question.category)
+    subject = :question(question.text, question.category)
     text = question.text
   } else {
     @open[id].review.offer_to(reviewer)

@@ -261,7 +261,8 @@ fn lone_reviewer(category: Str, seed: Int) -> (Desk, Text) {
 
 test "right answers add weight, even to votes that were cast before them" (seed: Int) {
   (desk, news) = lone_reviewer("books", seed)
-  expect news.count("ann weighs 1") == 2 and news.count("ann weighs 2") == 1
+  asked = news.count("Q")
+  expect asked >= 3 and news.count("ann weighs 1") == 2 and news.count("ann weighs 2") == asked - 2
   expect desk.backlog() == 0 and news.count("is books (ann:books:2)") == 20
 }
 

@@ -105,7 +105,7 @@ spec fn Desk.could_disqualify(self, message: Message, reviewer: Str) -> Bool {
 
 spec fn Desk.is_wrong_answer(self, ballot: Ballot) -> Bool {
   @roster.offer_of(ballot.reviewer) is some(offer)
-    and offer.subject is :question(answer)
+    and offer.subject is :question(_, answer)
     and ballot.category != answer
 }
 

@@ -238,10 +238,13 @@ test "an overdue listing goes to a supervisor, whose ruling settles it" with sce
   })
 }
 
+// With this, only a newcomer's first questions come up.
+const no_repeats = "--question-interval 4000000000"
+
 test "a question looks like any other offer, and its answer goes on the record" with scenarios {
   with_question = marketplace.replace("]}", `],"questions":[{"text":"Atlas","category":"books"}]}`)
   with_files(listing_lines(3), with_question, () => {
-    var run = start("")
+    var run = start(no_repeats)
     _ = run.wait()
     var lines = run.send(ready("ann"))
     for offer in 1..=4 {
@@ -270,12 +273,21 @@ fn questions_in(lines: [Text]) -> List<Text> { lines.filter(line => line.contain
 
 test "a record shows a reviewer's weight as it grows" with scenarios {
   with_files(listing_lines(10), marketplace_with_questions(3), () => {
-    var run = start("")
+    var run = start(no_repeats)
     expect records_in(run.work(9, "books")) == [
       `{"type":"record","reviewer":"ann","right":1,"wrong":0,"weight":1,"disqualified":false}`,
       `{"type":"record","reviewer":"ann","right":2,"wrong":0,"weight":1,"disqualified":false}`,
       `{"type":"record","reviewer":"ann","right":3,"wrong":0,"weight":2,"disqualified":false}`,
     ]
+  })
+}
+
+test "a lone question keeps coming, and only its latest answer is on the record" with scenarios {
+  with_files(listing_lines(30), marketplace_with_questions(1), () => {
+    var run = start("--question-interval 1")
+    records = records_in(run.work(30, "toys"))
+    expect records.size >= 10
+    expect records.all(line => line.contains(`"right":0,"wrong":1,"weight":1,`))
   })
 }
 
@@ -388,7 +400,7 @@ fn DrawnQuestion.to_json(self) -> Text {
   if @has_seller { fields.put("seller", "sam").finish() } else { fields.finish() }
 }
 
-test "no setup has a reviewer asked the same thing twice" (questions: DrawnQuestions)
+test "no setup has a reviewer asked the same thing twice in a round" (questions: DrawnQuestions)
     with scenarios {
   listed = questions.map(question => question.to_json()).join(",")
   setup_json = marketplace.replace("]}", `],"questions":[` + listed + "]}")
@@ -402,7 +414,7 @@ test "no setup has a reviewer asked the same thing twice" (questions: DrawnQuest
 
     asked: List<Text> =
       questions_in(run.work(15, "books")).map(line => json.parse(line).at("text").text())
-    expect Set.of(asked).size == asked.size
+    expect Set.of(asked[..questions.size]).size == questions.size
   })
 }
 

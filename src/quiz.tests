@@ -22,11 +22,11 @@ test "a newcomer gets three questions in their first nine offers" (seed: Int) {
   expect asked(edit quiz, "ann", 9).size >= 3
 }
 
-test "a reviewer gets each question once, apart from their own" (seed: Int) {
+test "a reviewer gets each question once in a round, apart from their own" (seed: Int) {
   own = Question { text: "Ann's", category: "toys", seller: "ann" }
   var quiz = Quiz.new(questions(4) + [own], 2, seed)
-  expect asked(edit quiz, "ann", 100).sorted() == ["Q0", "Q1", "Q2", "Q3"]
-  expect asked(edit quiz, "bob", 100).size == 5
+  expect asked(edit quiz, "ann", 100)[..4].sorted() == ["Q0", "Q1", "Q2", "Q3"]
+  expect Set.of(asked(edit quiz, "bob", 100)[..5]).size == 5
 }
 
 // For each question, whether Ann sells it.

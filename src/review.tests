@@ -31,7 +31,7 @@ test "a category is agreed at the margin, and not below it" {
 test "a vote has its reviewer's present weight" {
   review = review_with([("ann", "books"), ("bob", "toys")])
   var records = Trust.new()
-  for _ in 0..3 { records.grade("ann", true) }
+  for i in 0..3 { records.grade("ann", "Q{i}", true) }
   expect review.agreed_category(records, 1) == "books"
 
   records.disqualify("ann")

@@ -2,7 +2,7 @@
 import sorted { SortedMap }
 
 // What an offer asks about, which its reviewer isn't told.
-pub type Subject = listing(Text) | question(answer: Text)
+pub type Subject = listing(Text) | question(text: Text, answer: Text)
 
 pub data Offer { number: Int, reviewer: Text, subject: Subject, deadline: Duration }
 

@@ -13,14 +13,17 @@ const disqualifying_score = -3
 // Only a disqualified reviewer has a weight of 0.
 pub type Weight = Int where 0 <= it <= max_weight
 
+// A question is known by its text, which is all that a reviewer sees of it.
+pub data Answer { question: Text, is_right: Bool }
+
 pub data Record {
-  answers: List<Bool> = [],  // whether each of the latest answers was right, oldest first
+  answers: List<Answer> = [],  // the latest, oldest first
   is_disqualified: Bool = false,
 }
 
-pub fn Record.right(self) -> Int { @answers.count(is_right => is_right) }
+pub fn Record.right(self) -> Int { @answers.count(answer => answer.is_right) }
 
-pub fn Record.wrong(self) -> Int { @answers.count(is_right => not is_right) }
+pub fn Record.wrong(self) -> Int { @answers.count(answer => not answer.is_right) }
 
 fn Record.score(self) -> Int { @right() - @wrong() }
 
@@ -31,15 +34,28 @@ pub fn Record.weight(self) -> Weight {
   if score >= expert_score { 3 } else if score >= reliable_score { 2 } else { 1 }
 }
 
-fn Record.add(edit self, is_right: Bool) {
-  if @answers.size >= remembered_answers { _ = @answers.remove(0) }
-  @answers.push(is_right)
+// The new answer takes the place of an earlier one to the same question, or else of the oldest.
+fn Record.add(edit self, question: Str, is_right: Bool) {
+  if @answers.find_where(answer => answer.question == question) is some(earlier) {
+    _ = @answers.remove(earlier)
+  } else if @answers.size >= remembered_answers {
+    _ = @answers.remove(0)
+  }
+
+  @answers.push(Answer { question, is_right })
   if @score() <= disqualifying_score { @is_disqualified = true }
 }
 
 pub type Trust { records: Map<Text, Record> }
   claim every _, record in @records {
     record.is_disqualified or record.score() > disqualifying_score
+  }
+
+  // No question counts twice.
+  claim every _, record in @records {
+    every j in 0..record.answers.size {
+      every i in 0..j { record.answers[i].question != record.answers[j].question }
+    }
   }
 
   // A disqualification is never undone.
@@ -69,7 +85,7 @@ pub spec fn Trust.is_same_except(self, reviewer: Str, before: Trust) -> Bool {
   }
 }
 
-pub fn Trust.grade(edit self, reviewer: Str, is_right: Bool) {
+pub fn Trust.grade(edit self, reviewer: Str, question: Str, is_right: Bool) {
   claim @is_same_except(reviewer, old self)
 
   // A right answer never disqualifies anyone, and nor do fewer than three wrong ones.
@@ -77,7 +93,7 @@ pub fn Trust.grade(edit self, reviewer: Str, is_right: Bool) {
     not is_right and @record(reviewer).wrong() >= @record(reviewer).right() + 3
   }
 
-  @records.get_or_insert(reviewer, Record {}).add(is_right)
+  @records.get_or_insert(reviewer, Record {}).add(question, is_right)
 }
 
 pub fn Trust.disqualify(edit self, reviewer: Str) {

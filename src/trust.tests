@@ -1,8 +1,9 @@
 // Returns Ann's weight after each answer. A + is a right answer, and a - is a wrong one.
-fn weights_after(answers: Str) -> Text {
+// She goes round this many questions.
+fn weights_after(answers: Str, questions: Int = 1000) -> Text {
   var trust = Trust.new(), weights = ""
-  for answer in answers.bytes {
-    trust.grade("ann", answer == '+')
+  for i, answer in answers.bytes {
+    trust.grade("ann", "Q{i % questions}", answer == '+')
     weights.add("{trust.weight("ann")}")
   }
 
@@ -25,9 +26,21 @@ test "a long good record doesn't shelter a reviewer who stops trying" {
   expect weights_after("+".repeat(100) + "-------").ends_with("33221110")
 }
 
+test "only the latest answer to a question counts" {
+  expect weights_after("++++++++------", questions: each(1, 2)) == "11111111111111"
+  expect weights_after("++++++---", questions: 3) == "112222110"
+}
+
+test "a repeat joins a full record as the latest, and pushes no other answer out" {
+  var trust = Trust.new()
+  for i in [0, 1, 2, 3, 4, 5, 6, 7, 8, 9, 5] { trust.grade("ann", "Q{i}", true) }
+  expect trust.record("ann").answers.map(answer => copy answer.question).join(" ")
+    == "Q0 Q1 Q2 Q3 Q4 Q6 Q7 Q8 Q9 Q5"
+}
+
 test "one reviewer's standing doesn't touch another's" {
   var trust = Trust.new()
-  for _ in 0..3 { trust.grade("ann", true) }
+  for i in 0..3 { trust.grade("ann", "Q{i}", true) }
   trust.disqualify("bob")
   expect ["ann", "bob", "cy"].map(name => Int(trust.weight(name))) == [2, 0, 1]
 }
