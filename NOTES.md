@@ -4,22 +4,6 @@
 - **Should anything outlast a run?** The spec names no storage, so nothing is saved. A new run knows
   no listing and no reviewer, not even a disqualified one. Its offers are numbered from 1 again, so
   a vote left over from the last run can count for the wrong listing, unless the front end drops it.
-- **Whose numbers?** The spec gives no margin, weights, time limits or bar for disqualification.
-  The ones in README.md are our choice.
-- **Which weight does a vote have if its reviewer's record changes afterwards?** We use the
-  reviewer's weight when the listing is settled, just as a disqualification reaches back to votes
-  already cast. A settled listing is never reopened.
-- **Who settles a listing whose seller is the only supervisor?** Nobody may rule on their own, so if
-  reviewers can't agree, it stays in the backlog until the run stops. Enough of those stop intake.
-- **Should a question that's given up come back?** It does, so that nobody can dodge it. But a real
-  listing goes to others, so a reviewer who leaves and returns can often tell which they were given.
-- **Is an opinion worth buying if it can't reach the margin?** We buy up to `--max-votes`, as with
-  an eighth vote after a split of 3, 3 and 1. The supervisor sees it, and weights may yet change.
-- **Should the worker wait for more listings?** It reads a file only as far as it reached at the
-  start, and a named pipe until its last writer closes it. Later lines aren't read or reported, and
-  the run can still exit with 0.
-- **Should a stop report listings that weren't accepted yet?** It doesn't, and those in a pipe are
-  gone. So a feed has to keep each listing until it sees it `accepted` or `refused`.
 
 ## Rules that must always hold
 1. Nobody votes twice on a listing.
@@ -41,6 +25,11 @@
 - A pipe that is standard input is refused as LISTINGS under any name, just as /dev/stdin is.
 - While a file's first lines are being taken, deadlines wait along with the messages. If that leaves
   nothing to settle, or LISTINGS can't be read, the run ends without taking any message.
+- Messages that follow the last decision may or may not be taken before the run ends.
+- A file is read only as far as it reached at the start, and a named pipe until its last writer
+  closes it. Later lines aren't read or reported, and the run can still exit with 0.
+- A stop reports only the listings that were accepted, and any that are still in a pipe are gone. So
+  a feed has to keep each listing until it sees it `accepted` or `refused`.
 - The oldest listing gets its opinions first, from the reviewers who have waited longest.
 - A reviewer who timed out or left hasn't voted, and may be offered the same listing again.
 - An offer's time runs from when it's made, even if its event has to wait to be read.
@@ -51,13 +40,20 @@
   reading them. While they never pause, a deadline can be 3 s late, and any event 1 s.
 - A supervisor may rule on any open listing, escalated or not, unless it's their own. A supervisor
   can't be a reviewer, and can't be disqualified. Any other id can be, even an unknown one.
+- A listing whose seller is the only supervisor stays open until reviewers agree or the run stops.
 - A listing is escalated once at most, and stays in the backlog. While it has fewer than
   `--max-votes` votes that count, it still draws reviewers, and they may settle it first.
+- Opinions are bought up to `--max-votes`, even if the last can't reach the margin, as with an
+  eighth vote after a split of 3, 3 and 1.
+- The margin, weights, time limits and bar for disqualification are the ones in README.md.
+- A vote has its reviewer's present weight, even if their record has changed since they cast it. A
+  settled listing is never reopened.
 - A disqualified reviewer's votes are still shown, with a weight of 0, and don't count toward
   `--max-votes`. Losing them can settle a listing that they were holding up.
 - Listings that one change of weight settles, or that a stop reports, come out oldest first.
 - A question is only asked in place of real work. Its optional `seller` says who sells it. Each
-  reviewer goes through the setup's questions in order, from a random one.
+  reviewer goes through the setup's questions in order, from a random one. One that's given up stays
+  due, so that nobody can dodge it.
 - A `--margin` that `--max-votes` of the heaviest votes couldn't reach is refused at the start.
 - Blank lines are skipped, and so are unknown fields in a line. In the setup file, an unknown
   field is an error, and so are two questions with the same text.

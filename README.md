@@ -37,15 +37,18 @@ It prints:
   offered to another reviewer only if those who already hold it couldn't reach the margin.
 - **Supervisors.** A listing goes to one when it has `--max-votes` (8) votes that count, or has been
   open for `--escalate-after` (1h). They may not rule on a listing that they sell. While it's open,
-  it also takes another supervisor to disqualify anyone who has a vote that counts on it.
+  it also takes another supervisor to disqualify anyone who has a vote that counts on it. So name at
+  least two. A lone supervisor's listing stays open if reviewers can't agree, and enough of those
+  stop intake.
 - **Timeouts.** An offer is taken back after `--timeout` (5m), and its reviewer is away until they
   send `ready` again.
 - **Questions.** A reviewer gets one at random, after `--question-interval` (10) votes on average.
   A newcomer's first three come within nine offers, unless they're repeats. Once a reviewer has had
   every question that they don't sell, the questions come round again in the same order. A new
   answer replaces their earlier one to that question. `--seed` makes the choices repeatable.
-- **How many questions.** Give plenty, since a short list can be learned by heart. With fewer than
-  three, answers can't raise a weight or disqualify anyone.
+- **What questions can miss.** List many, since a short list can be learned by heart. With fewer
+  than three, answers can't raise a weight or disqualify anyone. And a question that's given up
+  comes back, so a reviewer who often leaves and returns may spot it.
 - **Intake.** Once the backlog is over half of `--max-backlog` (1000), there's a pause between
   listings, which grows toward a second. At the limit, no more are taken until one is settled.
 
@@ -112,15 +115,17 @@ there's room. They take Stet's libraries as given. They're about calls that retu
 rule out a crash or an endless loop, and a crash would lose the open listings.
 
 **Checked at run time:** that a listing which a stop reports, or a question that's answered, is
-still on file, that the question was due, and that no count overflows.
+still on file, that the question was due and its index is in range, and that no count overflows.
 
 **Only tested:**
 - That listings do get offered, escalated and settled by agreement as soon as they can be, and that
   the oldest listing and the reviewer who has waited longest go first.
 - That `ready`, `leave` and timeouts take effect, and that an old offer's number is never reused.
 - The scores and weights, the order of questions, and that a reviewer's turn for one keeps coming.
-  Also that the chosen question is the one that's offered, graded by the setup's answer and recorded.
-- All timing, including that votes which have arrived come before deadlines.
+  Also that the chosen question is the one that's offered, graded by the setup's answer and
+  recorded.
+- All timing, including that a file's first lines come before messages, and that votes which have
+  arrived come before deadlines.
 - The `taken_back`, `record` and `escalated` events, that each listing gets its `accepted` event,
   the weights in an `unsettled` one, and the reasons for refusals.
 - Options, signals and exit codes, and that lines are read, and events printed, once and in order.
@@ -128,4 +133,5 @@ still on file, that the question was due, and that no count overflows.
 src/audit.tests checks long random runs against a plain model. src/main.tests runs the command on a
 simulated machine, and it and src/worker.tests hold it up with votes waiting. With the built program,
 test/crowd.py settles 20,000 listings with 100 reviewers at once, test/backlog.py takes in 200,000,
-and test/idle.py checks that a reviewer with nothing to take doesn't slow the others.
+and test/idle.py checks that a reviewer with nothing to take doesn't slow the others. test/stdin.py
+tries standard input as LISTINGS, under many names.
