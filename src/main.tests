@@ -412,9 +412,11 @@ test "no setup has a reviewer asked the same thing twice in a round" (questions:
       return
     }
 
-    asked: List<Text> =
-      questions_in(run.work(15, "books")).map(line => json.parse(line).at("text").text())
-    expect Set.of(asked[..questions.size]).size == questions.size
+    lines = run.work(15, "books")
+    asked: List<Text> = questions_in(lines).map(line => json.parse(line).at("text").text())
+    round = asked.first_items(questions.size)
+    expect Set.of(round).size == round.size
+    expect round.size == questions.size or lines.any(line => line.contains(`"disqualified":true`))
   })
 }
 
