@@ -1,9 +1,8 @@
 # Notes
 
 ## Open questions
-- **Should anything outlast a run?** The spec names no storage, so nothing is saved. A new run knows
-  no listing and no reviewer, not even a disqualified one. Its offers are numbered from 1 again, so
-  a vote left over from the last run can count for the wrong listing, unless the front end drops it.
+- **Should a restart let a disqualified reviewer be a supervisor?** The setup may name one, unless
+  they have a vote on an open listing. They can then rule, and are still disqualified as a reviewer.
 
 ## Rules that must always hold
 1. Nobody votes twice on a listing.
@@ -18,10 +17,22 @@
 10. Anyone who keeps voting keeps getting questions, if there's one that they don't sell, and never
     gets one that they do.
 
+With `--state`:
+
+11. Any listing, vote, record or decision that an event has shown survives any stop, kill or power
+    cut. No offer number is used twice.
+12. Across all runs on one folder, no accepted listing is lost or decided twice, and a decision
+    that's printed again is identical.
+13. A restart lets nobody vote twice on a listing, dodge a question or shed a disqualification.
+14. A kill or power cut loses only inputs that were taken after the last printed event, and none
+    that was taken over a second ago.
+15. A start that's refused prints no event, and changes nothing that was saved.
+
 ## Other rules
 - Ids and categories are compared exactly, so "Ann" isn't "ann". A reviewer owns a listing when
   their id is its `seller`.
-- A listing's id is accepted once in a run, even after it's settled. So every id stays in memory.
+- A listing's id is accepted once in a run, or with `--state` once in a folder, even after it's
+  settled. So every id stays in memory.
 - A pipe that is standard input is refused as LISTINGS under any name, just as /dev/stdin is.
 - While a file's first lines are being taken, deadlines wait along with the messages. If that leaves
   nothing to settle, or LISTINGS can't be read, the run ends without taking any message.
@@ -29,7 +40,7 @@
 - A file is read only as far as it reached at the start, and a named pipe until its last writer
   closes it. Later lines aren't read or reported, and the run can still exit with 0.
 - A stop reports only the listings that were accepted, and any that are still in a pipe are gone. So
-  a feed has to keep each listing until it sees it `accepted` or `refused`.
+  a feed has to keep each listing until it sees it `accepted`, `skipped` or `refused`.
 - The oldest listing gets its opinions first, from the reviewers who have waited longest.
 - A reviewer who timed out or left hasn't voted, and may be offered the same listing again.
 - An offer's time runs from when it's made, even if its event has to wait to be read.
@@ -41,7 +52,7 @@
 - A supervisor may rule on any open listing, escalated or not, unless it's their own. A supervisor
   can't be a reviewer, and can't be disqualified. Any other id can be, even an unknown one.
 - A listing whose seller is the only supervisor stays open until reviewers agree or the run stops.
-- A listing is escalated once at most, and stays in the backlog. While it has fewer than
+- A listing is escalated once at most in a run, and stays in the backlog. While it has fewer than
   `--max-votes` votes that count, it still draws reviewers, and they may settle it first.
 - Opinions are bought up to `--max-votes`, even if the last can't reach the margin, as with an
   eighth vote after a split of 3, 3 and 1.
@@ -57,3 +68,15 @@
 - A `--margin` that `--max-votes` of the heaviest votes couldn't reach is refused at the start.
 - Blank lines are skipped, and so are unknown fields in a line. In the setup file, an unknown
   field is an error, and so are two questions with the same text.
+
+With `--state`:
+- `resumed` and the check of `--max-backlog` count the listings that were saved as open, including
+  any that this start then settles.
+- A vote for a category that's gone, or from a new supervisor, stops a start even if it weighs 0.
+- A line that would be `skipped` keeps its place in LISTINGS, so it's behind any new one that waits.
+- A reviewer keeps the number of votes until their next question, but it's cut to twice this run's
+  `--question-interval`. If a question was due and is gone, the random one is due in its place.
+- `--seed` starts its choices afresh in each run.
+- A message is taken when the worker acts on it, so none is taken while nobody reads the events.
+- A LISTINGS that can't be read is found after the start's events, and stops the run with 2.
+- A start that's refused may still create the folder, empty.
