@@ -11,20 +11,26 @@ pub type Interval = u32 where it >= 1
 const probation_questions = 3
 const longest_probation_gap = 2
 
-// A reviewer goes round and round the questions that they don't sell. `first` and `next` are
-// indexes, or none for someone who sells them all.
+// A reviewer goes round and round the questions that they don't sell.
 type Progress {
-  first: Size?,
-  next: Size?,
-  is_repeating: Bool = false,
-  answered: Int = 0,
+  next: Size?,  // an index, or none for someone who sells them all
   votes_to_go: Int,
+  // the questions that a newcomer has answered, or none after the first few
+  probation: List<Text>?,
+}
+
+// A reviewer's progress, for a later run. Its questions may be different, so they go by their text.
+pub data Place { reviewer: Text, next: Text?, votes_to_go: Int, probation: List<Text>? }
+
+pub fn Place.note_vote(edit self) {
+  if @votes_to_go > 0 { @votes_to_go -= 1 }
 }
 
 pub type Quiz {
   questions: List<Question>,
   interval: Interval,
   rng: Rng,
+  earlier: Map<Text, Place>,  // where earlier runs left each reviewer
   progress: Map<Text, Progress> = Map(),
 }
   claim every reviewer, progress in @progress { may_be_next(progress.next, @questions, reviewer) }
@@ -45,8 +51,41 @@ fn next_for(reviewer: Str, questions: [Question], from: Size) -> Size? {
   questions.find_where(question => question.seller != reviewer)
 }
 
-pub fn Quiz.new(take questions: List<Question>, interval: Interval, seed: Int) -> Quiz {
-  Quiz { questions, interval, rng: random.new(seed) }
+pub fn Quiz.new(
+  take questions: List<Question>,
+  interval: Interval,
+  seed: Int,
+  take earlier: Map<Text, Place> = Map(),
+) -> Quiz {
+  Quiz { questions, interval, rng: random.new(seed), earlier }
+}
+
+// Where a reviewer begins this run.
+fn Quiz.starting_point(edit self, reviewer: Str) -> Progress {
+  require not @questions.is_empty()
+
+  at_random = next_for(reviewer, @questions, @rng.below(@questions.size))
+  place = @earlier.get(reviewer) else {
+    votes_to_go = @rng.between(0, longest_probation_gap)
+    return Progress { next: at_random, votes_to_go, probation: some([]) }
+  }
+
+  kept = @questions.find_where(question => {
+    question.text == place.next and question.seller != reviewer
+  })
+
+  // A wait that was drawn for a longer interval mustn't keep this run's questions away.
+  votes_to_go = min(place.votes_to_go, 2 * Int(@interval))
+  Progress { next: kept else at_random, votes_to_go, probation: place.probation }
+}
+
+// A reviewer has a place in this run once `due_question` has been asked about them, if there are
+// any questions.
+pub fn Quiz.has_placed(self, reviewer: Str) -> Bool { @progress.has(reviewer) }
+
+pub fn Quiz.place_of(self, reviewer: Str) -> Place? {
+  Progress { next, votes_to_go, probation } = try @progress.get(reviewer)
+  Place { reviewer, next: next.map(index => copy @questions[index].text), votes_to_go, probation }
 }
 
 // The same question stays due until it's answered, so letting it time out doesn't dodge it.
@@ -59,11 +98,9 @@ pub fn Quiz.due_question(edit self, reviewer: Str) -> Question? {
   }
 
   if @questions.is_empty() { return none }
-  edit progress = @progress.get_or_insert_by(reviewer, () => {
-    first = next_for(reviewer, @questions, @rng.below(@questions.size))
-    Progress { first, next: first, votes_to_go: @rng.between(0, longest_probation_gap) }
-  })
+  if not @has_placed(reviewer) { @progress[reviewer] = @starting_point(reviewer) }
 
+  progress = @progress[reviewer]
   if progress.votes_to_go > 0 { return none }
   @questions[try progress.next]
 }
@@ -79,9 +116,13 @@ pub fn Quiz.note_answer(edit self, reviewer: Str) {
   edit progress = @progress[reviewer]
   asked = progress.next else panic("only a question that was due is answered")
   progress.next = next_for(reviewer, @questions, asked + 1)
-  if progress.next == progress.first { progress.is_repeating = true }
-  progress.answered += 1
-  progress.votes_to_go = if progress.answered < probation_questions and not progress.is_repeating {
+  if edit progress.probation is some(answered) { answered.push_unique(@questions[asked].text) }
+  if progress.probation?.size == probation_questions { progress.probation = none }
+  is_hurried = progress.probation is some(answered)
+    and progress.next is some(next)
+    and not answered.has(@questions[next].text)
+
+  progress.votes_to_go = if is_hurried {
     @rng.between(0, longest_probation_gap)
   } else {
     @rng.between(0, 2 * Int(@interval))

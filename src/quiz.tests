@@ -84,3 +84,62 @@ test "without questions, none is ever due" {
   var quiz = Quiz.new([], 1, 0)
   expect asked(edit quiz, "ann", 10) == []
 }
+
+// The next run's quiz, which knows only Ann's place.
+fn Quiz.restarted(self, listed: List<Question>, interval: Interval, seed: Int) -> Quiz {
+  place = @place_of("ann") else panic("Ann has had no offer")
+  Quiz.new(listed, interval, seed, earlier: Map.of_pairs([("ann", place)]))
+}
+
+// Has Ann vote until a question is due, and returns its text and the number of votes.
+fn Quiz.reach_question(edit self) -> (Text, Int) {
+  var votes = 0
+  loop {
+    if @due_question("ann") is some(question) { return (question.text, votes) }
+    @note_vote("ann")
+    votes += 1
+  }
+}
+
+test "a restart keeps the next question and the wait for it, wherever it has moved" (
+  offers: u8,
+  seed: Int,
+  next_seed: Int,
+) {
+  var quiz = Quiz.new(questions(5), 10, seed)
+  _ = asked(edit quiz, "ann", Int(offers) + 1)
+  var later = quiz.restarted(questions(8).reversed(), 10, next_seed)
+  expect later.reach_question() == quiz.reach_question()
+}
+
+test "if a due question is gone, or is now the reviewer's own, a random one is due" (seed: Int) {
+  var quiz = Quiz.new(questions(1), 10, seed)
+  _ = quiz.reach_question()
+  own = Question { text: "Q0", category: "books", seller: "ann" }
+  listed = questions(4)[1..] + if each(true, false) { [own] } else { [] }
+  due = List.filled_by(100, next_seed => {
+    var later = quiz.restarted(listed, 10, next_seed)
+    later.reach_question()
+  })
+
+  expect Set.of(due).keys().sorted() == [("Q1", 0), ("Q2", 0), ("Q3", 0)]
+}
+
+test "a shorter interval takes effect at a restart" (seed: Int) {
+  var quiz = Quiz.new(questions(5), 4_000_000_000, seed)
+  _ = asked(edit quiz, "ann", 20)
+  var later = quiz.restarted(questions(5), 3, seed)
+  expect later.reach_question().1 <= 6
+}
+
+test "a newcomer is hurried to three questions in all, however often the worker restarts" (
+  seed: Int,
+) {
+  var quiz = Quiz.new(questions(5), 4_000_000_000, seed), texts = List<Text>()
+  for _ in 0..20 {
+    texts += asked(edit quiz, "ann", 1)
+    quiz = quiz.restarted(questions(5), 4_000_000_000, seed)
+  }
+
+  expect texts.size == 3 and Set.of(texts).size == 3
+}
