@@ -1,5 +1,6 @@
 // One open listing: who is looking at it, who has voted, and what their votes come to.
 import json { Json }
+import sha256
 import ./tally { Margin, Vote }
 import ./trust { Trust }
 
@@ -8,6 +9,11 @@ pub type Id = Text where not it.is_empty(), "can't be empty"
 
 pub data Listing { id: Id, seller: Id, text: Text }
 pub Listing is Json
+
+// This tells whether a listing was sent before, without keeping every old text in memory.
+pub type Fingerprint = [u8; 32]
+
+pub fn Listing.fingerprint(self) -> Fingerprint { sha256.sha256(json.encode(self)) }
 
 // A vote is kept without a weight, and weighed each time that it's counted. So no listing can be
 // left with the old weight of a reviewer who has since been disqualified.

@@ -1,0 +1,46 @@
+import json
+import ./review { Choice }
+
+// These are the lines that a journal holds, so later versions have to go on reading them.
+const saved: List<Text> = [
+  `{"type":"accepted","id":"L1","seller":"sam","text":"Oak bookcase"}`,
+  `{"type":"accepted","id":"L2","seller":"sam","text":"Red kite"}`,
+  `{"type":"placed","reviewer":"ann","next":"Q1","votes_to_go":0,"probation":[]}`,
+  `{"type":"offered","offer":1}`,
+  `{"type":"graded","reviewer":"ann","question":"Q1","is_right":false}`,
+  `{"type":"placed","reviewer":"ann","next":"Q2","votes_to_go":2,"probation":["Q1"]}`,
+  `{"type":"offered","offer":2}`,
+  `{"type":"voted","listing":"L1","reviewer":"ann","category":"home"}`,
+  `{"type":"escalated","listing":"L1","reason":"overdue"}`,
+  `{"type":"settled","listing":"L2","event":{"type":"settled","listing":"L2"}}`,
+  `{"type":"disqualified","reviewer":"bob"}`,
+]
+
+fn past_of(lines: [Text]) -> Past {
+  var past = Past.new()
+  for line in lines { past.apply(json.decode_saved<Change>(line)) }
+  past
+}
+
+test "saved changes rebuild the open listings, records and places" {
+  past = past_of(saved)
+  expect past.open.keys() == ["L1"] and past.settled() == 1 and past.last_offer == 2
+  expect past.open["L1"].review.choices == [Choice { reviewer: "ann", category: "home" }]
+  expect past.open["L1"].escalation == :overdue
+  expect past.records.record("ann").wrong() == 1 and past.records.is_disqualified("bob")
+  expect past.places["ann"].next == "Q2" and past.places["ann"].votes_to_go == 1
+}
+
+test "a change that breaks a rule isn't believed" {
+  line = each(
+    `{"type":"accepted","id":"L1","seller":"sam","text":"Oak bookcase"}`,
+    `{"type":"accepted","id":"L2","seller":"sam","text":"Red kite"}`,
+    `{"type":"offered","offer":2}`,
+    `{"type":"voted","listing":"L1","reviewer":"ann","category":"toys"}`,
+    `{"type":"voted","listing":"L1","reviewer":"sam","category":"toys"}`,
+    `{"type":"voted","listing":"L2","reviewer":"cy","category":"toys"}`,
+    `{"type":"escalated","listing":"L2","reason":"overdue"}`,
+    `{"type":"settled","listing":"L2","event":{}}`,
+  )
+  expect past_of(saved + [line]) fails Impossible {}
+}
