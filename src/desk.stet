@@ -1,17 +1,21 @@
 // All of the worker's state, and what each input does to it. Nothing here waits or uses a port:
-// callers pass the time since the run began, and then collect the events to print.
-part desk_terms
+// callers pass the time since the run began, and then collect the changes to save and the events
+// to print.
+part desk_resume, desk_terms
 
-// A crash would lose every open listing.
+// Without --state, a crash would lose every open listing.
 must only panic explicitly
 
+import json
 import sorted { SortedMap, SortedSet }
+import ./change { Change, Changes }
 import ./decision { Decision }
 import ./history { Ledger, closings }
 import ./intake
+import ./past { Leftover, Past }
 import ./protocol { Ballot, Event, Impasse, Message, Offered, Refusal, Ruling, Withdrawal }
 import ./quiz { Interval, Quiz }
-import ./review { Listing, Review }
+import ./review { Fingerprint, Listing, Review }
 import ./roster { Roster, Subject }
 import ./setup { Question }
 import ./tally { Margin, Vote }
@@ -45,7 +49,8 @@ pub type Desk {
   records: Trust = Trust.new(),
   roster: Roster,
   quiz: Quiz,
-  accepted: Set<Text> = Set(),
+  earlier: Map<Text, Fingerprint> = Map(),  // by id, the listings that earlier runs accepted
+  accepted: Set<Text> = Set(),              // the ids that have been open in this run
   last_accepted_at: Duration = 0s,
   open: Map<Text, Case> = Map(),
   // By arrival, the open listings that may need another opinion. Each change to a listing puts it
@@ -57,6 +62,7 @@ pub type Desk {
   changed: SortedSet<Int> = SortedSet.new(),
   // By arrival, and so by deadline too, the open listings that haven't gone to a supervisor.
   unescalated: SortedMap<Int, Due> = SortedMap.new(),
+  changes: Changes = Changes.new(are_kept: false),
   events: List<Event> = [],
   collected: ProofOnly<List<Event>> = proof_only([]),  // all that `take_events` has returned
   ledger: ProofOnly<Ledger> = proof_only(Ledger { entries: SpecMap() }),
@@ -145,6 +151,9 @@ pub fn Desk.take_events(edit self) -> List<Event> {
   replace(edit @events, [])
 }
 
+// These have to be saved before any event is printed. Only a desk from `resume` has any.
+pub fn Desk.take_changes(edit self) -> List<Change> { @changes.take_all() }
+
 // When the next listing may be accepted, or none while the backlog is full.
 pub fn Desk.next_intake(self) -> Duration? {
   claim (result is not none) == @has_room()
@@ -162,15 +171,16 @@ pub fn Desk.accept(edit self, listing: Listing, now: Duration) {
   proved require @has_room()
   claim @is_fair_since(old self, none) and identical(@records, old @records)
   claim @sent_only_held_offers(old self)
-  claim fails == (old @accepted).has(listing.id)
+  claim fails == ((old @accepted).has(listing.id) or @earlier.has(listing.id))
   claim if fails {
     identical(self, old self)
   } else {
     identical(@ledger, (old @ledger).with_listing(listing))
   }
 
-  if @accepted.has(listing.id) { fail Refusal.repeated_listing }
+  if @accepted.has(listing.id) or @earlier.has(listing.id) { fail Refusal.repeated_listing }
 
+  @changes.note(() => :accepted(listing))
   @accepted.add(listing.id)
   @ledger = proof_only(@ledger.with_listing(listing))
   arrival = @accepted.size
@@ -301,6 +311,8 @@ fn Desk.vote(edit self, ballot: Ballot) {
       @open[id].review.vote(ballot.reviewer, ballot.category)
       @ledger = proof_only(@ledger.with_vote(id, ballot))
       @quiz.note_vote(ballot.reviewer)
+      Ballot { reviewer, category, .. } = ballot
+      @changes.note(() => :voted(change.Voted { listing: id, reviewer, category }))
       @recount(id)
     }
   }
@@ -315,10 +327,16 @@ fn Desk.grade(edit self, reviewer: Str, question: Str, is_right: Bool) {
 
   weight_before = @records.weight(reviewer)
   @records.grade(reviewer, question, is_right)
+  @changes.note(() => :graded(change.Graded { reviewer, question, is_right }))
   @quiz.note_answer(reviewer)
+  note_place(edit @changes, @quiz, reviewer)
   @announce_record(reviewer)
   if @records.is_disqualified(reviewer) { @take_back(reviewer, :disqualified) }
   if @records.weight(reviewer) != weight_before { @recount_votes_of(reviewer) }
+}
+
+fn note_place(edit changes: Changes, questions: Quiz, reviewer: Str) {
+  if questions.place_of(reviewer) is some(place) { changes.note(() => :placed(place)) }
 }
 
 fn Desk.rule(edit self, ruling: Ruling) {
@@ -347,6 +365,7 @@ fn Desk.disqualify(edit self, supervisor: Str, reviewer: Str) {
   if @counts_vote_for(supervisor, reviewer) { fail Refusal.own_voter }
 
   @records.disqualify(reviewer)
+  @changes.note(() => :disqualified(change.Disqualified { reviewer }))
   @announce_record(reviewer)
   @take_back(reviewer, :disqualified)
   @recount_votes_of(reviewer)
@@ -406,9 +425,17 @@ fn Desk.escalate(edit self, id: Str, reason: Impasse) {
   proved require @open.has(id)
   claim @follows(old self)
 
-  case = @open[id]
-  if @unescalated.remove(case.arrival) is none { return }
+  if @unescalated.remove(@open[id].arrival) is none { return }
 
+  @changes.note(() => :escalated(change.Escalation { listing: id, reason }))
+  @announce_escalation(id, reason)
+}
+
+fn Desk.announce_escalation(edit self, id: Str, reason: Impasse) {
+  proved require @open.has(id)
+  claim @follows(old self)
+
+  case = @open[id]
   Listing { seller, text, .. } = case.review.listing
   votes = case.review.votes(@records)
   @events.push(:escalated(protocol.Escalated { listing: id, seller, text, reason, votes }))
@@ -425,6 +452,11 @@ fn Desk.settle(edit self, take made: Decision) {
   case = @open.swap_remove(made.listing) else panic("only an open listing is settled")
   _ = @wanting.remove(case.arrival)
   _ = @unescalated.remove(case.arrival)
+  @changes.note(() => :settled(change.Settlement {
+    listing: made.listing,
+    event: json.encode_raw(Event.settled(made)),
+  }))
+
   @events.push(:settled(made))
 }
 
@@ -511,6 +543,7 @@ fn Desk.offer(edit self, id: Str, reviewer: Str, now: Duration) {
   }
 
   var subject = Subject.listing(id), text = @open[id].review.listing.text
+  was_placed = @quiz.has_placed(reviewer)
   if @quiz.due_question(reviewer) is some(question) {
     subject = :question(question.text, question.category)
     text = question.text
@@ -518,6 +551,8 @@ fn Desk.offer(edit self, id: Str, reviewer: Str, now: Duration) {
     @open[id].review.offer_to(reviewer)
   }
 
+  if not was_placed { note_place(edit @changes, @quiz, reviewer) }
   offer = @roster.offer(reviewer, subject, now)
+  @changes.note(() => :offered(change.Numbered { offer }))
   @events.push(:offer(Offered { offer, reviewer, text }))
 }

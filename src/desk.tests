@@ -290,3 +290,88 @@ test "a reviewer who has had every question is still caught when they stop tryin
   while desk.roster.held_by("ann") is not none { _ = desk.answer("ann", "toys") }
   expect desk.records.is_disqualified("ann")
 }
+
+fn saving_desk(rules: Rules = usual) -> Desk { Desk.resume(rules, 0, Past.new()) }
+
+// The desk of the run after this one, which has to have been the first.
+fn Desk.restarted(edit self, rules: Rules = usual) -> Desk {
+  var before = Past.new()
+  for made in @take_changes() { before.apply(made) }
+  Desk.resume(rules, 1, before)
+}
+
+// Each reviewer in turn votes on the oldest listing that they can, and then leaves.
+fn Desk.gather(edit self, votes: [(Str, Str)]) {
+  for (reviewer, category) in votes {
+    _ = @ready(reviewer)
+    _ = @answer(reviewer, category)
+    _ = @send(:leave(Presence { reviewer }))
+  }
+}
+
+test "a desk that wasn't resumed has nothing to save" {
+  var desk = desk_with(["ann"])
+  _ = desk.list("L1")
+  expect desk.take_changes().is_empty()
+}
+
+test "a restart keeps votes and disqualifications, but no offer" {
+  var first = saving_desk()
+  for id in ["L1", "L2"] { _ = first.list(id) }
+  first.gather([("ann", "books")])
+  _ = first.ready("bob")
+  _ = first.ban("cy")
+
+  var desk = first.restarted()
+  expect desk.news() == ""
+  expect desk.send(:vote(Ballot { reviewer: "bob", offer: 3, category: "books" })) fails :not_held
+  expect desk.ready("cy") fails :disqualified
+  expect desk.list("L2") fails :repeated_listing
+  expect desk.ready("ann") == "L2 to ann" and desk.roster.held_by("ann")?.number == 4
+  expect desk.ready("bob") == "L1 to bob"
+  expect desk.answer("bob", "books") == "L1 is books (ann:books:1 bob:books:1), L2 to bob"
+}
+
+test "a restart settles or escalates by its own rules, but an escalation keeps its reason" {
+  var first = saving_desk()
+  _ = first.list("L1")
+  _ = first.at(1h)
+  first.gather([("ann", "books")])
+  (rules, news) = each(
+    (Rules { ..usual, margin: 1 }, "L1 is books (ann:books:1)"),
+    (Rules { ..usual, max_votes: 1 }, "L1 escalated: overdue (ann:books:1)"),
+    (usual, "L1 escalated: overdue (ann:books:1)"),
+  )
+
+  var desk = first.restarted(rules)
+  expect desk.news() == news and desk.next_deadline() is none
+}
+
+test "a restart is refused if its rules don't fit a listing that's open" {
+  var first = saving_desk()
+  for id in ["L1", "L2"] { _ = first.list(id) }
+  first.gather([("ann", "toys")])
+  if each(false, true) { _ = first.ban("ann") }
+  (rules, expected) = each(
+    (Rules { ..usual, max_backlog: 1, margin: 1 }, Conflict.too_many_open(2)),
+    (Rules { ..usual, categories: Set.of(["books"]) }, Conflict.category_is_gone("L1", "toys")),
+    (Rules { ..usual, supervisors: Set.of(["ann"]) }, Conflict.voter_is_supervisor("L1", "ann")),
+  )
+
+  _ = first.restarted(rules) catch Conflict(conflict) {
+    expect conflict == expected
+    return
+  }
+
+  panic("it wasn't refused")
+}
+
+test "the votes on a settled listing don't restrict a later setup" {
+  var first = saving_desk()
+  _ = first.list("L1")
+  first.gather([("ann", "toys"), ("bob", "toys")])
+  var desk =
+    first.restarted(Rules { ..usual, categories: Set.of(["books"]), supervisors: Set.of(["ann"]) })
+  expect desk.backlog() == 0 and desk.news() == ""
+  expect desk.list("L1") fails :repeated_listing
+}

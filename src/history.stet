@@ -19,6 +19,11 @@ pub spec fn Ledger.with_listing(self, listing: Listing) -> Ledger {
   Ledger { entries: @entries.with_entry(listing.id, Entry { listing, choices: [] }) }
 }
 
+// A listing that an earlier run left open brings its votes along.
+pub spec fn Ledger.with_entry(self, listing: Listing, choices: List<Choice>) -> Ledger {
+  Ledger { entries: @entries.with_entry(listing.id, Entry { listing, choices }) }
+}
+
 pub spec fn Ledger.with_vote(self, id: Str, ballot: Ballot) -> Ledger {
   entry = @entries.get(id) else return self
   choices = entry.choices + [Choice { reviewer: ballot.reviewer, category: ballot.category }]

@@ -50,10 +50,11 @@ pub spec fn Roster.is_waiting(self, reviewer: Str) -> Bool {
   @places.get(reviewer) is some(:waiting(_))
 }
 
-pub fn Roster.new(time_limit: Duration) -> Roster {
+// Offers are numbered on from `last_offer`.
+pub fn Roster.new(time_limit: Duration, last_offer: Int = 0) -> Roster {
   claim result.is_idle()
 
-  Roster { time_limit }
+  Roster { time_limit, last_offer }
 }
 
 // Puts the reviewer at the end of the line, unless they're already waiting or hold an offer.

@@ -1,0 +1,55 @@
+// How a desk carries on from earlier runs, whose rules may have been different.
+part of desk
+
+// Why the listings that were left open don't fit this run's rules.
+pub type Conflict =
+  | too_many_open(Size)
+  | category_is_gone(listing: Text, category: Text)
+  | voter_is_supervisor(listing: Text, voter: Text)
+
+// Everyone starts away. The events say which listings this run's rules settle or escalate.
+pub fn Desk.resume(rules: Rules, seed: Int, take before: Past) -> Desk {
+  if before.open.size > rules.max_backlog { fail Conflict.too_many_open(before.open.size) }
+  ids = before.open.keys().sorted_by(id => before.open[id].arrival)
+  for id in ids { rules.check_votes(before.open[id].review) }
+
+  var desk = Desk {
+    rules,
+    records: before.records,
+    roster: Roster.new(rules.timeout, before.last_offer),
+    quiz: Quiz.new(rules.questions, rules.question_interval, seed, before.places),
+    earlier: before.listings,
+    changes: Changes.new(are_kept: true),
+  }
+
+  for id in ids { desk.reopen(before.open[id]) }
+  desk
+}
+
+fn Rules.check_votes(self, open: Review) {
+  for choice in open.choices {
+    if not @categories.has(choice.category) {
+      fail Conflict.category_is_gone(open.listing.id, choice.category)
+    }
+
+    if @supervisors.has(choice.reviewer) {
+      fail Conflict.voter_is_supervisor(open.listing.id, choice.reviewer)
+    }
+  }
+}
+
+fn Desk.reopen(edit self, left: Leftover) {
+  Review { listing, choices, .. } = left.review
+  @accepted.add(listing.id)
+  @ledger = proof_only(@ledger.with_entry(listing, choices))
+  arrival = @accepted.size
+  @open[listing.id] = Case { review: left.review, arrival }
+  if left.escalation is none {
+    _ = @unescalated.put(arrival, Due { listing: listing.id, deadline: @rules.escalate_after })
+  }
+
+  @recount(listing.id)
+  if left.escalation is some(reason) and @open.has(listing.id) {
+    @announce_escalation(listing.id, reason)
+  }
+}
