@@ -1,9 +1,13 @@
 // Plays long random days at a desk, and checks everything that comes out against a plain model of
 // NOTES.md and README.md. The model calls none of the desk's code.
+import json
 import random { Rng }
+import ./change { Change }
 import ./desk { Desk, Rules }
+import ./past { Past }
 import ./protocol {
-  Ballot, Disqualification, Event, Message, Offered, Presence, Refusal, Ruling, Standing, TakenBack,
+  Ballot, Disqualification, Event, Impasse, Message, Offered, Presence, Refusal, Ruling, Standing,
+  TakenBack,
 }
 import ./review { Listing }
 import ./setup { Question }
@@ -20,7 +24,8 @@ type Open {
   seller: Text,
   since: Duration,
   votes: List<(Text, Text)> = [],
-  is_escalated: Bool = false,
+  is_escalated: Bool = false,     // in this run
+  first_reason: Impasse? = none,  // why it was escalated, in any run
 }
 
 type Held { offer: Int, text: Text, since: Duration }
@@ -38,6 +43,8 @@ type Model {
   waiting: List<Text> = [],  // whoever has waited longest is first
   answers: Map<Text, List<Answer>> = Map(),
   unchecked_votes: Map<Text, Int> = Map(),  // how many each has cast since their last question
+  next_question: Map<Text, Text> = Map(),  // for those who don't go on from a random one
+  owe_answers: Set<Text> = Set(),  // those who have seen a question, and have yet to answer one
   banned: Set<Text> = Set(),
   // What the latest input still has to lead to.
   ruling: Ruling? = none,
@@ -154,6 +161,10 @@ fn Model.tell_vote(edit self, ballot: Ballot) -> Refusal? {
     answers.retain(answer => answer.question != held.text)
     answers.push(Answer { question: held.text, points: if category == "books" { 1 } else { -1 } })
     @unchecked_votes[reviewer] = 0
+    allowed = @questions_for(reviewer)
+    index = allowed.find(held.text) else panic("they were asked it")
+    @next_question[reviewer] = allowed[(index + 1) % allowed.size]
+    _ = @owe_answers.swap_remove(reviewer)
     @unannounced_record = reviewer
     if @score(reviewer) <= -3 { @ban(reviewer) }
   }
@@ -183,13 +194,19 @@ fn Model.check_offer(edit self, offered: Offered) {
   allowed = @questions_for(reviewer)
   if text.starts_with("L") {
     expect text == id
+    expect allowed.is_empty() or not @owe_answers.has(reviewer)
     expect allowed.is_empty()
       or (@unchecked_votes.get(reviewer) else 0) < 2 * Int(@rules.question_interval)
   } else {
-    index = allowed.find(text) else panic("they may not be asked this")
-    if (@answers.get(reviewer) else []).last() is some(previous) {
-      expect previous.question == allowed[(index - 1).floor_mod(allowed.size)]
-    }
+    expect allowed.has(text)
+    if @next_question.get(reviewer) is some(next) and allowed.has(next) { expect text == next }
+    @next_question[reviewer] = text
+    @owe_answers.add(reviewer)
+  }
+
+  // A random question has now taken the place of one that's gone.
+  if @next_question.get(reviewer) is some(next) and not allowed.has(next) {
+    _ = @next_question.swap_remove(reviewer)
   }
 
   @last_offer = offer
@@ -239,8 +256,14 @@ fn Model.check(edit self, event: Event) {
       @check_votes(stuck.listing, stuck.votes)
       expect stuck.seller == @open[stuck.listing].seller and stuck.text == stuck.listing
       expect not @open[stuck.listing].is_escalated and @is_stuck(stuck.listing)
-      expect (stuck.reason is :no_agreement) == (@counted(stuck.listing) >= @rules.max_votes)
+      if @open[stuck.listing].first_reason is some(reason) {
+        expect stuck.reason == reason
+      } else {
+        expect (stuck.reason is :no_agreement) == (@counted(stuck.listing) >= @rules.max_votes)
+      }
+
       @open[stuck.listing].is_escalated = true
+      @open[stuck.listing].first_reason = stuck.reason
     }
     :settled(made) => {
       @check_votes(made.listing, made.votes)
@@ -265,7 +288,9 @@ fn Model.check(edit self, event: Event) {
 }
 
 fn Model.is_stuck(self, id: Str) -> Bool {
-  @counted(id) >= @rules.max_votes or @now - @open[id].since >= @rules.escalate_after
+  @counted(id) >= @rules.max_votes
+    or @now - @open[id].since >= @rules.escalate_after
+    or @open[id].first_reason is not none
 }
 
 // Nothing that should have happened by now is still waiting to.
@@ -339,6 +364,47 @@ const all_questions: List<Question> = reviewers.map(seller => Question {
 
 type QuestionCount = Int where 1 <= it <= 18
 
+fn rules_with(margin: Small, max_votes: Small, max_backlog: Small, questions: [Question]) -> Rules {
+  Rules {
+    categories: Set.of(categories),
+    supervisors: Set.of(supervisors),
+    margin,
+    max_votes,
+    max_backlog,
+    timeout: 3m,
+    escalate_after: 10m,
+    questions,
+    question_interval: 1,
+  }
+}
+
+fn Model.play(edit self, edit office: Desk, edit rng: Rng, steps: Int) {
+  for _ in 0..steps {
+    if rng.chance(0.1) {
+      @now += 1m
+      office.advance(@now, @now)
+    } else if rng.chance(0.2) and office.next_intake() is not none {
+      listing = @random_listing(edit rng)
+      expect refusal_of(() => office.accept(listing, @now)) == @list(listing)
+    } else {
+      message = @random_message(edit rng)
+      expect refusal_of(() => office.handle(message, @now)) == @tell(message)
+    }
+
+    for event in office.take_events() { @check(event) }
+    @check_nothing_is_due()
+    expect office.next_deadline() == @next_deadline()
+    expect (office.next_intake() is none) == (@open.size == @rules.max_backlog)
+  }
+}
+
+fn Model.check_stop(edit self, edit office: Desk) {
+  @is_stopped = true
+  office.stop()
+  for event in office.take_events() { @check(event) }
+  expect @open.is_empty() and @held.is_empty()
+}
+
 test "a day at the desk follows every rule" (
   seed: Int,
   margin: Small,
@@ -347,39 +413,55 @@ test "a day at the desk follows every rule" (
   question_count: QuestionCount,
 ) {
   set_time_limit(120s)
-  rules = Rules {
-    categories: Set.of(categories),
-    supervisors: Set.of(supervisors),
-    margin,
-    max_votes,
-    max_backlog,
-    timeout: 3m,
-    escalate_after: 10m,
-    questions: copy all_questions[..question_count],
-    question_interval: 1,
-  }
-
+  rules = rules_with(margin, max_votes, max_backlog, all_questions[..question_count])
   var office = Desk.new(rules, seed), model = Model { rules }, rng = random.new(seed)
-  for _ in 0..500 {
-    if rng.chance(0.1) {
-      model.now += 1m
-      office.advance(model.now, model.now)
-    } else if rng.chance(0.2) and office.next_intake() is not none {
-      listing = model.random_listing(edit rng)
-      expect refusal_of(() => office.accept(listing, model.now)) == model.list(listing)
-    } else {
-      message = model.random_message(edit rng)
-      expect refusal_of(() => office.handle(message, model.now)) == model.tell(message)
+  model.play(edit office, edit rng, 500)
+  model.check_stop(edit office)
+}
+
+// Everyone is away, the clock starts again, and the start's events come oldest first.
+fn Model.check_restart(edit self, rules: Rules, events: [Event]) {
+  (@rules, @now, @held, @waiting) = (rules, 0s, Map(), [])
+  for _, edit listing in @open { (listing.since, listing.is_escalated) = (0s, false) }
+  var last_arrival = 0
+  for event in events {
+    id = match event {
+      :settled(made) => made.listing
+      :escalated(stuck) => stuck.listing
+      else => panic("a start only settles and escalates")
     }
 
-    for event in office.take_events() { model.check(event) }
-    model.check_nothing_is_due()
-    expect office.next_deadline() == model.next_deadline()
-    expect (office.next_intake() is none) == (model.open.size == max_backlog)
+    expect @open[id].arrival > last_arrival
+    last_arrival = @open[id].arrival
+    @check(event)
   }
 
-  model.is_stopped = true
-  office.stop()
-  for event in office.take_events() { model.check(event) }
-  expect model.open.is_empty() and model.held.is_empty()
+  @check_nothing_is_due()
+}
+
+test "a day of restarts, each with new options and questions, follows every rule" (seed: Int) {
+  set_time_limit(120s)
+  var model = Model { rules: rules_with(1, 1, 1, []) }, saved = Past.new(), rng = random.new(seed)
+  for _ in 0..12 {
+    rules = rules_with(
+      margin: rng.between(1, 5),
+      max_votes: rng.between(1, 5),
+      max_backlog: rng.between(max(model.open.size, 1), 5),
+      questions: rng.sample(all_questions[4..10], rng.between(1, 6)),
+    )
+
+    expect saved.open.size == model.open.size
+    expect saved.settled() == model.accepted.size - model.open.size
+    var office = Desk.resume(rules, seed, saved)
+    model.check_restart(rules, office.take_events())
+    model.play(edit office, edit rng, rng.below(80))
+
+    // A stop leaves the same listings open as a kill does.
+    if rng.chance(0.5) {
+      var stopped = copy model
+      stopped.check_stop(edit office)
+    }
+
+    for made in office.take_changes() { saved.apply(json.decode_saved<Change>(json.encode(made))) }
+  }
 }
