@@ -283,7 +283,7 @@ fn Model.check(edit self, event: Event) {
       expect @open.all((_, listing) => listing.arrival >= @open[left.id].arrival)
       @open.swap_remove(left.id)
     }
-    :refused(_) => panic("only the worker reports a refusal")
+    :resumed(_) | :refused(_) => panic("only the worker reports this")
   }
 }
 

@@ -76,6 +76,8 @@ pub fn Locked.open(take self) -> Journal {
   journal
 }
 
+pub fn Journal.folder_name(self) -> Text { @locked.folder.display() }
+
 // The changes survive a power cut once this returns. After a failure, don't call it again.
 pub fn Journal.add(edit self, changes: [Change]) {
   var batch = ""

@@ -6,8 +6,9 @@ import io
 import json
 import sockets
 import system
-import ./desk { Count, Rules }
+import ./desk { Count, Desk, Rules }
 import ./quiz { Interval }
+import ./restart
 import ./roster
 import ./setup { Setup }
 import ./tally { Margin }
@@ -34,6 +35,7 @@ data Options {
   escalate_after: Wait = 1h,  // how long a listing may stay open before it goes to a supervisor
   question_interval: Interval = 10,  // the average number of votes between a reviewer's questions
   seed: Int?,  // makes the choice of questions repeatable
+  state: cli.File?,  // a folder in which to save the work, so that the next run carries on
 } where margin.ceil_div(trust.max_weight) <= max_votes, "--max-votes is too few to reach --margin"
 
 Options is cli.Cli {
@@ -41,6 +43,7 @@ Options is cli.Cli {
   listings as "LISTINGS"
   timeout as "--timeout DURATION"
   escalate_after as "--escalate-after DURATION"
+  state as "--state DIR"
 }
 
 fn rules_of(options: Options, marketplace: Setup) -> Rules {
@@ -68,6 +71,12 @@ fn report(exit_code: u8, message: Str) -> u8 {
   io.report(exit_code, "agreement: {system.unquoted_line(message)}")
 }
 
+fn start_of(options: Options, rules: Rules) -> worker.Start {
+  seed = options.seed else Random.below(Int.max_value())
+  folder = options.state else return worker.Start { desk: Desk.new(rules, seed) }
+  restart.prepare(folder.path(), rules, seed)
+}
+
 fn report_outcome(outcome: worker.Outcome) -> u8 {
   match outcome {
     :finished => 0
@@ -76,6 +85,7 @@ fn report_outcome(outcome: worker.Outcome) -> u8 {
     :canceled => report(1, "stopped before every listing was settled")
     :unreadable(reason) => report(2, reason)
     :output_lost(reason) => report(3, "output was lost: {reason}")
+    :not_saved(reason) => report(3, reason)
   }
 }
 
@@ -91,9 +101,10 @@ fn main() -> u8 {
     return report(2, "{options.setup}: {e}")
   }
 
-  seed = options.seed else Random.below(Int.max_value())
+  rules = rules_of(options, marketplace)
+  var start = some(start_of(options, rules) catch e { return report(2, e.reason) })
   (outcome, received) = sockets.until_signal([:int, :term, :hup], grace, () => {
-    worker.run(rules_of(options, marketplace), seed, options.listings.path())
+    worker.run(start.take() else panic("this runs once"), options.listings.path())
   })
 
   exit_code = report_outcome(outcome)

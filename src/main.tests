@@ -1,7 +1,9 @@
 // These tests run the real main on a simulated machine.
 import sim
 import tasks
-import server/scenarios { CommandResult, HostProcess, run_command, start_command }
+import server/scenarios {
+  CommandResult, HostProcess, read_file, run_command, start_command, write_file,
+}
 
 const marketplace = `{"categories":["books","toys"],"supervisors":["sue"]}`
 
@@ -791,5 +793,102 @@ test "the demo prints what README.md says" with scenarios {
     ended = run_command("setup listings --margin 2 --seed 6", input: demo_messages)
     expect readme.contains("It prints:\n\n    {ended.stdout.lines().join("\n    ")}\n\n")
     expect ended.exit_code == 0
+  })
+}
+
+fn with_saved_run(scene: fn()) {
+  with_files(listing_lines(2), () => {
+    messages = text_of([ready("ann"), vote("ann", 1, "books")])
+    expect run_command("setup listings --state saved", input: messages).exit_code == 1
+    write_file("listings", "")
+    scene()
+  })
+}
+
+fn saved_files() -> List<Text?> {
+  ["saved/journal.jsonl", "saved/journal.end"].map(name => read_file(name))
+}
+
+fn expect_refused_start(arguments: Str, error_has: Str) {
+  before = saved_files()
+  ended = run_command(arguments)
+  expect ended.exit_code == 2 and ended.stdout == "" and ended.stderr.contains(error_has)
+  expect saved_files() == before
+}
+
+test "the next run finishes what a stop, a kill or a power cut left open" with scenarios {
+  with_files(listing_lines(1), () => {
+    var first = start("--margin 2 --state new/saved")
+    expect first.wait() == [
+      `{"type":"resumed","backlog":0,"settled":0}`,
+      `{"type":"accepted","listing":"L1","backlog":1}`,
+    ]
+    _ = first.send("{ready("ann")}\n{ready("bob")}")
+    expect first.send(vote("ann", 1, "books")) == []
+    match each("stop", "kill", "power cut") {
+      "stop" => first.process.signal(:term)
+      "kill" => first.process.signal(:kill)
+      else => scenarios.power_loss()
+    }
+
+    _ = first.wait()
+    write_file("listings", "")
+    var run = start("--margin 2 --state new/saved")
+    expect run.wait() == [`{"type":"resumed","backlog":1,"settled":0}`]
+    expect run.send(vote("bob", 2, "toys"))[0].contains("doesn't hold this offer")
+    expect run.send(ready("ann")) == []
+    expect run.send(ready("bob")) == [`{"type":"offer","offer":3,"reviewer":"bob","text":"Atlas"}`]
+    expect run.send(vote("bob", 3, "books"))[0].starts_with(`{"type":"settled","listing":"L1",`)
+    expect run.process.exit_code() == 0
+  })
+}
+
+test "--escalate-after counts afresh from a restart" with scenarios {
+  with_saved_run(() => {
+    _ = tasks.sleep(1m)
+    var run = start("--state saved --escalate-after 10s")
+    expect run.wait(9s).size == 1
+    expect run.wait(2s).count(line => line.contains(`"reason":"overdue"`)) == 2
+  })
+}
+
+test "a start is refused if the setup or the options don't fit what's open" with scenarios {
+  with_saved_run(() => {
+    expect_refused_start("setup listings --state saved --max-backlog 1", "--max-backlog")
+    write_file("setup", marketplace.replace("books", "maps"))
+    expect_refused_start("setup listings --state saved", "a vote for books")
+    write_file("setup", marketplace.replace("sue", "ann"))
+    expect_refused_start("setup listings --state saved", "a vote from ann")
+  })
+}
+
+test "a start is refused if the folder is in use, unusable or damaged" with scenarios {
+  with_saved_run(() => {
+    var run = start("--state saved")
+    _ = run.wait()
+    expect_refused_start("setup listings --state saved", "saved: another worker is using it")
+    expect run.send(ready("bob")).size == 1
+    run.process.close_input()
+    _ = run.wait()
+
+    expect_refused_start("setup listings --state setup/below", "setup/below")
+    expect_refused_start("setup listings --state listings", "listings")
+    lines = read_file("saved/journal.jsonl") else panic("it was saved")
+    write_file("saved/journal.jsonl", lines.replace("books", "bookz"))
+    expect_refused_start("setup listings --state saved", "saved: what's saved is damaged")
+  })
+}
+
+test "a run that can't save prints no more, and exits with 3" with scenarios {
+  with_saved_run(() => {
+    var run = start("--state saved --margin 2")
+    _ = run.send(ready("bob"))
+    scenarios.set_disk_fault(each(:full, :error, :error_after(1)))
+    expect run.send(vote("bob", 3, "books")) == []
+    expect run.process.exit_code() == 3 and run.process.stderr().contains("can't save in saved")
+
+    scenarios.set_disk_fault(:ok)
+    ended = run_command("setup listings --state saved")
+    expect ended.stdout.starts_with(`{"type":"resumed","backlog":2,"settled":0}`)
   })
 }

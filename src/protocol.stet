@@ -19,6 +19,7 @@ pub data Ruling { supervisor: Id, listing: Id, category: Text }
 pub data Disqualification { supervisor: Id, reviewer: Id }
 
 pub type Event =
+  | resumed(Resumed)
   | accepted(Accepted)
   | offer(Offered)
   | taken_back(TakenBack)
@@ -29,6 +30,9 @@ pub type Event =
   | refused(Refused)
 
 pub Event is Json { tag = :member("type") }
+
+// How many saved listings are open, and how many were ever settled.
+pub data Resumed { backlog: Int, settled: Int }
 
 // `backlog` is how many listings are open, including this one.
 pub data Accepted { listing: Text, backlog: Int }

@@ -4,7 +4,8 @@ import io
 import json
 import queue
 import tasks
-import ./desk { Desk, Rules }
+import ./desk { Desk }
+import ./journal { Journal }
 import ./protocol { Event, Message, Refusal, Refused, Source }
 import ./review { Listing }
 
@@ -15,6 +16,12 @@ pub type Outcome =
   | canceled
   | unreadable(Text)
   | output_lost(Text)
+  | not_saved(Text)
+
+// What a run begins with. `opening` is printed ahead of the desk's events.
+pub data Start { desk: Desk, journal: Journal? = none, opening: Text = "" }
+
+type Failure = output_lost(Text) | not_saved(Text)
 
 // What a reading task passes to the loop. Its last item is always `ended` or `failed`.
 type Input = line(number: Int, bytes: List<u8>) | ended | failed(Text)
@@ -29,6 +36,7 @@ const longest_catch_up = 1s
 
 type Worker {
   desk: Desk,
+  journal: Journal? = none,
   started: MonotonicTime,
   has_head_start: Bool = false,  // while it's true, only the listings are read
   earliest_sweep: Duration = 0s,
@@ -39,9 +47,16 @@ type Worker {
   output: Text = "",
 }
 
-pub fn run(rules: Rules, seed: Int, listings_file: Path) -> Outcome {
+pub fn run(take start: Start, listings_file: Path) -> Outcome {
   has_head_start = answers_at_once(listings_file) catch e { return :unreadable("{e}") }
-  var worker = Worker { desk: Desk.new(rules, seed), started: Clock.monotonic(), has_head_start }
+  var worker = Worker {
+    desk: take start.desk,
+    journal: take start.journal,
+    started: Clock.monotonic(),
+    has_head_start,
+    output: take start.opening,
+  }
+
   queue.Queue<Input>.new(1).with_handle(listings => {
     queue.Queue<Input>.new(queued_messages).with_handle(messages => {
       tasks.cancel_when(
@@ -77,6 +92,16 @@ fn feed_lines(file: Path?, inbox: Inbox) -> Input {
 }
 
 fn Worker.serve(edit self, listings: Inbox, messages: Inbox) -> Outcome {
+  @take_inputs(listings, messages) catch e {
+    match e {
+      :output_lost(reason) => Outcome.output_lost(reason)
+      :not_saved(reason) => Outcome.not_saved(reason)
+    }
+  }
+}
+
+fn Worker.take_inputs(edit self, listings: Inbox, messages: Inbox) -> Outcome {
+  @flush()
   loop {
     if @has_head_start {
       @read_ahead(listings)
@@ -90,7 +115,7 @@ fn Worker.serve(edit self, listings: Inbox, messages: Inbox) -> Outcome {
     if tasks.is_canceled() { @interruption = :canceled }
     outcome = @outcome()
     if outcome is not none { @desk.stop() }
-    @flush() catch e { return :output_lost("{e}") }
+    @flush()
     if outcome is some(final) { return final }
   }
 }
@@ -198,11 +223,25 @@ fn Worker.collect_events(edit self) {
 
 fn Worker.print(edit self, event: Event) { @output.add("{json.encode(event)}\n") }
 
+fn Worker.save(edit self) {
+  changes = @desk.take_changes()
+  if edit @journal is some(file) and not changes.is_empty() {
+    tasks.uncanceled(forever, () => file.add(changes)) catch e {
+      fail Failure.not_saved("can't save in {file.folder_name()}: {e}")
+    }
+  }
+}
+
+// No event is printed until all that came before it is saved.
 fn Worker.flush(edit self) {
+  @save()
   @collect_events()
   if @output.is_empty() { return }
 
   // A signal mustn't cost a decision that has already been made.
-  tasks.uncanceled(forever, () => io.write_stdout(@output))
+  tasks.uncanceled(forever, () => io.write_stdout(@output)) catch e {
+    fail Failure.output_lost("{e}")
+  }
+
   @output.clear()
 }

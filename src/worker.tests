@@ -1,4 +1,5 @@
 import system { FakeStdout }
+import ./desk { Rules }
 import ./protocol { Ballot, Presence }
 
 const rules = Rules {
