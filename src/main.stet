@@ -22,6 +22,7 @@ claim never uses roster.Roster.offer except [desk.Desk.offer]
 const grace = 10s
 
 type Wait = Duration where it > 0s, "must be more than 0s"
+type Seen = Int where it >= 0, "can't be negative"
 
 // Has reviewers agree on each listing's category. Their messages arrive on standard input, and
 // offers and decisions go to standard output, all as lines of JSON.
@@ -36,7 +37,10 @@ data Options {
   question_interval: Interval = 10,  // the average number of votes between a reviewer's questions
   seed: Int?,  // makes the choice of questions repeatable
   state: cli.File?,  // a folder in which to save the work, so that the next run carries on
-} where margin.ceil_div(trust.max_weight) <= max_votes, "--max-votes is too few to reach --margin"
+  decisions_after: Seen?,  // begin by printing the saved decisions again, apart from the first N
+}
+  where margin.ceil_div(trust.max_weight) <= max_votes, "--max-votes is too few to reach --margin",
+    decisions_after is none or state is not none, "--decisions-after needs --state"
 
 Options is cli.Cli {
   setup as "SETUP"
@@ -74,7 +78,7 @@ fn report(exit_code: u8, message: Str) -> u8 {
 fn start_of(options: Options, rules: Rules) -> worker.Start {
   seed = options.seed else Random.below(Int.max_value())
   folder = options.state else return worker.Start { desk: Desk.new(rules, seed) }
-  restart.prepare(folder.path(), rules, seed)
+  restart.prepare(folder.path(), rules, seed, options.decisions_after)
 }
 
 fn report_outcome(outcome: worker.Outcome) -> u8 {

@@ -892,3 +892,37 @@ test "a run that can't save prints no more, and exits with 3" with scenarios {
     expect ended.stdout.starts_with(`{"type":"resumed","backlog":2,"settled":0}`)
   })
 }
+
+test "--decisions-after prints the later decisions just as they were made" with scenarios {
+  with_files(listing_lines(3).replace("sam", `\"sám\"\n\u0000`), () => {
+    messages: List<Text> = [
+      ruling("sue", "L3", "toys"),
+      ready("ann"),
+      vote("ann", 1, "books"),
+      vote("ann", 2, "toys"),
+    ]
+    first = run_command("setup listings --margin 1 --state saved", input: text_of(messages))
+    made: List<Text> =
+      first.stdout.lines().filter(line => line.contains(`"margin"`)).map(line => copy line)
+    expect made.size == 3
+
+    // Neither a new weight nor a new margin shows in them.
+    write_file("listings", bookcase.replace("L1", "L4"))
+    _ = run_command("setup listings --state saved", input: disqualify("sue", "ann"))
+    for seen in 0..=3 {
+      ended = run_command("setup listings --state saved --decisions-after {seen}")
+      resumed = `{"type":"resumed","backlog":1,"settled":3}` + "\n"
+      expect ended.stdout.starts_with(resumed + text_of(made[seen..]))
+      expect ended.stdout.count(`"margin"`) == 3 - seen
+    }
+  })
+}
+
+test "--decisions-after needs --state, and a number of decisions that were saved" with scenarios {
+  with_saved_run(() => {
+    // The margin would settle L1, but that isn't a saved decision.
+    for bad in ["0", "-1 --state saved", "1 --state saved --margin 1", "1 --state new"] {
+      expect_refused_start("setup listings --decisions-after {bad}", "--decisions-after")
+    }
+  })
+}

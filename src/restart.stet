@@ -10,10 +10,13 @@ import ./worker { Start }
 // Why a run can't carry on from the folder.
 pub data Obstacle { reason: Text }
 
-pub fn prepare(folder: Path, rules: Rules, seed: Int) -> Start {
-  read_and_open(folder, rules, seed) catch e {
+type TooFewDecisions { saved: Int }
+
+pub fn prepare(folder: Path, rules: Rules, seed: Int, decisions_after: Int?) -> Start {
+  read_and_open(folder, rules, seed, decisions_after) catch e {
     reason: Text = match e {
       Conflict(conflict) => describe(conflict, rules)
+      TooFewDecisions(few) => "--decisions-after is more than the {few.saved} that are saved"
       journal.Problem(problem) => problem.message
       past.Impossible(_) => journal.Problem.damaged.message
       io.Error(error) => "{error}"
@@ -24,12 +27,22 @@ pub fn prepare(folder: Path, rules: Rules, seed: Int) -> Start {
 }
 
 // Nothing is written until every check has passed.
-fn read_and_open(folder: Path, rules: Rules, seed: Int) -> Start {
-  var before = Past.new()
-  locked = journal.read(folder, made => before.apply(made))
+fn read_and_open(folder: Path, rules: Rules, seed: Int, decisions_after: Int?) -> Start {
+  var before = Past.new(), missed = ""
+  locked = journal.read(folder, made => {
+    before.apply(made)
+    if made is :settled(decision) and decisions_after is some(seen) and before.settled() > seen {
+      missed.add("{decision.event.text()}\n")
+    }
+  })
+
+  if decisions_after is some(seen) and seen > before.settled() {
+    fail TooFewDecisions { saved: before.settled() }
+  }
+
   resumed = Event.resumed(Resumed { backlog: before.open.size, settled: before.settled() })
   office = Desk.resume(rules, seed, before)
-  Start { desk: office, journal: locked.open(), opening: "{json.encode(resumed)}\n" }
+  Start { desk: office, journal: locked.open(), opening: "{json.encode(resumed)}\n{missed}" }
 }
 
 fn describe(conflict: Conflict, rules: Rules) -> Text {
