@@ -283,7 +283,7 @@ fn Model.check(edit self, event: Event) {
       expect @open.all((_, listing) => listing.arrival >= @open[left.id].arrival)
       @open.swap_remove(left.id)
     }
-    :resumed(_) | :refused(_) => panic("only the worker reports this")
+    :resumed(_) | :skipped(_) | :refused(_) => panic("only the worker reports this")
   }
 }
 

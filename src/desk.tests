@@ -29,7 +29,7 @@ fn summary(event: Event) -> Text {
       "{made.listing} is {made.category}{by} ({shown(made.votes)})"
     }
     :unsettled(left) => "{left.id} unsettled ({shown(left.votes)})"
-    :resumed(_) | :refused(_) => panic("only the worker reports this")
+    :resumed(_) | :skipped(_) | :refused(_) => panic("only the worker reports this")
   }
 }
 

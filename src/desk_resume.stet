@@ -53,3 +53,8 @@ fn Desk.reopen(edit self, left: Leftover) {
     @announce_escalation(listing.id, reason)
   }
 }
+
+// Whether an earlier run accepted this very listing.
+pub fn Desk.has_had(self, listing: Listing) -> Bool {
+  @earlier.get(listing.id) is some(fingerprint) and fingerprint == listing.fingerprint()
+}

@@ -926,3 +926,55 @@ test "--decisions-after needs --state, and a number of decisions that were saved
     }
   })
 }
+
+// The events of a run with no messages, each as its type and then its listing or line.
+fn outline_of_run(options: Str) -> (Text, Int) {
+  ended = run_command("setup listings --state saved {options}")
+  events: List<Text> = ended.stdout.lines().map(line => {
+    event = json.parse(line)
+    match event.at("type").text() {
+      "resumed" => "resumed"
+      "refused" => "refused {event.at("line").int()}"
+      "unsettled" => "unsettled {event.at("id").text()}"
+      else => "{event.at("type").text()} {event.at("listing").text()}"
+    }
+  })
+
+  (events.join(", "), ended.exit_code)
+}
+
+test "only a listing that an earlier run accepted, with its seller and text, is skipped"
+    with scenarios {
+  with_files(text_of([bookcase]), () => {
+    _ = outline_of_run("")
+    changed: List<Text> = [bookcase.replace("sam", "tim"), bookcase.replace("Oak", "Elm")]
+    reordered = `{"text":"Oak bookcase", "seller":"s\u0061m", "id":"L1", "note":1}`
+    write_file("listings", text_of([bookcase, reordered] + changed + [kite, kite]))
+    expect outline_of_run("").0
+      == "resumed, skipped L1, skipped L1, refused 3, refused 4, "
+        + "accepted L2, refused 6, unsettled L1, unsettled L2"
+  })
+}
+
+test "a skipped line is no refusal, and an earlier run's refusals are forgotten" with scenarios {
+  with_files(text_of([bookcase, "hello"]), () => {
+    first = run_command("setup listings --state saved", input: ruling("sue", "L1", "toys"))
+    expect first.exit_code == 1
+    write_file("listings", text_of([bookcase]))
+    expect outline_of_run("") == ("resumed, skipped L1", 0)
+  })
+}
+
+test "a skipped line waits for no pause and no room, even after the head start" with scenarios {
+  with_files(listing_lines(2), () => {
+    _ = outline_of_run("")
+    write_file("listings", text_of([shelf]) + listing_lines(2) + bookcase.replace("L1", "L4"))
+    var run = start("--state saved --max-backlog 3")
+    expect run.wait(400ms) == [`{"type":"resumed","backlog":2,"settled":0}`]
+    expect run.wait(200ms) == [
+      `{"type":"accepted","listing":"L3","backlog":3}`,
+      `{"type":"skipped","listing":"L1"}`,
+      `{"type":"skipped","listing":"L2"}`,
+    ]
+  })
+}

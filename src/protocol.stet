@@ -21,6 +21,7 @@ pub data Disqualification { supervisor: Id, reviewer: Id }
 pub type Event =
   | resumed(Resumed)
   | accepted(Accepted)
+  | skipped(Skipped)
   | offer(Offered)
   | taken_back(TakenBack)
   | record(Standing)
@@ -37,6 +38,9 @@ pub data Resumed { backlog: Int, settled: Int }
 // `backlog` is how many listings are open, including this one.
 pub data Accepted { listing: Text, backlog: Int }
 
+// A listing that an earlier run accepted, with the same seller and text.
+pub data Skipped { listing: Text }
+
 pub data Offered { offer: Int, reviewer: Text, text: Text }
 
 pub data TakenBack { offer: Int, reviewer: Text, reason: Withdrawal }
@@ -50,7 +54,7 @@ pub type Impasse = no_agreement | overdue
 // A listing that was still open when the run stopped.
 pub data Unsettled { id: Text, seller: Text, text: Text, votes: List<Vote> }
 
-// A line that was skipped. Lines are counted from 1 in each input.
+// A line that wasn't taken. Lines are counted from 1 in each input.
 pub data Refused { input: Source, line: Int, reason: Text }
 pub type Source = listings | messages
 

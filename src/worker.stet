@@ -6,7 +6,7 @@ import queue
 import tasks
 import ./desk { Desk }
 import ./journal { Journal }
-import ./protocol { Event, Message, Refusal, Refused, Source }
+import ./protocol { Event, Message, Refusal, Refused, Skipped, Source }
 import ./review { Listing }
 
 pub type Outcome =
@@ -124,6 +124,8 @@ fn Worker.take_inputs(edit self, listings: Inbox, messages: Inbox) -> Outcome {
 // and not the clock, so that it's the same in every run.
 fn Worker.read_ahead(edit self, listings: Inbox) {
   :ok(input) = queue.pop(listings) else return
+  if @skip_if_sent_before(input) { return }
+
   is_line = input is :line(_, _)
   @has_head_start = is_line and @desk.needs_no_pause()
   if is_line and not @has_head_start { @next_listing = input } else { @receive(:listings, input) }
@@ -142,9 +144,21 @@ fn Worker.wait_for_input(edit self, listings: Inbox, messages: Inbox) {
   if @next_listing is not none or @has_all_listings {
     _ = queue.wait_for_item(messages)
   } else if queue.pop_either(listings, messages) is :ok((listing, message)) {
-    @next_listing = listing
+    if listing is some(input) and not @skip_if_sent_before(input) { @next_listing = input }
     if message is some(input) { @receive(:messages, input) }
   }
+}
+
+// A listing that's sent again needs no room, so it's dealt with as soon as it's read.
+fn Worker.skip_if_sent_before(edit self, input: Input) -> Bool {
+  if @journal is none { return false }
+  :line(_, bytes) = input else return false
+  listing = json.decode<Listing>(bytes) catch _ { return false }  // It's refused in its turn.
+  if not @desk.has_had(listing) { return false }
+
+  @collect_events()
+  @print(:skipped(Skipped { listing: listing.id }))
+  true
 }
 
 fn Worker.next_sweep(self) -> Duration { max(@desk.next_deadline() else forever, @earliest_sweep) }
