@@ -978,3 +978,157 @@ test "a skipped line waits for no pause and no room, even after the head start" 
     ]
   })
 }
+
+test "three days on one folder, with a file that grows and is then edited" with scenarios {
+  with_files(text_of([bookcase, kite]), shop, () => {
+    var messages: List<Text> = [
+      ready("ann"),
+      vote("ann", 1, "home"),
+      ready("bob"),
+      vote("bob", 3, "home"),
+      vote("ann", 2, "toys"),
+      disqualify("tom", "bob"),
+      ready("cy"),
+    ]
+    expect_replay("--margin 2 --state saved", messages, exit_code: 1, events: [
+      `{"type":"resumed","backlog":0,"settled":0}`,
+      `{"type":"accepted","listing":"L1","backlog":1}`,
+      `{"type":"accepted","listing":"L2","backlog":2}`,
+      `{"type":"offer","offer":1,"reviewer":"ann","text":"Oak bookcase"}`,
+      `{"type":"offer","offer":2,"reviewer":"ann","text":"Red kite"}`,
+      `{"type":"offer","offer":3,"reviewer":"bob","text":"Oak bookcase"}`,
+      `{"type":"settled","listing":"L1","seller":"sam","category":"home","margin":2,"votes":[`
+        + `{"reviewer":"ann","category":"home","weight":1},`
+        + `{"reviewer":"bob","category":"home","weight":1}]}`,
+      `{"type":"offer","offer":4,"reviewer":"bob","text":"Red kite"}`,
+      `{"type":"record","reviewer":"bob","right":0,"wrong":0,"weight":0,"disqualified":true}`,
+      `{"type":"taken_back","offer":4,"reviewer":"bob","reason":"disqualified"}`,
+      `{"type":"offer","offer":5,"reviewer":"cy","text":"Red kite"}`,
+      `{"type":"taken_back","offer":5,"reviewer":"cy","reason":"stopped"}`,
+      `{"type":"unsettled","id":"L2","seller":"sam","text":"Red kite","votes":[`
+        + `{"reviewer":"ann","category":"toys","weight":1}]}`,
+    ])
+
+    write_file("listings", text_of([bookcase, kite, shelf]))
+    messages = [
+      vote("cy", 5, "toys"),
+      ready("bob"),
+      ready("ann"),
+      ready("cy"),
+      vote("cy", 7, "toys"),
+      vote("ann", 6, "home"),
+      vote("cy", 8, "home"),
+    ]
+    expect_replay("--margin 2 --state saved --decisions-after 0", messages, exit_code: 0, events: [
+      `{"type":"resumed","backlog":1,"settled":1}`,
+      `{"type":"settled","listing":"L1","seller":"sam","category":"home","margin":2,"votes":[`
+        + `{"reviewer":"ann","category":"home","weight":1},`
+        + `{"reviewer":"bob","category":"home","weight":1}]}`,
+      `{"type":"skipped","listing":"L1"}`,
+      `{"type":"skipped","listing":"L2"}`,
+      `{"type":"accepted","listing":"L3","backlog":2}`,
+      `{"type":"refused","input":"messages","line":1,`
+        + `"reason":"the reviewer doesn't hold this offer"}`,
+      `{"type":"refused","input":"messages","line":2,"reason":"the reviewer is disqualified"}`,
+      `{"type":"offer","offer":6,"reviewer":"ann","text":"Pine shelf"}`,
+      `{"type":"offer","offer":7,"reviewer":"cy","text":"Red kite"}`,
+      `{"type":"settled","listing":"L2","seller":"sam","category":"toys","margin":2,"votes":[`
+        + `{"reviewer":"ann","category":"toys","weight":1},`
+        + `{"reviewer":"cy","category":"toys","weight":1}]}`,
+      `{"type":"offer","offer":8,"reviewer":"cy","text":"Pine shelf"}`,
+      `{"type":"settled","listing":"L3","seller":"sam","category":"home","margin":2,"votes":[`
+        + `{"reviewer":"ann","category":"home","weight":1},`
+        + `{"reviewer":"cy","category":"home","weight":1}]}`,
+    ])
+
+    write_file("listings", text_of([bookcase.replace("bookcase", "rocking horse"), kite]))
+    messages = []
+    expect_replay("--state saved --decisions-after 2", messages, exit_code: 1, events: [
+      `{"type":"resumed","backlog":0,"settled":3}`,
+      `{"type":"settled","listing":"L3","seller":"sam","category":"home","margin":2,"votes":[`
+        + `{"reviewer":"ann","category":"home","weight":1},`
+        + `{"reviewer":"cy","category":"home","weight":1}]}`,
+      `{"type":"refused","input":"listings","line":1,`
+        + `"reason":"a listing with this id has already been accepted"}`,
+      `{"type":"skipped","listing":"L2"}`,
+    ])
+
+    write_file("listings", text_of([bookcase, kite]))
+    expect_refused_start("setup listings --state saved --decisions-after 4", "--decisions-after")
+  })
+}
+
+test "a lower margin settles a saved listing, after two starts that are refused" with scenarios {
+  with_files(text_of([bookcase, kite, shelf]), shop, () => {
+    var messages: List<Text> = [
+      ready("ann"),
+      ready("bob"),
+      vote("ann", 1, "home"),
+      vote("bob", 2, "toys"),
+      vote("ann", 3, "toys"),
+      vote("bob", 4, "toys"),
+    ]
+    expect_replay("--margin 3 --max-votes 2 --state saved", messages, exit_code: 1, events: [
+      `{"type":"resumed","backlog":0,"settled":0}`,
+      `{"type":"accepted","listing":"L1","backlog":1}`,
+      `{"type":"accepted","listing":"L2","backlog":2}`,
+      `{"type":"accepted","listing":"L3","backlog":3}`,
+      `{"type":"offer","offer":1,"reviewer":"ann","text":"Oak bookcase"}`,
+      `{"type":"offer","offer":2,"reviewer":"bob","text":"Oak bookcase"}`,
+      `{"type":"offer","offer":3,"reviewer":"ann","text":"Red kite"}`,
+      `{"type":"escalated","listing":"L1","seller":"sam","text":"Oak bookcase",`
+        + `"reason":"no_agreement","votes":[`
+        + `{"reviewer":"ann","category":"home","weight":1},`
+        + `{"reviewer":"bob","category":"toys","weight":1}]}`,
+      `{"type":"offer","offer":4,"reviewer":"bob","text":"Red kite"}`,
+      `{"type":"offer","offer":5,"reviewer":"ann","text":"Pine shelf"}`,
+      `{"type":"escalated","listing":"L2","seller":"sam","text":"Red kite",`
+        + `"reason":"no_agreement","votes":[`
+        + `{"reviewer":"ann","category":"toys","weight":1},`
+        + `{"reviewer":"bob","category":"toys","weight":1}]}`,
+      `{"type":"offer","offer":6,"reviewer":"bob","text":"Pine shelf"}`,
+      `{"type":"taken_back","offer":5,"reviewer":"ann","reason":"stopped"}`,
+      `{"type":"taken_back","offer":6,"reviewer":"bob","reason":"stopped"}`,
+      `{"type":"unsettled","id":"L1","seller":"sam","text":"Oak bookcase","votes":[`
+        + `{"reviewer":"ann","category":"home","weight":1},`
+        + `{"reviewer":"bob","category":"toys","weight":1}]}`,
+      `{"type":"unsettled","id":"L2","seller":"sam","text":"Red kite","votes":[`
+        + `{"reviewer":"ann","category":"toys","weight":1},`
+        + `{"reviewer":"bob","category":"toys","weight":1}]}`,
+      `{"type":"unsettled","id":"L3","seller":"sam","text":"Pine shelf","votes":[]}`,
+    ])
+
+    expect_refused_start("setup listings --margin 2 --max-backlog 2 --state saved", "--max-backlog")
+
+    write_file("setup", shop.replace(`"tom"`, `"tom","bob"`))
+    expect_refused_start("setup listings --margin 2 --state saved", "bob")
+
+    write_file("setup", shop)
+    messages = [ready("ann"), ruling("sue", "L1", "home")]
+    expect_replay(
+      "--margin 2 --max-votes 2 --max-backlog 3 --state saved",
+      messages,
+      exit_code: 1,
+      events: [
+        `{"type":"resumed","backlog":3,"settled":0}`,
+        `{"type":"escalated","listing":"L1","seller":"sam","text":"Oak bookcase",`
+          + `"reason":"no_agreement","votes":[`
+          + `{"reviewer":"ann","category":"home","weight":1},`
+          + `{"reviewer":"bob","category":"toys","weight":1}]}`,
+        `{"type":"settled","listing":"L2","seller":"sam","category":"toys","margin":2,"votes":[`
+          + `{"reviewer":"ann","category":"toys","weight":1},`
+          + `{"reviewer":"bob","category":"toys","weight":1}]}`,
+        `{"type":"skipped","listing":"L1"}`,
+        `{"type":"skipped","listing":"L2"}`,
+        `{"type":"skipped","listing":"L3"}`,
+        `{"type":"offer","offer":7,"reviewer":"ann","text":"Pine shelf"}`,
+        `{"type":"settled","listing":"L1","seller":"sam","category":"home","margin":2,`
+          + `"supervisor":"sue","votes":[`
+          + `{"reviewer":"ann","category":"home","weight":1},`
+          + `{"reviewer":"bob","category":"toys","weight":1}]}`,
+        `{"type":"taken_back","offer":7,"reviewer":"ann","reason":"stopped"}`,
+        `{"type":"unsettled","id":"L3","seller":"sam","text":"Pine shelf","votes":[]}`,
+      ],
+    )
+  })
+}
