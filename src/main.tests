@@ -1132,3 +1132,32 @@ test "a lower margin settles a saved listing, after two starts that are refused"
     )
   })
 }
+
+test "a file's listings share their saves, so a slow disk doesn't hold up an upload"
+    with scenarios {
+  with_files(listing_lines(300), () => {
+    scenarios.set_disk_fault(:slow(20ms))
+    var run = start("--state saved")
+    expect run.wait(1s).size == 301
+  })
+}
+
+test "a vote is saved within a second, though a flood of messages follows it" with scenarios {
+  with_saved_run(() => {
+    var run = start("--state saved --timeout 2s")
+    _ = run.send("{ready("bob")}\n{ready("cy")}")
+
+    // The vote comes just after the offers' deadline, when the worker has begun to catch up.
+    _ = run.wait(950ms)
+    for i in 0..150 {
+      run.process.type_text(`{"type":"leave","reviewer":"di"}` + "\n")
+      if i == 50 { run.process.type_text(vote("bob", 3, "toys") + "\n") }
+      _ = tasks.sleep(4ms)
+    }
+
+    expect run.wait(0s) == []
+    scenarios.power_loss()
+    ended = run_command("setup listings --state saved")
+    expect ended.stdout.contains(`{"reviewer":"bob","category":"toys","weight":1}`)
+  })
+}

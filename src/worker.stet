@@ -34,12 +34,18 @@ const queued_messages = 256
 const lull = 10ms
 const longest_catch_up = 1s
 
+// Listings that are at most `batch_gap` apart share a save, and so do messages that have queued.
+const batch_gap = 50us
+const longest_batch = 100ms
+
 type Worker {
   desk: Desk,
   journal: Journal? = none,
   started: MonotonicTime,
   has_head_start: Bool = false,  // while it's true, only the listings are read
   earliest_sweep: Duration = 0s,
+  saved_at: Duration = 0s,
+  flushed_at: Duration = 0s,
   next_listing: Input? = none,
   has_all_listings: Bool = false,
   refused_listings: Int = 0,
@@ -103,21 +109,32 @@ fn Worker.serve(edit self, listings: Inbox, messages: Inbox) -> Outcome {
 fn Worker.take_inputs(edit self, listings: Inbox, messages: Inbox) -> Outcome {
   @flush()
   loop {
+    var took_listing = true
     if @has_head_start {
       @read_ahead(listings)
     } else {
       tasks.limit_waits(@time_to_wait(), () => @wait_for_input(listings, messages))
       @receive_queued(messages)
       if @next_sweep() <= @now() { @sweep(messages) }
-      @admit_listing()
+      took_listing = @admit_listing()
     }
 
     if tasks.is_canceled() { @interruption = :canceled }
     outcome = @outcome()
+    if outcome is none and took_listing and @may_extend_batch(listings) { continue }
     if outcome is not none { @desk.stop() }
     @flush()
     if outcome is some(final) { return final }
   }
+}
+
+// Each round takes one listing, and a save for each would slow an upload to the disk's pace. This
+// is only true if the next round has no wait.
+fn Worker.may_extend_batch(self, listings: Inbox) -> Bool {
+  if @journal is none or @next_listing is not none or @has_all_listings { return false }
+  if @now() >= @flushed_at + longest_batch { return false }
+
+  tasks.limit_waits(batch_gap, () => queue.wait_for_item(listings))
 }
 
 // The head start lasts until the file ends or a line would have to wait. That goes by the backlog
@@ -184,14 +201,22 @@ fn Worker.catch_up(edit self, messages: Inbox, cutoff: Duration) {
 }
 
 fn Worker.receive_queued(edit self, messages: Inbox) {
-  for input in queue.drain(messages) { @receive(:messages, input) }
+  for input in queue.drain(messages) {
+    @receive(:messages, input)
+
+    // The next flush can be a second away, as it is during a sweep.
+    if @journal is not none and @now() >= @saved_at + longest_batch { @save() }
+  }
 }
 
-// Only a line needs room in the backlog. The end of the listings is noticed at once.
-fn Worker.admit_listing(edit self) {
+// Only a line needs room in the backlog. The end of the listings is noticed at once. Returns
+// whether anything was taken.
+fn Worker.admit_listing(edit self) -> Bool {
   is_due = @desk.next_intake() is some(time) and time <= @now()
-  if @next_listing is some(:line(_, _)) and not is_due { return }
-  if @next_listing.take() is some(input) { @receive(:listings, input) }
+  if @next_listing is some(:line(_, _)) and not is_due { return false }
+  input = @next_listing.take() else return false
+  @receive(:listings, input)
+  true
 }
 
 // Returns none while the run should go on.
@@ -243,12 +268,15 @@ fn Worker.save(edit self) {
     tasks.uncanceled(forever, () => file.add(changes)) catch e {
       fail Failure.not_saved("can't save in {file.folder_name()}: {e}")
     }
+
+    @saved_at = @now()
   }
 }
 
 // No event is printed until all that came before it is saved.
 fn Worker.flush(edit self) {
   @save()
+  if @journal is not none { @flushed_at = @now() }
   @collect_events()
   if @output.is_empty() { return }
 
