@@ -1161,3 +1161,104 @@ test "a vote is saved within a second, though a flood of messages follows it" wi
     expect ended.stdout.contains(`{"reviewer":"bob","category":"toys","weight":1}`)
   })
 }
+
+// All that a front end has been shown, over several runs.
+type Shown {
+  decisions: List<Text> = [],
+  accepted: Set<Text> = Set(),
+  last_offer: Int = 0,
+  disqualified: Set<Text> = Set(),
+  votes: Map<Text, List<Text>> = Map(),  // by listing, who has been shown to have voted on it
+}
+
+// Nothing in a run's output may repeat or undo what was shown before.
+fn Shown.check(edit self, output: Str) {
+  for line in output.lines() {
+    event = json.parse(line)
+    match event.at("type").text() {
+      "resumed" => { expect event.at("settled").int() >= @decisions.size }
+      "accepted" => { expect @accepted.add(event.at("listing").text()) }
+      "offer" => {
+        expect event.at("offer").int() > @last_offer
+        expect not @disqualified.has(event.at("reviewer").text())
+        @last_offer = event.at("offer").int()
+      }
+      "record" => _ = @disqualified.add(event.at("reviewer").text())
+      "escalated" => @check_votes(event.at("listing").text(), line)
+      "unsettled" => @check_votes(event.at("id").text(), line)
+      "settled" => {
+        @check_votes(event.at("listing").text(), line)
+        @decisions.push(line)
+      }
+      else => {}
+    }
+  }
+}
+
+fn Shown.check_votes(edit self, listing: Str, line: Str) {
+  voters: List<Text> = json.parse(line).at("votes").items().map(cast => cast.at("reviewer").text())
+  before = @votes.get(listing) else []
+  expect voters.first_items(before.size) == before and Set.of(voters).size == voters.size
+  @votes[listing] = voters
+}
+
+// A run that's sent each group of messages once it has had time to answer the one before.
+fn Shown.follow_run(edit self, groups: [List<Text>]) {
+  var run = start("--margin 2 --max-votes 2 --state saved --decisions-after {@decisions.size}")
+  for messages in groups {
+    _ = run.wait(200ms)
+    if run.process.exit_code() is none { run.process.type_text(text_of(messages)) }
+  }
+
+  if run.process.exit_code() is none { run.process.close_input() }
+  expect run.process.wait_for_exit(1h) is not none
+  @check(run.process.stdout())
+  expect not run.process.stderr().contains("damaged")
+  expect not run.process.stderr().contains("--decisions-after")
+}
+
+test "whatever fails, a front end sees each decision once, and nothing that it saw is undone"
+    with scenarios {
+  set_time_limit(120s)
+  with_files(listing_lines(3), () => {
+    var shown = Shown {}
+    simulate(() => {
+      shown.follow_run([
+        [ready("ann"), ready("bob")],
+        [vote("ann", 1, "books"), vote("bob", 2, "books")],
+        [vote("ann", 3, "books"), vote("bob", 4, "toys"), disqualify("sue", "cy")],
+      ])
+      shown.follow_run([[ready("cy"), ready("ann"), ruling("sue", "L2", "toys")]])
+    })
+
+    scenarios.power_loss()
+    ids: List<Text> = ["L1", "L2", "L3"]
+    shown.follow_run([[ready("cy"), ready("ann")], ids.map(id => ruling("sue", id, "toys"))])
+    expect shown.decisions.map(line => json.parse(line).at("listing").text()).sorted() == ids
+
+    scenarios.power_loss()
+    write_file("listings", "")
+    expect run_command("setup listings --state saved --decisions-after 0").stdout
+      == `{"type":"resumed","backlog":0,"settled":3}` + "\n" + text_of(shown.decisions)
+  })
+}
+
+test "a question that's due is asked again after any restart, until it's answered" with scenarios {
+  with_files(listing_lines(5), marketplace_with_questions(50), () => {
+    var run = start("--state saved")
+    var lines = run.send(ready("ann")), offer = 1
+    while questions_in(lines).is_empty() {
+      lines = run.send(vote("ann", offer, "books"))
+      offer += 1
+    }
+
+    question = json.parse(questions_in(lines)[0]).at("text").text()
+    for seed in 0..3 {
+      if seed == 1 { scenarios.power_loss() } else { run.process.signal(each(:kill, :term)) }
+      _ = run.wait()
+      run = start("--state saved --seed {seed}")
+      asked = questions_in(run.send(ready("ann")))
+      expect asked.map(line => json.parse(line).at("text").text()) == [question]
+    }
+  })
+}
