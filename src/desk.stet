@@ -125,7 +125,7 @@ pub type Desk {
   }
 
   claim every method {
-    identical(@rules, old @rules) and every reviewer: Text {
+    identical(@rules, old @rules) and identical(@earlier, old @earlier) and every reviewer: Text {
       if (old @records).is_disqualified(reviewer) { @records.is_disqualified(reviewer) }
     }
   }
@@ -150,6 +150,8 @@ pub fn Desk.take_events(edit self) -> List<Event> {
   @collected = proof_only(@collected + @events)
   replace(edit @events, [])
 }
+
+pub spec fn Desk.has_changes(self) -> Bool { not @changes.is_empty() }
 
 // These have to be saved before any event is printed. Only a desk from `resume` has any.
 pub fn Desk.take_changes(edit self) -> List<Change> { @changes.take_all() }

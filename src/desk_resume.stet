@@ -8,10 +8,14 @@ pub type Conflict =
   | voter_is_supervisor(listing: Text, voter: Text)
 
 // Everyone starts away. The events say which listings this run's rules settle or escalate.
-pub fn Desk.resume(rules: Rules, seed: Int, take before: Past) -> Desk {
+pub fn Desk.resume(rules: Rules, seed: Int, before: Past) -> Desk {
+  claim succeeds == rules.fit(before)
+  claim if succeeds {
+    identical(result.rules, rules) and result.has_taken_over(before.open.keys(), before)
+  }
+
   if before.open.size > rules.max_backlog { fail Conflict.too_many_open(before.open.size) }
-  ids = before.open.keys().sorted_by(id => before.open[id].arrival)
-  for id in ids { rules.check_votes(before.open[id].review) }
+  for _, left in before.open { rules.check_votes(left.review) }
 
   var desk = Desk {
     rules,
@@ -22,7 +26,13 @@ pub fn Desk.resume(rules: Rules, seed: Int, take before: Past) -> Desk {
     changes: Changes.new(are_kept: true),
   }
 
-  for id in ids { desk.reopen(before.open[id]) }
+  ids = before.open.keys().sorted_by(id => before.open[id].arrival)
+  for done, id in ids {
+    invariant desk.open.size <= done and desk.has_taken_over(ids[..done], before)
+
+    desk.reopen(before.open[id])
+  }
+
   desk
 }
 
@@ -39,6 +49,12 @@ fn Rules.check_votes(self, open: Review) {
 }
 
 fn Desk.reopen(edit self, left: Leftover) {
+  proved require @has_room()
+  proved require not @accepted.has(left.review.listing.id) and left.review.holders.is_empty()
+  claim @is_fair_since(old self, none) and identical(@records, old @records)
+  claim @open.size <= old @open.size + 1
+  claim identical(@ledger, (old @ledger).with_entry(left.review.listing, left.review.choices))
+
   Review { listing, choices, .. } = left.review
   @accepted.add(listing.id)
   @ledger = proof_only(@ledger.with_entry(listing, choices))

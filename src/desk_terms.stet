@@ -136,3 +136,26 @@ spec fn Desk.may_disqualify(self, supervisor: Str, reviewer: Str) -> Bool {
 }
 
 pub spec fn Desk.has_room(self) -> Bool { @open.size < @rules.max_backlog }
+
+// There's room for the listings that were left open, and each of their votes could be cast now.
+spec fn Rules.fit(self, before: Past) -> Bool {
+  before.open.size <= @max_backlog and every _, left in before.open {
+    every choice in left.review.choices {
+      @categories.has(choice.category) and not @supervisors.has(choice.reviewer)
+    }
+  }
+}
+
+// Of the listings that were left open, the desk has had just these, each with exactly its votes. It
+// has no others, and knows every earlier id and record.
+spec fn Desk.has_taken_over(self, ids: [Text], before: Past) -> Bool {
+  identical(@records, before.records)
+    and identical(@earlier, before.listings)
+    and (every id: Text { @accepted.has(id) == ids.has(id) })
+    and every id in ids {
+      before.open.get(id) is some(left)
+        and @ledger.entries.get(id) is some(entry)
+        and entry.listing == left.review.listing
+        and entry.choices == left.review.choices
+    }
+}

@@ -80,6 +80,9 @@ pub fn Journal.folder_name(self) -> Text { @locked.folder.display() }
 
 // The changes survive a power cut once this returns. After a failure, don't call it again.
 pub fn Journal.add(edit self, changes: [Change]) {
+  claim before io.save(_, _, _) { io.Appender.sync returned _ }
+  claim if succeeds { io.save returned _ }
+
   var batch = ""
   for made in changes { batch.add("{json.encode(made)}\n") }
   @lines.add(batch)

@@ -18,6 +18,9 @@ import ./worker
 // Every offer goes through the one function whose callers have to prove that it's needed.
 claim never uses roster.Roster.offer except [desk.Desk.offer]
 
+// Every event goes through the one function that saves first.
+claim never uses io.write_stdout except [worker.Worker.flush]
+
 // How long the last lines have to get out after a signal.
 const grace = 10s
 

@@ -263,6 +263,10 @@ fn Worker.collect_events(edit self) {
 fn Worker.print(edit self, event: Event) { @output.add("{json.encode(event)}\n") }
 
 fn Worker.save(edit self) {
+  claim if succeeds and @journal is not none and (old @desk).has_changes() {
+    Journal.add returned _
+  }
+
   changes = @desk.take_changes()
   if edit @journal is some(file) and not changes.is_empty() {
     tasks.uncanceled(forever, () => file.add(changes)) catch e {
@@ -275,6 +279,8 @@ fn Worker.save(edit self) {
 
 // No event is printed until all that came before it is saved.
 fn Worker.flush(edit self) {
+  claim before io.write_stdout(_) { Worker.save returned _ }
+
   @save()
   if @journal is not none { @flushed_at = @now() }
   @collect_events()
