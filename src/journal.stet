@@ -36,10 +36,8 @@ pub fn read<E>(folder: Path, replay: fn(Change) fails E | Problem | io.Error) ->
   lock = io.lock("{folder}/", 0s) catch io.Error { reason: :busy, .. } { fail Problem.in_use }
   end = read_end(folder)
   if end.size > 0 {
-    file = io.open(lines_in(folder)) catch io.Error { reason: :missing, .. } {
-      fail Problem.damaged
-    }
-
+    if not has_file(lines_in(folder)) { fail Problem.damaged }
+    file = io.open(lines_in(folder))
     var found = End { size: 0, checksum: 0 }
     file.read_with(max_bytes: end.size, piece => found.extend(piece))
     if found != end { fail Problem.damaged }
@@ -52,13 +50,21 @@ pub fn read<E>(folder: Path, replay: fn(Change) fails E | Problem | io.Error) ->
   Locked { folder, lock, end }
 }
 
+// Opening a named pipe would wait forever.
+fn has_file(path: Path) -> Bool {
+  found = io.stat(path) else return false
+  if found.kind is not :file { fail Problem.damaged }
+  true
+}
+
 fn read_end(folder: Path) -> End {
-  saved = io.read(end_in(folder)) catch io.Error { reason: :missing, .. } {
+  if not has_file(end_in(folder)) {
     // An end is saved before the first line is.
     if io.stat(lines_in(folder)) is some(lines) and lines.size > 0 { fail Problem.damaged }
     return End { size: 0, checksum: 0 }
   }
 
+  saved = io.read(end_in(folder))
   end = json.decode_saved<End>(saved) catch _ { fail Problem.damaged }
   if end.size == 0 and end.checksum != 0 { fail Problem.damaged }
   end

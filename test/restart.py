@@ -67,3 +67,9 @@ with subprocess.Popen([*COMMAND, "small"], stdin=subprocess.PIPE, stdout=subproc
     shutil.rmtree("small")
     output, error = first.communicate(b'{"type":"ready","reviewer":"ann"}\n', timeout=60)
     assert first.returncode == 3 and not output and b"small" in error, error
+
+# A named pipe in a saved file's place is refused, and not waited for.
+os.mkdir("piped")
+os.mkfifo("piped/journal.end")
+ended, events, _ = run(folder="piped")
+assert ended.returncode == 2 and not events and "piped" in ended.stderr, ended
