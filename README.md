@@ -29,6 +29,56 @@ It prints:
     {"type":"offer","offer":3,"reviewer":"bob","text":"Oak bookcase"}
     {"type":"settled","listing":"L1","seller":"sam","category":"home","margin":2,"votes":[{"reviewer":"ann","category":"home","weight":1},{"reviewer":"bob","category":"home","weight":1}]}
 
+## Carrying on after a restart
+With `--state DIR`, the worker saves its work in that folder, which it creates if it's missing. Here
+the demo is stopped after Ann's vote, while Bob holds his question, and is then run again:
+
+    head -n 3 demo/messages.jsonl |
+      tmp/main demo/setup.json demo/listings.jsonl --margin 2 --seed 6 --state tmp/saved
+    tmp/main demo/setup.json demo/listings.jsonl --margin 2 --state tmp/saved --decisions-after 0 \
+      < demo/after_restart.jsonl
+
+The second run prints:
+
+    {"type":"resumed","backlog":1,"settled":0}
+    {"type":"skipped","listing":"L1"}
+    {"type":"offer","offer":3,"reviewer":"bob","text":"Wooden train set"}
+    {"type":"record","reviewer":"bob","right":1,"wrong":0,"weight":1,"disqualified":false}
+    {"type":"offer","offer":4,"reviewer":"bob","text":"Oak bookcase"}
+    {"type":"settled","listing":"L1","seller":"sam","category":"home","margin":2,"votes":[{"reviewer":"ann","category":"home","weight":1},{"reviewer":"bob","category":"home","weight":1}]}
+
+- **What's kept.** Listings, votes, escalations, decisions, records, disqualifications, the last
+  offer's number and each reviewer's place in the questions. No event is printed until everything
+  before it is saved. A kill or power cut can only lose inputs that were taken after the last event,
+  and within the last second, provided that the disk answers well within that time.
+- **A start** prints `resumed`. With `--decisions-after N`, every saved decision after the first N
+  comes next, exactly as it was made. Then each open listing, oldest first, is `settled` if it meets
+  this run's margin, or `escalated` if it was before or has `--max-votes`. Everyone starts away, and
+  `--escalate-after` counts afresh. The run isn't finished until the saved listings are settled too.
+- **Listings that are sent again** are `skipped`, if an earlier run accepted the same id, seller and
+  text. That needs no room or pause, so you can rerun a file that has grown. Any other repeated id
+  is refused.
+- **The setup and options may change.** Questions are known by their text, and past answers stand.
+  A reviewer whose next question is gone, or is now their own, goes on from a random one.
+- **A start is refused** if more listings are open than `--max-backlog`, or if one has a vote for a
+  category that's gone or from someone who is now a supervisor. Settle those under the old setup
+  first. It's also refused if `--decisions-after` is more than the saved decisions, or if the folder
+  is in use, can't be used or is damaged.
+- **The folder** has journal.jsonl and journal.end, which belong together, so copy them while no
+  worker is running. They show questions and votes, so keep reviewers out. The journal only grows,
+  and each start reads it all. With 200,000 decisions of four votes, that's 170 MB and a second.
+
+### What the front end must do after a crash
+Do the same after any stop, including an exit with 3.
+1. Drop any last line of output that has no newline. Start the worker on the same folder, with
+   `--decisions-after` and the number of `settled` events that you've kept from all of its runs.
+2. Withdraw every offer that's showing, since no `taken_back` will come and its vote would be
+   refused. Send `ready` for each reviewer who's there. If their last vote was lost, they may be
+   offered that listing again.
+3. Send again every listing that you haven't seen `accepted`, `skipped` or `refused`. Sending all of
+   them is safe too. Send again any `rule` or `disqualify` whose event you haven't seen.
+4. Expect `escalated` again for listings that your supervisors already have.
+
 ## How it decides
 - **Weights.** A reviewer's score is right answers less wrong ones, over their last 10 questions. A
   vote weighs 1 at first, 2 from a score of 3, and 3 from a score of 7. A score of -3 disqualifies
@@ -63,7 +113,9 @@ It prints:
 
 | Event's `type` | Other fields |
 |-|-|
+| `resumed` | backlog (the saved listings that are open), settled (how many ever were) |
 | `accepted` | listing, backlog |
+| `skipped` | listing |
 | `offer` | offer, reviewer, text |
 | `taken_back` | offer, reviewer, reason (`timed_out`, `left`, `settled`, `disqualified` or `stopped`) |
 | `record` | reviewer, right, wrong, weight, disqualified |
@@ -78,12 +130,14 @@ only their own `offer` and `taken_back` events, since the others give away quest
 ## Stopping
 The run ends when LISTINGS has ended and every listing is settled. If standard input ends first, or
 on SIGINT, SIGTERM or SIGHUP, it takes back its offers and prints each open listing as `unsettled`.
-Those lines can be the next run's listings, along with any that were never `accepted`. Nothing is
-saved, so that run starts with no votes and no records. After a signal, the front end has 10 seconds
-to read the last events. Any that are left then are lost.
+With `--state`, they stay open for the next run. Without it nothing is saved, so the next run has no
+votes or records, and numbers its offers from 1 again. The `unsettled` lines can be its listings,
+along with any that were never `accepted`. After a signal, the front end has 10 seconds to read the
+last events. Any that are left then are lost.
 
-It exits with 0 if every listing was settled, 1 if any was refused or left over, 2 for a bad option
-or an unreadable file, and 3 if output was lost. After a signal, it ends by that signal.
+It exits with 0 if every listing was settled, 1 if any was left over or this run refused one, 2 for
+a bad option, an unreadable file or a start that's refused, and 3 if output was lost or saving
+failed. After a signal, it ends by that signal.
 
 ## What's proved
 These hold at the desk (src/desk.stet), which takes each listing and message and makes the events.
@@ -93,9 +147,9 @@ These hold at the desk (src/desk.stet), which takes each listing and message and
   sent. Unless it's a question, it has the text of an open listing, and their vote goes to that one.
 - **Decisions.** Either the votes shown give the category a lead of the margin over every other, or
   the decision answers a `rule` message from a supervisor, for that very listing and category.
-- **Nothing is lost.** An accepted listing stays open until it's settled, or a stop reports it as
-  `unsettled`. Only one of those happens, and only once, and a stop leaves none open. Either event
-  shows the listing's own seller, and exactly the votes that were taken for it, in order.
+- **Nothing is lost in a run.** An accepted listing stays open until it's settled, or a stop reports
+  it as `unsettled`. Only one of those happens, and only once, and a stop leaves none out. Either
+  event shows the listing's own seller, and exactly the votes that were taken for it, in order.
 - **Disqualification.** A vote in a decision weighs 0 exactly when its reviewer is disqualified.
   It takes a supervisor's `disqualify` message or the reviewer's own wrong answer to a question,
   and it's never undone. A supervisor's `disqualify` never changes a vote, or its weight, on an open
@@ -109,10 +163,16 @@ These hold at the desk (src/desk.stet), which takes each listing and message and
 - **The backlog** never passes its limit. However full it is, a vote is taken exactly when it names
   the reviewer's offer and a real category. Other sound messages are always taken too, and a refused
   message or listing changes nothing.
+- **A restart.** Given what was read from the folder, the desk takes over exactly the open listings,
+  each with its votes, and every record. The rules above then hold for those too, and no earlier id
+  is accepted again. It refuses to resume exactly when too many are open, or one has a vote for a
+  category that's gone or from a supervisor.
 
-The proofs stop at the desk's edge, apart from showing that the worker only gives it a listing when
-there's room. They take Stet's libraries as given. They're about calls that return, so they don't
-rule out a crash or an endless loop, and a crash would lose the open listings.
+Beyond the desk, it's proved that the worker only gives it a listing when there's room. Also that,
+with `--state`, each print comes after the changes that the desk has noted were handed to the
+journal, which synced its lines and then saved its end. The proofs take Stet's libraries as given.
+They're about calls that return, so they don't rule out a crash or an endless loop. Without
+`--state`, a crash would lose the open listings.
 
 **Checked at run time:** that a listing which a stop reports, or a question that's answered, is
 still on file, that the question was due and its index is in range, and that no count overflows.
@@ -128,10 +188,16 @@ still on file, that the question was due and its index is in range, and that no 
   arrived come before deadlines.
 - The `taken_back`, `record` and `escalated` events, that each listing gets its `accepted` event,
   the weights in an `unsettled` one, and the reasons for refusals.
+- That the desk notes every change, and that the folder gives back what was saved, whatever fails.
+  So the promises that span runs are only tested: nothing shown is lost, no listing is decided twice,
+  no question is dodged, and `--decisions-after` repeats decisions exactly. So are `resumed`,
+  `skipped`, and noticing damage or a second worker.
 - Options, signals and exit codes, and that lines are read, and events printed, once and in order.
 
-src/audit.tests checks long random runs against a plain model. src/main.tests runs the command on a
-simulated machine, and it and src/worker.tests hold it up with votes waiting. With the built program,
-test/crowd.py settles 20,000 listings with 100 reviewers at once, test/backlog.py takes in 200,000,
-and test/idle.py checks that a reviewer with nothing to take doesn't slow the others. test/stdin.py
-tries standard input as LISTINGS, under many names.
+src/audit.tests checks long random runs against a plain model, with and without restarts.
+src/main.tests runs the command on a simulated machine, with kills, power cuts and a failing disk,
+and it and src/worker.tests hold it up with votes waiting. With the built program, test/crowd.py
+settles 20,000 listings with 100 reviewers at once, test/backlog.py takes in 200,000, and
+test/idle.py checks that a reviewer with nothing to take doesn't slow the others. test/stdin.py
+tries standard input as LISTINGS, under many names. test/restart.py saves 200,000 decisions and
+starts from them.

@@ -785,6 +785,7 @@ test "a supervisor may disqualify a voter once their own listing is settled" wit
 const demo_setup: [u8] = embed "../demo/setup.json"
 const demo_listings: [u8] = embed "../demo/listings.jsonl"
 const demo_messages: [u8] = embed "../demo/messages.jsonl"
+const demo_after_restart: [u8] = embed "../demo/after_restart.jsonl"
 const readme: [u8] = embed "../README.md"
 
 test "the demo prints what README.md says" with scenarios {
@@ -792,6 +793,18 @@ test "the demo prints what README.md says" with scenarios {
   scenarios.run(main, autostart: false, files: files, () => {
     ended = run_command("setup listings --margin 2 --seed 6", input: demo_messages)
     expect readme.contains("It prints:\n\n    {ended.stdout.lines().join("\n    ")}\n\n")
+    expect ended.exit_code == 0
+  })
+}
+
+test "the demo's restart prints what README.md says" with scenarios {
+  files: List<(Str, [u8])> = [("setup", demo_setup), ("listings", demo_listings)]
+  scenarios.run(main, autostart: false, files: files, () => {
+    command = "setup listings --margin 2 --state saved"
+    messages = demo_messages.utf8_lossy()
+    _ = run_command("{command} --seed 6", input: messages.lines()[..3].join("\n"))
+    ended = run_command("{command} --decisions-after 0", input: demo_after_restart)
+    expect readme.contains("run prints:\n\n    {ended.stdout.lines().join("\n    ")}\n\n")
     expect ended.exit_code == 0
   })
 }
