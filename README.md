@@ -168,11 +168,11 @@ These hold at the desk (src/desk.stet), which takes each listing and message and
   is accepted again. It refuses to resume exactly when too many are open, or one has a vote for a
   category that's gone or from a supervisor.
 
-Beyond the desk, it's proved that the worker only gives it a listing when there's room. Also that,
-with `--state`, each print comes after the changes that the desk has noted were handed to the
-journal, which synced its lines and then saved its end. The proofs take Stet's libraries as given.
-They're about calls that return, so they don't rule out a crash or an endless loop. Without
-`--state`, a crash would lose the open listings.
+Beyond the desk, it's proved that the worker only gives it a listing when there's room, and that
+each write of events follows a call to save. With `--state`, that call only returns once the journal
+has been given any changes that were waiting, has synced its lines and has then saved its end. The
+proofs take Stet's libraries as given. They're about calls that return, so they don't rule out a
+crash or an endless loop. Without `--state`, a crash would lose the open listings.
 
 **Checked at run time:** that a listing which a stop reports, or a question that's answered, is
 still on file, that the question was due and its index is in range, and that no count overflows.
