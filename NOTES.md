@@ -1,11 +1,14 @@
 # Notes
 
 ## Open questions
-- **Should a restart let a disqualified reviewer be a supervisor?** The setup may name one, unless
-  they have a vote on an open listing. They can then rule, and are still disqualified as a reviewer.
+- **May someone whose vote an edit dropped vote on the new text?** Not now, since rule 1 says that
+  nobody votes twice on a listing. So edits use up reviewers. A seller can shut out those who have
+  voted so far, and with too few left, the listing waits for a supervisor.
+- **Should a ruling name the text that it's about?** It names only the listing, so one that crosses
+  with an edit settles the new text, which the supervisor may not have seen.
 
 ## Rules that must always hold
-1. Nobody votes twice on a listing.
+1. Nobody votes twice on a listing, even if it's edited in between.
 2. Nobody reviews their own listing.
 3. A listing is settled only when its lead reaches the margin, or a supervisor rules.
 4. A disqualified reviewer's votes count for nothing on any open listing.
@@ -16,17 +19,18 @@
 9. No question counts twice in a reviewer's record.
 10. Anyone who keeps voting keeps getting questions, if there's one that they don't sell, and never
     gets one that they do.
+11. No vote cast on an earlier text helps to settle a listing.
 
 With `--state`:
 
-11. Any listing, vote, record or decision that an event has shown survives any stop, kill or power
-    cut. No offer number is used twice.
-12. Across all runs on one folder, no accepted listing is lost or decided twice, and a decision
+12. Any listing, edit, vote, record or decision that an event has shown survives any stop, kill or
+    power cut. No offer number is used twice.
+13. Across all runs on one folder, no accepted listing is lost or decided twice, and a decision
     that's printed again is identical.
-13. A restart lets nobody vote twice on a listing, dodge a question or shed a disqualification.
-14. A kill or power cut loses only inputs that were taken after the last printed event, and none
+14. A restart lets nobody vote twice on a listing, dodge a question or shed a disqualification.
+15. A kill or power cut loses only inputs that were taken after the last printed event, and none
     that was taken over a second ago.
-15. A start that's refused prints no event, and changes nothing that was saved.
+16. A start that's refused prints no event, and changes nothing that was saved.
 
 ## Other rules
 - Ids and categories are compared exactly, so "Ann" isn't "ann". A reviewer owns a listing when
@@ -61,6 +65,11 @@ With `--state`:
   settled listing is never reopened.
 - A disqualified reviewer's votes are still shown, with a weight of 0, and don't count toward
   `--max-votes`. Losing them can settle a listing that they were holding up.
+- An edit's text is compared exactly, and may be empty. Going back to an earlier text is an edit like
+  any other, and brings no votes back.
+- A vote that an edit dropped still brought its reviewer's next question closer. It doesn't stop a
+  supervisor who sells the listing from disqualifying them.
+- An edit doesn't take back a question that was asked in the listing's place.
 - Listings that one change of weight settles, or that a stop reports, come out oldest first.
 - A question is only asked in place of real work. Its optional `seller` says who sells it. Each
   reviewer goes through the setup's questions in order, from a random one. One that's given up stays
@@ -73,6 +82,9 @@ With `--state`:
 - `resumed` and the check of `--max-backlog` count the listings that were saved as open, including
   any that this start then settles.
 - A vote for a category that's gone, or from a new supervisor, stops a start even if it weighs 0.
+  One that an edit dropped doesn't.
+- The setup may name a disqualified reviewer as a supervisor, unless they have a vote on an open
+  listing. They can then rule, and are still disqualified as a reviewer.
 - A line that would be `skipped` keeps its place in LISTINGS, so it's behind any new one that waits.
 - A reviewer keeps the number of votes until their next question, but it's cut to twice this run's
   `--question-interval`. If a question was due and is gone, the random one is due in its place.
