@@ -23,20 +23,29 @@ pub type Review {
   pub readonly listing: Listing,
   pub readonly choices: List<Choice> = [],
   pub readonly holders: List<Text> = [],  // who has been offered the listing, and has yet to vote
+  pub readonly past_voters: Set<Text> = Set(),  // who voted on an earlier text
 }
-  // Nobody votes twice.
+  // Nobody votes twice, even on a new text.
   claim every j in 0..@choices.size {
     every i in 0..j { @choices[i].reviewer != @choices[j].reviewer }
   }
   claim every choice in @choices { not @holders.has(choice.reviewer) }
+  claim every choice in @choices { not @past_voters.has(choice.reviewer) }
+  claim every holder in @holders { not @past_voters.has(holder) }
 
   // The seller is never offered the listing, and never votes on it.
   claim not @holders.has(@listing.seller)
   claim every choice in @choices { choice.reviewer != @listing.seller }
 
-  // A vote is never changed or lost.
+  // A vote is never changed or lost while the text stands, and no vote or offer outlasts its text.
   claim every method {
-    @listing == old @listing and (old @choices).is_prefix_of(@choices)
+    @listing.id == old @listing.id
+      and @listing.seller == old @listing.seller
+      and if @listing.text == old @listing.text {
+        (old @choices).is_prefix_of(@choices)
+      } else {
+        @choices.is_empty() and @holders.is_empty()
+      }
   }
 
 pub fn Review.new(take listing: Listing) -> Review { Review { listing } }
@@ -46,7 +55,10 @@ pub fn Review.has_vote_from(self, reviewer: Str) -> Bool {
 }
 
 pub fn Review.may_offer_to(self, reviewer: Str) -> Bool {
-  reviewer != @listing.seller and not @holders.has(reviewer) and not @has_vote_from(reviewer)
+  reviewer != @listing.seller
+    and not @holders.has(reviewer)
+    and not @has_vote_from(reviewer)
+    and not @past_voters.has(reviewer)
 }
 
 pub fn Review.offer_to(edit self, reviewer: Str) {
@@ -65,7 +77,16 @@ pub fn Review.vote(edit self, reviewer: Str, category: Str) {
   @choices.push(Choice { reviewer, category })
 }
 
-// Every vote that was cast, in order, with its reviewer's present weight.
+// The votes were about the old text, so they're dropped. Their reviewers have still had their say.
+pub fn Review.reword(edit self, text: Str) {
+  proved require text != @listing.text and @holders.is_empty()
+
+  for choice in @choices { @past_voters.add(choice.reviewer) }
+  @choices.clear()
+  @listing.text = text
+}
+
+// Every vote that was cast on this text, in order, with its reviewer's present weight.
 pub fn Review.votes(self, records: Trust) -> List<Vote> {
   claim @is_shown_by(result, records)
   claim every category: Text {

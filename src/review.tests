@@ -58,3 +58,21 @@ test "a disqualified reviewer's vote doesn't use up one of the listing's opinion
   records.disqualify("bob")
   expect review.needs_opinion(records, 2, 2)
 }
+
+test "a new text drops the votes, and needs opinions again" {
+  var review = review_with([("ann", "books"), ("bob", "books")])
+  review.reword("Doll's bookcase")
+  expect review.listing == Listing { id: "L1", seller: "sam", text: "Doll's bookcase" }
+  expect review.votes(Trust.new()).is_empty() and review.agreed_category(Trust.new(), 1) is none
+  expect review.needs_opinion(Trust.new(), 2, 2)
+}
+
+test "nobody who voted on an earlier text is asked again, even if that text comes back" {
+  var review = review_with([("ann", "books")])
+  review.reword("Doll's bookcase")
+  review.offer_to("bob")
+  review.vote("bob", "toys")
+  review.reword("Oak bookcase")
+  expect review.choices.is_empty()
+  expect ["sam", "ann", "bob", "cy"].filter(name => review.may_offer_to(name)) == ["cy"]
+}
