@@ -14,6 +14,7 @@ pub type Change =
   | placed(Place)
   | escalated(Escalation)
   | settled(Settlement)
+  | edited(Edited)
 
 pub Change is Json {
   tag = :member("type")
@@ -32,6 +33,9 @@ pub data Escalation { listing: Text, reason: Impasse }
 
 // The event is kept as it was printed, so that no later weight or option can alter it.
 pub data Settlement { listing: Text, event: RawJson }
+
+// A listing's new text, which drops its votes so far.
+pub data Edited { listing: Text, text: Text }
 
 // The changes that have yet to be saved.
 pub type Changes { are_kept: Bool, pending: List<Change> = [] }

@@ -13,7 +13,7 @@ pub data Leftover { review: Review, arrival: Size, escalation: Impasse? = none }
 pub data Impossible {}
 
 pub type Past {
-  pub readonly listings: Map<Text, Fingerprint> = Map(),  // all that were ever accepted, by id
+  pub readonly listings: Map<Text, Fingerprint> = Map(),  // all, as first accepted, by id
   pub readonly open: Map<Text, Leftover> = Map(),
   pub readonly records: Trust = Trust.new(),
   pub readonly places: Map<Text, Place> = Map(),
@@ -44,6 +44,11 @@ pub fn Past.apply(edit self, change: Change) {
       left.review.offer_to(vote.reviewer)
       left.review.vote(vote.reviewer, vote.category)
       if edit @places.get(vote.reviewer) is some(place) { place.note_vote() }
+    }
+    :edited(edited) => {
+      edit left = @open.get(edited.listing) else fail Impossible {}
+      if edited.text == left.review.listing.text { fail Impossible {} }
+      left.review.reword(edited.text)
     }
     :graded(answer) => @records.grade(answer.reviewer, answer.question, answer.is_right)
     :disqualified(order) => @records.disqualify(order.reviewer)

@@ -1,5 +1,5 @@
 import json
-import ./review { Choice }
+import ./review { Choice, Listing }
 
 // These are the lines that a journal holds, so later versions have to go on reading them.
 const saved: List<Text> = [
@@ -31,6 +31,25 @@ test "saved changes rebuild the open listings, records and places" {
   expect past.places["ann"].next == "Q2" and past.places["ann"].votes_to_go == 1
 }
 
+const saved_edit = `{"type":"edited","listing":"L1","text":"Doll's bookcase"}`
+
+test "a saved edit replaces a listing's text and votes, and leaves the rest" {
+  past = past_of(
+    saved + [saved_edit, `{"type":"voted","listing":"L1","reviewer":"cy","category":"toys"}`]
+  )
+  left = past.open["L1"]
+  expect left.review.listing.text == "Doll's bookcase"
+  expect left.review.choices == [Choice { reviewer: "cy", category: "toys" }]
+  expect left.arrival == 1 and left.escalation == :overdue and past.places["ann"].votes_to_go == 1
+  expect past.listings["L1"]
+    == Listing { id: "L1", seller: "sam", text: "Oak bookcase" }.fingerprint()
+}
+
+test "a second vote isn't believed, though an edit dropped the first" {
+  again = `{"type":"voted","listing":"L1","reviewer":"ann","category":"toys"}`
+  expect past_of(saved + [saved_edit, again]) fails Impossible {}
+}
+
 test "a change that breaks a rule isn't believed" {
   line = each(
     `{"type":"accepted","id":"L1","seller":"sam","text":"Oak bookcase"}`,
@@ -39,6 +58,8 @@ test "a change that breaks a rule isn't believed" {
     `{"type":"voted","listing":"L1","reviewer":"ann","category":"toys"}`,
     `{"type":"voted","listing":"L1","reviewer":"sam","category":"toys"}`,
     `{"type":"voted","listing":"L2","reviewer":"cy","category":"toys"}`,
+    `{"type":"edited","listing":"L1","text":"Oak bookcase"}`,
+    `{"type":"edited","listing":"L2","text":"Blue kite"}`,
     `{"type":"escalated","listing":"L2","reason":"overdue"}`,
     `{"type":"settled","listing":"L2","event":{}}`,
   )
