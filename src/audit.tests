@@ -141,6 +141,7 @@ fn Model.tell(edit self, message: Message) -> Refusal? {
       @ban(order.reviewer)
       @unannounced_record = order.reviewer
     }
+    :correct(_) => panic("the model sends no edits")
   }
 
   none
@@ -221,6 +222,7 @@ fn Model.check_taken_back(edit self, taken: TakenBack) {
     :timed_out => { expect @now - held.since >= @rules.timeout }
     :left => { expect @leaver.take() == taken.reviewer }
     :disqualified => { expect @banned.has(taken.reviewer) }
+    :edited => panic("the model sends no edits")
     :stopped => { expect @is_stopped }
     :settled => {
       expect @ruling?.listing == held.text or @lead(held.text) >= @rules.margin
@@ -246,6 +248,7 @@ fn Model.check(edit self, event: Event) {
       expect @unannounced_listing.take() == accepted.listing
       expect accepted.backlog == @open.size <= @rules.max_backlog
     }
+    :edited(_) => panic("the model sends no edits")
     :offer(offered) => @check_offer(offered)
     :taken_back(taken) => @check_taken_back(taken)
     :record(standing) => {

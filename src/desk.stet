@@ -13,7 +13,9 @@ import ./decision { Decision }
 import ./history { Ledger, closings }
 import ./intake
 import ./past { Leftover, Past }
-import ./protocol { Ballot, Event, Impasse, Message, Offered, Refusal, Ruling, Withdrawal }
+import ./protocol {
+  Ballot, Correction, Event, Impasse, Message, Offered, Refusal, Ruling, Withdrawal,
+}
 import ./quiz { Interval, Quiz }
 import ./review { Fingerprint, Listing, Review }
 import ./roster { Roster, Subject }
@@ -218,6 +220,7 @@ pub fn Desk.handle(edit self, message: Message, now: Duration) {
     :vote(ballot) => @vote(ballot)
     :rule(ruling) => @rule(ruling)
     :disqualify(order) => @disqualify(order.supervisor, order.reviewer)
+    :correct(correction) => @correct(correction)
   }
 
   @make_offers(now)
@@ -355,6 +358,21 @@ fn Desk.rule(edit self, ruling: Ruling) {
   @settle(decision.by_ruling(case.review, @records, @rules.margin, supervisor, category))
 }
 
+// The listing keeps its arrival, its deadline and any escalation.
+fn Desk.correct(edit self, correction: Correction) {
+  Correction { seller, listing: id, text } = correction
+  case = @open.get(id) else fail Refusal.not_open
+  if seller != case.review.listing.seller { fail Refusal.not_seller }
+
+  @events.push(:edited(protocol.Edited { listing: id, text }))
+  if text == case.review.listing.text { return }
+
+  @free_holders(id, :edited)
+  @open[id].review.reword(text)
+  @changes.note(() => :edited(change.Edited { listing: id, text }))
+  @recount(id)
+}
+
 fn Desk.disqualify(edit self, supervisor: Str, reviewer: Str) {
   claim @is_fair_since(old self, none) and @sent_no_offers(old self)
   claim identical(@ledger, old @ledger)
@@ -450,7 +468,7 @@ fn Desk.settle(edit self, take made: Decision) {
   claim if made.supervisor is none { @follows(old self) }
   claim @kept_open_except(old made.listing, old self)
 
-  @free_holders(made.listing)
+  @free_holders(made.listing, :settled)
   case = @open.swap_remove(made.listing) else panic("only an open listing is settled")
   _ = @wanting.remove(case.arrival)
   _ = @unescalated.remove(case.arrival)
@@ -462,8 +480,8 @@ fn Desk.settle(edit self, take made: Decision) {
   @events.push(:settled(made))
 }
 
-// Puts the holders of a listing that's being settled back in line.
-fn Desk.free_holders(edit self, id: Str) {
+// Puts the holders of a listing that's being settled or edited back in line, oldest offer first.
+fn Desk.free_holders(edit self, id: Str, reason: Withdrawal) {
   proved require @open.has(id)
   claim @follows(old self)
   claim @open.get(id) is some(case) and case.review.holders.is_empty()
@@ -475,7 +493,7 @@ fn Desk.free_holders(edit self, id: Str) {
       if @listing_held_by(name) == id { holders[done..].has(name) }
     }
 
-    _ = @withdraw(holder, :settled)
+    _ = @withdraw(holder, reason)
     @roster.join(holder)
   }
 }

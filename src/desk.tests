@@ -20,6 +20,7 @@ fn shown(votes: [Vote]) -> Text {
 fn summary(event: Event) -> Text {
   match event {
     :accepted(accepted) => "accepted {accepted.listing}"
+    :edited(edited) => "{edited.listing} now says {edited.text}"
     :offer(offered) => "{offered.text} to {offered.reviewer}"
     :taken_back(taken) => "back from {taken.reviewer}: {taken.reason}"
     :record(standing) => "{standing.reviewer} weighs {standing.weight}"
@@ -33,7 +34,7 @@ fn summary(event: Event) -> Text {
   }
 }
 
-// Each of these helpers returns what the desk did, in short. A listing's text is its id.
+// Each of these helpers returns what the desk did, in short. A listing's first text is its id.
 fn Desk.news(edit self) -> Text { @take_events().map(summary).join(", ") }
 
 fn Desk.send(edit self, message: Message, now: Duration = 0s) -> Text {
@@ -61,6 +62,16 @@ fn Desk.overrule(edit self, supervisor: Str, listing: Str, category: Str) -> Tex
 
 fn Desk.ban(edit self, reviewer: Str, supervisor: Str = "sue") -> Text {
   @send(:disqualify(Disqualification { supervisor, reviewer }))
+}
+
+fn Desk.reword(
+  edit self,
+  listing: Str,
+  text: Str,
+  seller: Str = "sam",
+  now: Duration = 0s,
+) -> Text {
+  @send(:correct(Correction { seller, listing, text }), now)
 }
 
 fn Desk.at(edit self, now: Duration) -> Text {
@@ -248,6 +259,72 @@ test "only a supervisor can disqualify, and only a reviewer can be disqualified"
   expect desk.ban("sue") fails :is_supervisor
 }
 
+test "an edit takes its listing's offers back, oldest first, and those reviewers go to the back" {
+  var desk = desk_with(["bob", "ann", "cy"])
+  _ = desk.list("L1")
+  expect desk.reword("L1", "Atlas")
+    == "L1 now says Atlas, back from bob: edited, back from ann: edited, Atlas to cy, Atlas to bob"
+  expect desk.send(:vote(Ballot { reviewer: "bob", offer: 1, category: "books" })) fails :not_held
+}
+
+test "an edited listing is settled by fresh votes, and its earlier voters aren't asked again" {
+  var desk = desk_with(["ann"])
+  _ = desk.list("L1")
+  _ = desk.answer("ann", "books")
+  expect desk.reword("L1", "Kite") == "L1 now says Kite"
+  expect desk.reword("L1", "L1") == "L1 now says L1"
+  expect desk.ready("bob") == "L1 to bob" and desk.answer("bob", "books") == ""
+  expect desk.ready("cy") == "L1 to cy"
+  expect desk.answer("cy", "books") == "L1 is books (bob:books:1 cy:books:1)"
+}
+
+test "an edit to the same text keeps the votes and the offers, and has nothing to save" {
+  var desk = saving_desk()
+  _ = desk.list("L1")
+  desk.gather([("ann", "books")])
+  _ = desk.ready("bob")
+  _ = desk.take_changes()
+  expect desk.reword("L1", "L1") == "L1 now says L1" and desk.take_changes().is_empty()
+  expect desk.answer("bob", "books") == "L1 is books (ann:books:1 bob:books:1)"
+}
+
+test "an edit needs an open listing, and then its seller" {
+  var desk = desk_with([])
+  for id in ["L1", "L2"] { _ = desk.list(id) }
+  _ = desk.overrule("sue", "L2", "toys")
+  expect desk.reword(each("L2", "L3"), "Kite", each("sam", "tim")) fails :not_open
+  expect desk.reword("L1", each("L1", "Kite"), each("tim", "sue", "Sam")) fails :not_seller
+}
+
+test "an edited listing keeps its place and its deadline" {
+  var desk = desk_with([])
+  _ = desk.list("L1")
+  _ = desk.list("L2", 10m)
+  desk.gather([("ann", "books")])
+  _ = desk.reword("L1", "Kite", now: 59m)
+  expect desk.ready("bob", 59m) == "Kite to bob"
+  expect desk.at(1h) == "L1 escalated: overdue ()"
+}
+
+test "an escalated listing draws waiting reviewers after an edit, and isn't escalated again" {
+  var desk = desk_with(["ann", "bob", "cy", "di"], Rules { ..usual, max_votes: 2 })
+  _ = desk.list("L1")
+  _ = desk.answer("ann", "books")
+  expect desk.answer("bob", "toys") == "L1 escalated: no_agreement (ann:books:1 bob:toys:1)"
+  expect desk.reword("L1", "Kite") == "L1 now says Kite, Kite to cy, Kite to di"
+  expect desk.answer("cy", "books") == "" and desk.answer("di", "toys") == ""
+  expect desk.next_deadline() is none
+}
+
+test "a supervisor may disqualify a reviewer whose vote their own edit dropped" {
+  var desk = desk_with([], Rules { ..usual, supervisors: Set.of(["sam"]) })
+  _ = desk.list("L1")
+  desk.gather([("ann", "books")])
+  expect desk.ban("ann", supervisor: "sam") fails :own_voter
+  _ = desk.reword("L1", "Kite")
+  expect desk.ban("ann", supervisor: "sam") == "ann weighs 0"
+}
+
 // Ann is alone with 20 listings and three questions, whose answer is books. She gives one answer
 // to everything, for as long as she has offers.
 fn lone_reviewer(category: Str, seed: Int) -> (Desk, Text) {
@@ -374,4 +451,26 @@ test "the votes on a settled listing don't restrict a later setup" {
     first.restarted(Rules { ..usual, categories: Set.of(["books"]), supervisors: Set.of(["ann"]) })
   expect desk.backlog() == 0 and desk.news() == ""
   expect desk.list("L1") fails :repeated_listing
+}
+
+test "a restart keeps an edit, and still asks nobody who voted before it" {
+  var first = saving_desk()
+  _ = first.list("L1")
+  first.gather([("ann", "books")])
+  _ = first.reword("L1", "Kite")
+  first.gather([("bob", "books")])
+
+  var desk = first.restarted()
+  expect desk.news() == "" and desk.ready("ann") == "" and desk.ready("cy") == "Kite to cy"
+  expect desk.answer("cy", "books") == "L1 is books (bob:books:1 cy:books:1)"
+}
+
+test "the votes that an edit dropped don't restrict a later setup" {
+  var first = saving_desk()
+  _ = first.list("L1")
+  first.gather([("ann", "toys")])
+  _ = first.reword("L1", "Kite")
+  var desk =
+    first.restarted(Rules { ..usual, categories: Set.of(["books"]), supervisors: Set.of(["ann"]) })
+  expect desk.overrule("ann", "L1", "books") == "L1 is books by ann ()"
 }

@@ -122,6 +122,8 @@ spec fn Desk.should_take(self, message: Message) -> Bool {
       and case.review.listing.seller != ruling.supervisor
       and @rules.categories.has(ruling.category)
     :disqualify(order) => @may_disqualify(order.supervisor, order.reviewer)
+    :correct(correction) =>
+      @open.get(correction.listing)?.review.listing.seller == correction.seller
   }
 }
 

@@ -10,18 +10,24 @@ pub type Message =
   | vote(Ballot)
   | rule(Ruling)
   | disqualify(Disqualification)
+  | correct(Correction)
 
-pub Message is Json { tag = :member("type") }
+pub Message is Json {
+  tag = :member("type")
+  correct as "edit"  // Stet reserves that word.
+}
 
 pub data Presence { reviewer: Id }
 pub data Ballot { reviewer: Id, offer: Int, category: Text }
 pub data Ruling { supervisor: Id, listing: Id, category: Text }
 pub data Disqualification { supervisor: Id, reviewer: Id }
+pub data Correction { seller: Id, listing: Id, text: Text }
 
 pub type Event =
   | resumed(Resumed)
   | accepted(Accepted)
   | skipped(Skipped)
+  | edited(Edited)
   | offer(Offered)
   | taken_back(TakenBack)
   | record(Standing)
@@ -38,13 +44,15 @@ pub data Resumed { backlog: Int, settled: Int }
 // `backlog` is how many listings are open, including this one.
 pub data Accepted { listing: Text, backlog: Int }
 
-// A listing that an earlier run accepted, with the same seller and text.
+// A listing that an earlier run accepted, with the same seller and text as it had then.
 pub data Skipped { listing: Text }
+
+pub data Edited { listing: Text, text: Text }
 
 pub data Offered { offer: Int, reviewer: Text, text: Text }
 
 pub data TakenBack { offer: Int, reviewer: Text, reason: Withdrawal }
-pub type Withdrawal = timed_out | left | settled | disqualified | stopped
+pub type Withdrawal = timed_out | left | settled | edited | disqualified | stopped
 
 pub data Standing { reviewer: Text, right: Int, wrong: Int, weight: Int, disqualified: Bool }
 
@@ -64,6 +72,7 @@ pub table Refusal  | reason: Str {
   unknown_category | "there's no such category"
   not_open         | "no open listing has this id"
   not_supervisor   | "only a supervisor may do this"
+  not_seller       | "only the seller may edit a listing"
   is_supervisor    | "a supervisor can't also be a reviewer"
   own_listing      | "nobody may rule on their own listing"
   own_voter        | "nobody may disqualify a voter on their own listing"
