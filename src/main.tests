@@ -1275,3 +1275,227 @@ test "a question that's due is asked again after any restart, until it's answere
     }
   })
 }
+
+const lone_shop = `{"categories":["home","toys","books"],"supervisors":["sue"],"questions":[]}`
+const pats_kite = `{"id":"L2","seller":"pat","text":"Red kite"}`
+const for_dolls = "Oak bookcase for a doll's house"
+
+fn leave(reviewer: Str) -> Text {
+  json.object().put("type", "leave").put("reviewer", reviewer).finish()
+}
+
+fn correction(seller: Str, listing: Str, text: Str) -> Text {
+  json.object()
+    .put("type", "edit")
+    .put("seller", seller)
+    .put("listing", listing)
+    .put("text", text)
+    .finish()
+}
+
+test "an edit drops a vote and an offer, and fresh votes settle the listing" with scenarios {
+  with_files(text_of([bookcase]), lone_shop, () => {
+    messages: List<Text> = [
+      ready("ann"),
+      ready("bob"),
+      vote("ann", 1, "home"),
+      leave("ann"),
+      correction("sam", "L1", for_dolls),
+      vote("bob", 2, "home"),
+      ready("cy"),
+      vote("bob", 3, "toys"),
+      vote("cy", 4, "toys"),
+    ]
+    expect_replay("--margin 2", messages, exit_code: 0, events: [
+      `{"type":"accepted","listing":"L1","backlog":1}`,
+      `{"type":"offer","offer":1,"reviewer":"ann","text":"Oak bookcase"}`,
+      `{"type":"offer","offer":2,"reviewer":"bob","text":"Oak bookcase"}`,
+      `{"type":"edited","listing":"L1","text":"Oak bookcase for a doll's house"}`,
+      `{"type":"taken_back","offer":2,"reviewer":"bob","reason":"edited"}`,
+      `{"type":"offer","offer":3,"reviewer":"bob","text":"Oak bookcase for a doll's house"}`,
+      `{"type":"refused","input":"messages","line":6,`
+        + `"reason":"the reviewer doesn't hold this offer"}`,
+      `{"type":"offer","offer":4,"reviewer":"cy","text":"Oak bookcase for a doll's house"}`,
+      `{"type":"settled","listing":"L1","seller":"sam","category":"toys","margin":2,"votes":[`
+        + `{"reviewer":"bob","category":"toys","weight":1},`
+        + `{"reviewer":"cy","category":"toys","weight":1}]}`,
+    ])
+  })
+}
+
+test "an edit is refused unless the listing is open and the sender sells it" with scenarios {
+  with_files(text_of([bookcase, pats_kite]), lone_shop, () => {
+    messages: List<Text> = [
+      ready("ann"),
+      ruling("sue", "L2", "toys"),
+      correction("pat", "L2", "Blue kite"),
+      correction("sam", "L9", for_dolls),
+      correction("pat", "L1", for_dolls),
+      correction("sue", "L1", for_dolls),
+      vote("ann", 1, "home"),
+    ]
+    expect_replay("--margin 1", messages, exit_code: 0, events: [
+      `{"type":"accepted","listing":"L1","backlog":1}`,
+      `{"type":"accepted","listing":"L2","backlog":2}`,
+      `{"type":"offer","offer":1,"reviewer":"ann","text":"Oak bookcase"}`,
+      `{"type":"settled","listing":"L2","seller":"pat","category":"toys","margin":1,`
+        + `"supervisor":"sue","votes":[]}`,
+      `{"type":"refused","input":"messages","line":3,"reason":"no open listing has this id"}`,
+      `{"type":"refused","input":"messages","line":4,"reason":"no open listing has this id"}`,
+      `{"type":"refused","input":"messages","line":5,`
+        + `"reason":"only the seller may edit a listing"}`,
+      `{"type":"refused","input":"messages","line":6,`
+        + `"reason":"only the seller may edit a listing"}`,
+      `{"type":"settled","listing":"L1","seller":"sam","category":"home","margin":1,"votes":[`
+        + `{"reviewer":"ann","category":"home","weight":1}]}`,
+    ])
+  })
+}
+
+test "an edit to the same text changes nothing" with scenarios {
+  with_files(text_of([bookcase]), lone_shop, () => {
+    messages: List<Text> = [
+      ready("ann"),
+      ready("bob"),
+      vote("ann", 1, "home"),
+      correction("sam", "L1", "Oak bookcase"),
+      vote("bob", 2, "home"),
+    ]
+    expect_replay("--margin 2", messages, exit_code: 0, events: [
+      `{"type":"accepted","listing":"L1","backlog":1}`,
+      `{"type":"offer","offer":1,"reviewer":"ann","text":"Oak bookcase"}`,
+      `{"type":"offer","offer":2,"reviewer":"bob","text":"Oak bookcase"}`,
+      `{"type":"edited","listing":"L1","text":"Oak bookcase"}`,
+      `{"type":"settled","listing":"L1","seller":"sam","category":"home","margin":2,"votes":[`
+        + `{"reviewer":"ann","category":"home","weight":1},`
+        + `{"reviewer":"bob","category":"home","weight":1}]}`,
+    ])
+  })
+}
+
+test "those who held an edited listing wait behind the others" with scenarios {
+  with_files(text_of([bookcase]), lone_shop, () => {
+    messages: List<Text> = [
+      ready("ann"),
+      ready("bob"),
+      ready("cy"),
+      correction("sam", "L1", for_dolls),
+      vote("ann", 4, "toys"),
+      vote("cy", 3, "toys"),
+    ]
+    expect_replay("--margin 2", messages, exit_code: 0, events: [
+      `{"type":"accepted","listing":"L1","backlog":1}`,
+      `{"type":"offer","offer":1,"reviewer":"ann","text":"Oak bookcase"}`,
+      `{"type":"offer","offer":2,"reviewer":"bob","text":"Oak bookcase"}`,
+      `{"type":"edited","listing":"L1","text":"Oak bookcase for a doll's house"}`,
+      `{"type":"taken_back","offer":1,"reviewer":"ann","reason":"edited"}`,
+      `{"type":"taken_back","offer":2,"reviewer":"bob","reason":"edited"}`,
+      `{"type":"offer","offer":3,"reviewer":"cy","text":"Oak bookcase for a doll's house"}`,
+      `{"type":"offer","offer":4,"reviewer":"ann","text":"Oak bookcase for a doll's house"}`,
+      `{"type":"settled","listing":"L1","seller":"sam","category":"toys","margin":2,"votes":[`
+        + `{"reviewer":"ann","category":"toys","weight":1},`
+        + `{"reviewer":"cy","category":"toys","weight":1}]}`,
+    ])
+  })
+}
+
+test "an edited listing stays first, and a stop reports its new text and votes" with scenarios {
+  with_files(text_of([bookcase, pats_kite]), lone_shop, () => {
+    messages: List<Text> = [
+      ready("ann"),
+      vote("ann", 1, "home"),
+      leave("ann"),
+      correction("sam", "L1", for_dolls),
+      ready("bob"),
+      ready("cy"),
+      leave("cy"),
+      vote("bob", 3, "toys"),
+    ]
+    expect_replay("--margin 2 --max-votes 2", messages, exit_code: 1, events: [
+      `{"type":"accepted","listing":"L1","backlog":1}`,
+      `{"type":"accepted","listing":"L2","backlog":2}`,
+      `{"type":"offer","offer":1,"reviewer":"ann","text":"Oak bookcase"}`,
+      `{"type":"offer","offer":2,"reviewer":"ann","text":"Red kite"}`,
+      `{"type":"taken_back","offer":2,"reviewer":"ann","reason":"left"}`,
+      `{"type":"edited","listing":"L1","text":"Oak bookcase for a doll's house"}`,
+      `{"type":"offer","offer":3,"reviewer":"bob","text":"Oak bookcase for a doll's house"}`,
+      `{"type":"offer","offer":4,"reviewer":"cy","text":"Oak bookcase for a doll's house"}`,
+      `{"type":"taken_back","offer":4,"reviewer":"cy","reason":"left"}`,
+      `{"type":"offer","offer":5,"reviewer":"bob","text":"Red kite"}`,
+      `{"type":"taken_back","offer":5,"reviewer":"bob","reason":"stopped"}`,
+      `{"type":"unsettled","id":"L1","seller":"sam","text":"Oak bookcase for a doll's house",`
+        + `"votes":[`
+        + `{"reviewer":"bob","category":"toys","weight":1}]}`,
+      `{"type":"unsettled","id":"L2","seller":"pat","text":"Red kite","votes":[]}`,
+    ])
+  })
+}
+
+test "an escalated listing stays so after an edit, with no new event" with scenarios {
+  with_files(text_of([bookcase]), lone_shop, () => {
+    messages: List<Text> = [
+      ready("ann"),
+      ready("bob"),
+      vote("ann", 1, "home"),
+      vote("bob", 2, "books"),
+      leave("ann"),
+      leave("bob"),
+      correction("sam", "L1", for_dolls),
+      ready("cy"),
+      ready("dee"),
+      vote("cy", 3, "toys"),
+      vote("dee", 4, "home"),
+      ruling("sue", "L1", "toys"),
+    ]
+    expect_replay("--margin 2 --max-votes 2", messages, exit_code: 0, events: [
+      `{"type":"accepted","listing":"L1","backlog":1}`,
+      `{"type":"offer","offer":1,"reviewer":"ann","text":"Oak bookcase"}`,
+      `{"type":"offer","offer":2,"reviewer":"bob","text":"Oak bookcase"}`,
+      `{"type":"escalated","listing":"L1","seller":"sam","text":"Oak bookcase",`
+        + `"reason":"no_agreement","votes":[`
+        + `{"reviewer":"ann","category":"home","weight":1},`
+        + `{"reviewer":"bob","category":"books","weight":1}]}`,
+      `{"type":"edited","listing":"L1","text":"Oak bookcase for a doll's house"}`,
+      `{"type":"offer","offer":3,"reviewer":"cy","text":"Oak bookcase for a doll's house"}`,
+      `{"type":"offer","offer":4,"reviewer":"dee","text":"Oak bookcase for a doll's house"}`,
+      `{"type":"settled","listing":"L1","seller":"sam","category":"toys","margin":2,`
+        + `"supervisor":"sue","votes":[`
+        + `{"reviewer":"cy","category":"toys","weight":1},`
+        + `{"reviewer":"dee","category":"home","weight":1}]}`,
+    ])
+  })
+}
+
+test "an edit is saved, and it's safe to send it and the first line again" with scenarios {
+  with_files(text_of([bookcase]), lone_shop, () => {
+    var messages: List<Text> = [
+      ready("ann"),
+      vote("ann", 1, "home"),
+      leave("ann"),
+      correction("sam", "L1", for_dolls),
+      ready("bob"),
+      vote("bob", 2, "toys"),
+    ]
+    expect_replay("--margin 2 --state saved", messages, exit_code: 1, events: [
+      `{"type":"resumed","backlog":0,"settled":0}`,
+      `{"type":"accepted","listing":"L1","backlog":1}`,
+      `{"type":"offer","offer":1,"reviewer":"ann","text":"Oak bookcase"}`,
+      `{"type":"edited","listing":"L1","text":"Oak bookcase for a doll's house"}`,
+      `{"type":"offer","offer":2,"reviewer":"bob","text":"Oak bookcase for a doll's house"}`,
+      `{"type":"unsettled","id":"L1","seller":"sam","text":"Oak bookcase for a doll's house",`
+        + `"votes":[`
+        + `{"reviewer":"bob","category":"toys","weight":1}]}`,
+    ])
+
+    messages = [correction("sam", "L1", for_dolls), ready("cy"), vote("cy", 3, "toys")]
+    expect_replay("--margin 2 --state saved", messages, exit_code: 0, events: [
+      `{"type":"resumed","backlog":1,"settled":0}`,
+      `{"type":"skipped","listing":"L1"}`,
+      `{"type":"edited","listing":"L1","text":"Oak bookcase for a doll's house"}`,
+      `{"type":"offer","offer":3,"reviewer":"cy","text":"Oak bookcase for a doll's house"}`,
+      `{"type":"settled","listing":"L1","seller":"sam","category":"toys","margin":2,"votes":[`
+        + `{"reviewer":"bob","category":"toys","weight":1},`
+        + `{"reviewer":"cy","category":"toys","weight":1}]}`,
+    ])
+  })
+}
