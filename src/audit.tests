@@ -6,8 +6,8 @@ import ./change { Change }
 import ./desk { Desk, Rules }
 import ./past { Past }
 import ./protocol {
-  Ballot, Disqualification, Event, Impasse, Message, Offered, Presence, Refusal, Ruling, Standing,
-  TakenBack,
+  Ballot, Correction, Disqualification, Event, Impasse, Message, Offered, Presence, Refusal, Ruling,
+  Standing, TakenBack,
 }
 import ./review { Listing }
 import ./setup { Question }
@@ -18,17 +18,20 @@ const supervisors: List<Text> = ["sue", "sam"]
 const sellers: List<Text> = reviewers + ["sam", "tim"]
 const categories: List<Text> = ["books", "toys", "tools"]
 
-// A listing's text is its id, which begins with L. Every question's answer is books.
+// A listing's text begins with its id, which begins with L. Every question's answer is books.
 type Open {
   arrival: Int,
   seller: Text,
+  text: Text,
   since: Duration,
-  votes: List<(Text, Text)> = [],
-  is_escalated: Bool = false,     // in this run
-  first_reason: Impasse? = none,  // why it was escalated, in any run
+  votes: List<(Text, Text)> = [],  // on this text
+  voters: List<Text> = [],         // on any text
+  is_escalated: Bool = false,      // in this run
+  first_reason: Impasse? = none,   // why it was escalated, in any run
 }
 
-type Held { offer: Int, text: Text, since: Duration }
+// `subject` is a listing's id or a question, and `text` is what the reviewer was shown.
+type Held { offer: Int, subject: Text, text: Text, since: Duration }
 
 // `points` is 1 for a right answer, and -1 for a wrong one.
 type Answer { question: Text, points: Int }
@@ -50,6 +53,8 @@ type Model {
   ruling: Ruling? = none,
   unannounced_listing: Text? = none,
   unannounced_record: Text? = none,
+  unannounced_edit: Correction? = none,
+  outdated_offers: List<Int> = [],  // oldest first
   leaver: Text? = none,
   is_stopped: Bool = false,
 }
@@ -93,9 +98,9 @@ fn Model.is_counted_for(self, seller: Str, reviewer: Str) -> Bool {
 }
 
 fn Model.is_worth_asking(self, id: Str, reviewer: Str) -> Bool {
-  holders = @held.filter((_, held) => held.text == id).keys()
+  holders = @held.filter((_, held) => held.subject == id).keys()
   reviewer != @open[id].seller
-    and not @open[id].votes.any(vote => vote.0 == reviewer)
+    and not @open[id].voters.has(reviewer)
     and @lead(id) + holders.sum(holder => @weight(holder)) < @rules.margin
     and @counted(id) + holders.size < @rules.max_votes
 }
@@ -110,7 +115,13 @@ fn Model.list(edit self, listing: Listing) -> Refusal? {
   if @accepted.has(listing.id) { return :repeated_listing }
 
   @accepted.push(listing.id)
-  @open[listing.id] = Open { arrival: @accepted.size, seller: listing.seller, since: @now }
+  @open[listing.id] = Open {
+    arrival: @accepted.size,
+    seller: listing.seller,
+    text: listing.text,
+    since: @now,
+  }
+
   @unannounced_listing = listing.id
   none
 }
@@ -141,9 +152,24 @@ fn Model.tell(edit self, message: Message) -> Refusal? {
       @ban(order.reviewer)
       @unannounced_record = order.reviewer
     }
-    :correct(_) => panic("the model sends no edits")
+    :correct(correction) => return @tell_edit(correction)
   }
 
+  none
+}
+
+fn Model.tell_edit(edit self, correction: Correction) -> Refusal? {
+  Correction { seller, listing: id, text } = correction
+  if not @open.has(id) { return :not_open }
+  if @open[id].seller != seller { return :not_seller }
+
+  @unannounced_edit = correction
+  if @open[id].text == text { return none }
+
+  @open[id].text = text
+  @open[id].votes.clear()
+  @outdated_offers =
+    @held.filter((_, held) => held.subject == id).map((_, held) => held.offer).sorted()
   none
 }
 
@@ -154,16 +180,22 @@ fn Model.tell_vote(edit self, ballot: Ballot) -> Refusal? {
 
   held = @held.swap_remove(reviewer) else panic("it's held")
   @waiting.push(reviewer)
-  if held.text.starts_with("L") {
-    @open[held.text].votes.push((reviewer, category))
+  if held.subject.starts_with("L") {
+    expect held.text == @open[held.subject].text
+    @open[held.subject].votes.push((reviewer, category))
+    @open[held.subject].voters.push(reviewer)
     @unchecked_votes.increment(reviewer)
   } else {
     edit answers = @answers.get_or_insert(reviewer, [])
-    answers.retain(answer => answer.question != held.text)
-    answers.push(Answer { question: held.text, points: if category == "books" { 1 } else { -1 } })
+    answers.retain(answer => answer.question != held.subject)
+    answers.push(Answer {
+      question: held.subject,
+      points: if category == "books" { 1 } else { -1 },
+    })
+
     @unchecked_votes[reviewer] = 0
     allowed = @questions_for(reviewer)
-    index = allowed.find(held.text) else panic("they were asked it")
+    index = allowed.find(held.subject) else panic("they were asked it")
     @next_question[reviewer] = allowed[(index + 1) % allowed.size]
     _ = @owe_answers.swap_remove(reviewer)
     @unannounced_record = reviewer
@@ -194,7 +226,7 @@ fn Model.check_offer(edit self, offered: Offered) {
   expect not @banned.has(reviewer) and not @held.has(reviewer)
   allowed = @questions_for(reviewer)
   if text.starts_with("L") {
-    expect text == id
+    expect text == @open[id].text
     expect allowed.is_empty() or not @owe_answers.has(reviewer)
     expect allowed.is_empty()
       or (@unchecked_votes.get(reviewer) else 0) < 2 * Int(@rules.question_interval)
@@ -212,7 +244,12 @@ fn Model.check_offer(edit self, offered: Offered) {
 
   @last_offer = offer
   @waiting.retain(name => name != reviewer)
-  @held[reviewer] = Held { offer, text, since: @now }
+  @held[reviewer] = Held {
+    offer,
+    subject: if text.starts_with("L") { id } else { text },
+    text,
+    since: @now,
+  }
 }
 
 fn Model.check_taken_back(edit self, taken: TakenBack) {
@@ -222,10 +259,14 @@ fn Model.check_taken_back(edit self, taken: TakenBack) {
     :timed_out => { expect @now - held.since >= @rules.timeout }
     :left => { expect @leaver.take() == taken.reviewer }
     :disqualified => { expect @banned.has(taken.reviewer) }
-    :edited => panic("the model sends no edits")
+    :edited => {
+      expect @unannounced_edit is none and @outdated_offers.first() == taken.offer
+      _ = @outdated_offers.remove(0)
+      @waiting.push(taken.reviewer)
+    }
     :stopped => { expect @is_stopped }
     :settled => {
-      expect @ruling?.listing == held.text or @lead(held.text) >= @rules.margin
+      expect @ruling?.listing == held.subject or @lead(held.subject) >= @rules.margin
       @waiting.push(taken.reviewer)
     }
   }
@@ -248,7 +289,10 @@ fn Model.check(edit self, event: Event) {
       expect @unannounced_listing.take() == accepted.listing
       expect accepted.backlog == @open.size <= @rules.max_backlog
     }
-    :edited(_) => panic("the model sends no edits")
+    :edited(edited) => {
+      sent = @unannounced_edit.take() else panic("no edit was sent")
+      expect edited.listing == sent.listing and edited.text == sent.text
+    }
     :offer(offered) => @check_offer(offered)
     :taken_back(taken) => @check_taken_back(taken)
     :record(standing) => {
@@ -257,7 +301,8 @@ fn Model.check(edit self, event: Event) {
     }
     :escalated(stuck) => {
       @check_votes(stuck.listing, stuck.votes)
-      expect stuck.seller == @open[stuck.listing].seller and stuck.text == stuck.listing
+      expect stuck.seller == @open[stuck.listing].seller
+      expect stuck.text == @open[stuck.listing].text
       expect not @open[stuck.listing].is_escalated and @is_stuck(stuck.listing)
       if @open[stuck.listing].first_reason is some(reason) {
         expect stuck.reason == reason
@@ -282,7 +327,8 @@ fn Model.check(edit self, event: Event) {
     }
     :unsettled(left) => {
       @check_votes(left.id, left.votes)
-      expect @is_stopped and left.seller == @open[left.id].seller and left.text == left.id
+      expect @is_stopped and left.seller == @open[left.id].seller
+      expect left.text == @open[left.id].text
       expect @open.all((_, listing) => listing.arrival >= @open[left.id].arrival)
       @open.swap_remove(left.id)
     }
@@ -300,10 +346,11 @@ fn Model.is_stuck(self, id: Str) -> Bool {
 fn Model.check_nothing_is_due(self) {
   expect @ruling is none and @leaver is none
   expect @unannounced_listing is none and @unannounced_record is none
+  expect @unannounced_edit is none and @outdated_offers.is_empty()
   for reviewer, held in @held {
     expect not @banned.has(reviewer)
     expect @now - held.since < @rules.timeout
-    expect @open.has(held.text) or held.text.starts_with("Q")
+    expect @open.has(held.subject) or held.subject.starts_with("Q")
   }
 
   expect @next_offer() is none
@@ -334,6 +381,17 @@ fn random_category(edit rng: Rng, who: Int) -> Text {
   if rng.below(6) <= who and rng.chance(0.9) { pick(edit rng, categories) } else { "books" }
 }
 
+// A listing has three texts to choose from, so an edit often repeats one or goes back to one.
+fn Model.random_edit(self, edit rng: Rng, listing: Str) -> Correction {
+  seller = if @open.has(listing) and rng.chance(0.8) {
+    copy @open[listing].seller
+  } else {
+    pick(edit rng, sellers)
+  }
+
+  Correction { seller, listing, text: listing + pick(edit rng, ["", " in oak", " in elm"]) }
+}
+
 // Most messages are sound, but any name can turn up in any role.
 fn Model.random_message(self, edit rng: Rng) -> Message {
   who = rng.below(reviewers.size)
@@ -348,6 +406,7 @@ fn Model.random_message(self, edit rng: Rng) -> Message {
     9..=14 => :leave(Presence { reviewer })
     15..=22 => :vote(Ballot { reviewer, offer: offer - 1, category })
     23..=60 => :ready(Presence { reviewer })
+    61..=70 => :correct(@random_edit(edit rng, listing))
     else => :vote(Ballot { reviewer, offer, category })
   }
 }
