@@ -1499,3 +1499,104 @@ test "an edit is saved, and it's safe to send it and the first line again" with 
     ])
   })
 }
+
+test "only the line that was first accepted is skipped, and not one with the edited text"
+    with scenarios {
+  with_files(text_of([bookcase]), () => {
+    var messages: List<Text> = [correction("sam", "L1", for_dolls)]
+    is_settled = each(false, true)
+    if is_settled { messages.push(ruling("sue", "L1", "toys")) }
+    _ = run_command("setup listings --state saved", input: text_of(messages))
+    write_file("listings", text_of([bookcase.replace("Oak bookcase", for_dolls), bookcase]))
+    rest = if is_settled { "" } else { ", unsettled L1" }
+    expect outline_of_run("") == ("resumed, refused 1, skipped L1{rest}", 1)
+  })
+}
+
+// What a run prints when Ann is ready, if L1 was changed to Kite after she had voted on it.
+const after_saved_edit: List<Text> = [
+  `{"type":"resumed","backlog":1,"settled":0}`,
+  `{"type":"skipped","listing":"L1"}`,
+  `{"type":"unsettled","id":"L1","seller":"sam","text":"Kite","votes":[]}`,
+]
+
+test "an edit that was shown survives a stop, a kill or a power cut" with scenarios {
+  with_files(listing_lines(1), () => {
+    var first = start("--margin 2 --state saved")
+    _ = first.send("{ready("ann")}\n{vote("ann", 1, "books")}")
+    expect first.send(correction("sam", "L1", "Kite"))
+      == [`{"type":"edited","listing":"L1","text":"Kite"}`]
+    match each("stop", "kill", "power cut") {
+      "stop" => first.process.signal(:term)
+      "kill" => first.process.signal(:kill)
+      else => scenarios.power_loss()
+    }
+
+    _ = first.wait()
+
+    // With this margin, Ann's old vote would be enough.
+    expect_replay(
+      "--margin 1 --state saved",
+      [ready("ann")],
+      exit_code: 1,
+      events: after_saved_edit,
+    )
+  })
+}
+
+test "whatever fails, an edit is kept whole or not at all, and is kept if it was shown"
+    with scenarios {
+  set_time_limit(120s)
+  with_files(listing_lines(1), () => {
+    messages: List<Text> = [ready("ann"), vote("ann", 1, "books"), correction("sam", "L1", "Kite")]
+    output = simulate(() => {
+      var first = start("--margin 2 --state saved --timeout 10h --escalate-after 10h")
+      for message in messages {
+        _ = first.wait(200ms)
+        if first.process.exit_code() is none { first.process.type_text("{message}\n") }
+      }
+
+      _ = first.wait()
+      first.process.stdout()
+    })
+
+    scenarios.power_loss()
+    ended = run_command("setup listings --margin 2 --state saved", input: ready("ann"))
+    if output.contains("Kite") or ended.stdout.contains("Kite") {
+      expect ended.stdout == text_of(after_saved_edit)
+    } else {
+      expect ended.stdout.contains(`{"type":"unsettled","id":"L1","seller":"sam","text":"Atlas",`)
+    }
+  })
+}
+
+test "while a seller edits and reviewers vote at once, only votes on the last text settle a listing"
+    with scenarios {
+  with_files(listing_lines(1), () => {
+    process = simulate(only: [], () => {
+      started = start("--margin 2").process
+      _ = tasks.map(["ann", "bob", "cy", "di", "sam"], name => {
+        if name != "sam" { return review_eagerly(started, name) }
+        _ = tasks.sleep(200ms)
+        if started.exit_code() is none { started.type_text(correction("sam", "L1", "Kite") + "\n") }
+      })
+
+      started
+    })
+
+    expect process.exit_code() == 0
+    output = process.stdout()
+    var text = "Atlas", last_seen = Map<Text, Text>()
+    for line in output.lines() {
+      event = json.parse(line)
+      match event.at("type").text() {
+        "edited" => text = event.at("text").text()
+        "offer" => last_seen[event.at("reviewer").text()] = event.at("text").text()
+        "settled" => for cast in event.at("votes").items() {
+          expect last_seen[cast.at("reviewer").text()] == text
+        }
+        else => {}
+      }
+    }
+  })
+}
