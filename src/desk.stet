@@ -80,11 +80,10 @@ pub type Desk {
     @open.get(entry.value.listing)?.arrival == entry.key
   }
 
-  // An open listing is as it was accepted, and holds exactly the votes that were taken for it.
+  // An open listing is as it was accepted or last edited, holds exactly the votes that were taken
+  // for that text, and knows who voted before.
   claim every id, case in @open {
-    @ledger.entries.get(id) is some(entry)
-      and entry.listing == case.review.listing
-      and entry.choices == case.review.choices
+    @ledger.entries.get(id) is some(entry) and entry.matches(case.review)
   }
 
   // A listing that's reported as accepted was, and one that's closed shows exactly its own votes.
@@ -206,6 +205,9 @@ pub fn Desk.handle(edit self, message: Message, now: Duration) {
   claim if fails { identical(self, old self) }
   claim if succeeds and message is :vote(ballot) {
     identical(@ledger, (old self).ledger_after(ballot))
+      and (old self).is_first_vote(ballot.reviewer)
+  } else if succeeds and message is :correct(correction) {
+    identical(@ledger, (old @ledger).with_edit(correction))
   } else {
     identical(@ledger, old @ledger)
   }
@@ -313,6 +315,7 @@ fn Desk.vote(edit self, ballot: Ballot) {
   match offer.subject {
     :question(text, answer) => @grade(ballot.reviewer, text, ballot.category == answer)
     :listing(id) => {
+      prove @open.has(id)
       @open[id].review.vote(ballot.reviewer, ballot.category)
       @ledger = proof_only(@ledger.with_vote(id, ballot))
       @quiz.note_vote(ballot.reviewer)
@@ -360,6 +363,15 @@ fn Desk.rule(edit self, ruling: Ruling) {
 
 // The listing keeps its arrival, its deadline and any escalation.
 fn Desk.correct(edit self, correction: Correction) {
+  claim @is_fair_since(old self, none) and @sent_no_offers(old self)
+  claim identical(@records, old @records)
+  claim succeeds == (old self).should_take(:correct(correction))
+  claim if fails {
+    identical(self, old self)
+  } else {
+    identical(@ledger, (old @ledger).with_edit(correction))
+  }
+
   Correction { seller, listing: id, text } = correction
   case = @open.get(id) else fail Refusal.not_open
   if seller != case.review.listing.seller { fail Refusal.not_seller }
@@ -369,6 +381,7 @@ fn Desk.correct(edit self, correction: Correction) {
 
   @free_holders(id, :edited)
   @open[id].review.reword(text)
+  @ledger = proof_only(@ledger.with_edit(correction))
   @changes.note(() => :edited(change.Edited { listing: id, text }))
   @recount(id)
 }
@@ -417,7 +430,15 @@ fn Desk.recount_votes_of(edit self, reviewer: Str) {
     if case.review.has_vote_from(reviewer) { (case.arrival, copy id) } else { none }
   })
 
+  // No id comes twice, so settling one listing leaves the later ones open.
+  spec unsorted = voted_on
+  prove unsorted.all_distinct(pair => pair.1)
   in_order = voted_on.sorted()
+  proof permutation_distinct(in_order, unsorted, pair => pair.1)
+  prove every j in 0..in_order.size {
+    every i in 0..j { in_order[i].1 != in_order[j].1 }
+  }
+
   for done, (_, id) in in_order {
     invariant every i in done..in_order.size { @open.has(in_order[i].1) }
 

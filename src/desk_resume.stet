@@ -53,11 +53,11 @@ fn Desk.reopen(edit self, left: Leftover) {
   proved require not @accepted.has(left.review.listing.id) and left.review.holders.is_empty()
   claim @is_fair_since(old self, none) and identical(@records, old @records)
   claim @open.size <= old @open.size + 1
-  claim identical(@ledger, (old @ledger).with_entry(left.review.listing, left.review.choices))
+  claim identical(@ledger, (old @ledger).with_entry(left.review))
 
-  Review { listing, choices, .. } = left.review
+  listing = left.review.listing
   @accepted.add(listing.id)
-  @ledger = proof_only(@ledger.with_entry(listing, choices))
+  @ledger = proof_only(@ledger.with_entry(left.review))
   arrival = @accepted.size
   @open[listing.id] = Case { review: left.review, arrival }
   if left.escalation is none {
@@ -70,7 +70,7 @@ fn Desk.reopen(edit self, left: Leftover) {
   }
 }
 
-// Whether an earlier run accepted this very listing.
+// Whether an earlier run accepted this very listing, whatever edits came after.
 pub fn Desk.has_had(self, listing: Listing) -> Bool {
   @earlier.get(listing.id) is some(fingerprint) and fingerprint == listing.fingerprint()
 }

@@ -14,6 +14,12 @@ spec fn Desk.ledger_after(self, ballot: Ballot) -> Ledger {
   }
 }
 
+// The listing that this reviewer holds has never had a vote from them, on any of its texts.
+spec fn Desk.is_first_vote(self, reviewer: Str) -> Bool {
+  id = @listing_held_by(reviewer) else return true
+  @ledger.entries.get(id) is some(entry) and not entry.has_heard_from(reviewer)
+}
+
 spec fn Desk.listing_held_by(self, reviewer: Str) -> Text? {
   if @roster.offer_of(reviewer) is some(offer) and offer.subject is :listing(id) {
     id
@@ -67,7 +73,7 @@ spec fn Desk.is_fair_since(self, before: Desk, ruling: Ruling?) -> Bool {
   }
 }
 
-// No listing, vote or answer has been taken in since.
+// No listing, edit, vote or answer has been taken in since.
 spec fn Desk.took_nothing(self, before: Desk) -> Bool {
   identical(@records, before.records) and identical(@ledger, before.ledger)
 }
@@ -148,8 +154,8 @@ spec fn Rules.fit(self, before: Past) -> Bool {
   }
 }
 
-// Of the listings that were left open, the desk has had just these, each with exactly its votes. It
-// has no others, and knows every earlier id and record.
+// Of the listings that were left open, the desk has had just these, each with exactly its votes and
+// past voters. It has no others, and knows every earlier id and record.
 spec fn Desk.has_taken_over(self, ids: [Text], before: Past) -> Bool {
   identical(@records, before.records)
     and identical(@earlier, before.listings)
@@ -157,7 +163,6 @@ spec fn Desk.has_taken_over(self, ids: [Text], before: Past) -> Bool {
     and every id in ids {
       before.open.get(id) is some(left)
         and @ledger.entries.get(id) is some(entry)
-        and entry.listing == left.review.listing
-        and entry.choices == left.review.choices
+        and entry.matches(left.review)
     }
 }

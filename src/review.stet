@@ -80,6 +80,10 @@ pub fn Review.vote(edit self, reviewer: Str, category: Str) {
 // The votes were about the old text, so they're dropped. Their reviewers have still had their say.
 pub fn Review.reword(edit self, text: Str) {
   proved require text != @listing.text and @holders.is_empty()
+  claim @listing.text == text
+  claim every name: Text {
+    @past_voters.has(name) == ((old @past_voters).has(name) or (old self).has_vote_from(name))
+  }
 
   for choice in @choices { @past_voters.add(choice.reviewer) }
   @choices.clear()
