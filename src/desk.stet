@@ -431,10 +431,8 @@ fn Desk.recount_votes_of(edit self, reviewer: Str) {
   })
 
   // No id comes twice, so settling one listing leaves the later ones open.
-  spec unsorted = voted_on
-  prove unsorted.all_distinct(pair => pair.1)
+  prove voted_on.all_distinct(pair => pair.1)
   in_order = voted_on.sorted()
-  proof permutation_distinct(in_order, unsorted, pair => pair.1)
   prove every j in 0..in_order.size {
     every i in 0..j { in_order[i].1 != in_order[j].1 }
   }
