@@ -29,6 +29,21 @@ It prints:
     {"type":"offer","offer":3,"reviewer":"bob","text":"Oak bookcase"}
     {"type":"settled","listing":"L1","seller":"sam","category":"home","margin":2,"votes":[{"reviewer":"ann","category":"home","weight":1},{"reviewer":"bob","category":"home","weight":1}]}
 
+## Correcting a listing
+A seller can change the text of their open listing with a message:
+
+    {"type":"edit","seller":"sam","listing":"L1","text":"Oak bookcase for a doll's house"}
+
+- **It prints `edited`,** with the new text. Each offer of the listing is then `taken_back`, oldest
+  first. Those reviewers stay ready, behind any who are already waiting.
+- **The votes so far are dropped.** No later event shows them, and they don't count toward the margin
+  or `--max-votes`. Nobody votes twice on a listing, so the fresh opinions come from reviewers who
+  haven't voted on any of its texts. If too few are left, it waits for a supervisor.
+- **The listing keeps its place** and its `--escalate-after` deadline. If it was escalated, it stays
+  so, with no new event. So pass the new text on to the supervisors, whose ruling will be on that.
+- **An edit to the text that it already has** prints `edited`, and changes nothing.
+- **It's refused** if the listing isn't open, or else if the sender isn't its seller.
+
 ## Carrying on after a restart
 With `--state DIR`, the worker saves its work in that folder, which it creates if it's missing. Here
 the demo is stopped after Ann's vote, while Bob holds his question, and is then run again:
@@ -47,23 +62,23 @@ The second run prints:
     {"type":"offer","offer":4,"reviewer":"bob","text":"Oak bookcase"}
     {"type":"settled","listing":"L1","seller":"sam","category":"home","margin":2,"votes":[{"reviewer":"ann","category":"home","weight":1},{"reviewer":"bob","category":"home","weight":1}]}
 
-- **What's kept.** Listings, votes, escalations, decisions, records, disqualifications, the last
-  offer's number and each reviewer's place in the questions. No event is printed until everything
-  before it is saved. A kill or power cut can only lose inputs that were taken after the last event,
-  and within the last second, provided that the disk answers well within that time.
+- **What's kept.** Listings, edits, votes, escalations, decisions, records, disqualifications, the
+  last offer's number and each reviewer's place in the questions. No event is printed until
+  everything before it is saved. A kill or power cut can only lose inputs that were taken after the
+  last event, and within the last second, provided that the disk answers well within that time.
 - **A start** prints `resumed`. With `--decisions-after N`, every saved decision after the first N
   comes next, exactly as it was made. Then each open listing, oldest first, is `settled` if it meets
   this run's margin, or `escalated` if it was before or has `--max-votes`. Everyone starts away, and
   `--escalate-after` counts afresh. The run isn't finished until the saved listings are settled too.
 - **Listings that are sent again** are `skipped`, if an earlier run accepted the same id, seller and
   text. That needs no room or pause, so you can rerun a file that has grown. Any other repeated id
-  is refused.
+  is refused, even with the text that an edit gave it.
 - **The setup and options may change.** Questions are known by their text, and past answers stand.
   A reviewer whose next question is gone, or is now their own, goes on from a random one.
 - **A start is refused** if more listings are open than `--max-backlog`, or if one has a vote for a
   category that's gone or from someone who is now a supervisor. Settle those under the old setup
-  first. It's also refused if `--decisions-after` is more than the saved decisions, or if the folder
-  is in use, can't be used or is damaged.
+  first. Votes that an edit dropped don't matter. It's also refused if `--decisions-after` is more
+  than the saved decisions, or if the folder is in use, can't be used or is damaged.
 - **The folder** has journal.jsonl and journal.end, which belong together, so copy them while no
   worker is running. They show questions and votes, so keep reviewers out. The journal only grows,
   and each start reads it all. With 200,000 decisions of four votes, that's 170 MB and a second.
@@ -76,7 +91,8 @@ Do the same after any stop, including an exit with 3.
    refused. Send `ready` for each reviewer who's there. If their last vote was lost, they may be
    offered that listing again.
 3. Send again every listing that you haven't seen `accepted`, `skipped` or `refused`. Sending all of
-   them is safe too. Send again any `rule` or `disqualify` whose event you haven't seen.
+   them is safe too. Send again any `rule` or `disqualify` whose event you haven't seen, and
+   likewise each listing's latest `edit`. Repeating an earlier one would change the text back.
 4. Expect `escalated` again for listings that your supervisors already have.
 
 ## How it decides
@@ -110,14 +126,16 @@ Do the same after any stop, including an exit with 3.
 | `vote` | reviewer, offer, category | Their answer to the offer that they hold |
 | `rule` | supervisor, listing, category | Settles an open listing |
 | `disqualify` | supervisor, reviewer | Disqualifies a reviewer, whatever their score |
+| `edit` | seller, listing, text | Replaces the text of their open listing |
 
 | Event's `type` | Other fields |
 |-|-|
 | `resumed` | backlog (the saved listings that are open), settled (how many ever were) |
 | `accepted` | listing, backlog |
 | `skipped` | listing |
+| `edited` | listing, text |
 | `offer` | offer, reviewer, text |
-| `taken_back` | offer, reviewer, reason (`timed_out`, `left`, `settled`, `disqualified` or `stopped`) |
+| `taken_back` | offer, reviewer, reason (`timed_out`, `left`, `settled`, `edited`, `disqualified` or `stopped`) |
 | `record` | reviewer, right, wrong, weight, disqualified |
 | `escalated` | listing, seller, text, reason (`no_agreement` or `overdue`), votes |
 | `settled` | listing, seller, category, margin, supervisor (if one ruled), votes |
@@ -142,14 +160,19 @@ failed. After a signal, it ends by that signal.
 ## What's proved
 These hold at the desk (src/desk.stet), which takes each listing and message and makes the events.
 - **One vote each.** No decision has two votes from one reviewer, or a vote or a ruling from the
-  listing's seller. Nobody holds a listing that they're selling or have voted on.
+  listing's seller. Nobody holds or votes on a listing that they're selling or have voted on, even
+  if it has been edited since.
 - **Offers.** Each offer that's sent is one that its reviewer then holds, and each that's held was
   sent. Unless it's a question, it has the text of an open listing, and their vote goes to that one.
 - **Decisions.** Either the votes shown give the category a lead of the margin over every other, or
   the decision answers a `rule` message from a supervisor, for that very listing and category.
 - **Nothing is lost in a run.** An accepted listing stays open until it's settled, or a stop reports
   it as `unsettled`. Only one of those happens, and only once, and a stop leaves none out. Either
-  event shows the listing's own seller, and exactly the votes that were taken for it, in order.
+  event shows the listing's own seller, and exactly the votes that were taken for its latest text,
+  in order.
+- **Edits.** An edit is taken exactly when the listing is open and the sender is its seller. The
+  listing then has that text. If it's a new one, no earlier vote or offer is left on the listing, so
+  none can help to settle it. If it's the same, the votes stay.
 - **Disqualification.** A vote in a decision weighs 0 exactly when its reviewer is disqualified.
   It takes a supervisor's `disqualify` message or the reviewer's own wrong answer to a question,
   and it's never undone. A supervisor's `disqualify` never changes a vote, or its weight, on an open
@@ -164,9 +187,9 @@ These hold at the desk (src/desk.stet), which takes each listing and message and
   the reviewer's offer and a real category. Other sound messages are always taken too, and a refused
   message or listing changes nothing.
 - **A restart.** Given what was read from the folder, the desk takes over exactly the open listings,
-  each with its votes, and every record. The rules above then hold for those too, and no earlier id
-  is accepted again. It refuses to resume exactly when too many are open, or one has a vote for a
-  category that's gone or from a supervisor.
+  each with its text, its votes and who voted before an edit, and every record. The rules above then
+  hold for those too, and no earlier id is accepted again. It refuses to resume exactly when too
+  many are open, or one has a vote for a category that's gone or from a supervisor.
 
 Beyond the desk, it's proved that the worker only gives it a listing when there's room, and that
 each write of events follows a call to save. With `--state`, that call only returns once the journal
@@ -181,17 +204,19 @@ still on file, that the question was due and its index is in range, and that no 
 - That listings do get offered, escalated and settled by agreement as soon as they can be, and that
   the oldest listing and the reviewer who has waited longest go first.
 - That `ready`, `leave` and timeouts take effect, and that an old offer's number is never reused.
+- That an edited listing keeps its place, deadline and escalation, that its holders go back in line,
+  and that an edit to the same text leaves its offers alone.
 - The scores and weights, the order of questions, and that a reviewer's turn for one keeps coming.
   Also that the chosen question is the one that's offered, graded by the setup's answer and
   recorded.
 - All timing, including that a file's first lines come before messages, and that votes which have
   arrived come before deadlines.
-- The `taken_back`, `record` and `escalated` events, that each listing gets its `accepted` event,
-  the weights in an `unsettled` one, and the reasons for refusals.
+- The `edited`, `taken_back`, `record` and `escalated` events, that each listing gets its `accepted`
+  event, the weights in an `unsettled` one, and the reasons for refusals.
 - That the desk notes every change, and that the folder gives back what was saved, whatever fails.
-  So the promises that span runs are only tested: nothing shown is lost, no listing is decided twice,
-  no question is dodged, and `--decisions-after` repeats decisions exactly. So are `resumed`,
-  `skipped`, and noticing damage or a second worker.
+  So the promises that span runs are only tested: nothing shown is lost, edits included, no dropped
+  vote comes back, no listing is decided twice, no question is dodged, and `--decisions-after`
+  repeats decisions exactly. So are `resumed`, `skipped`, and noticing damage or a second worker.
 - Options, signals and exit codes, and that lines are read, and events printed, once and in order.
 
 src/audit.tests checks long random runs against a plain model, with and without restarts.
