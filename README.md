@@ -225,4 +225,4 @@ and it and src/worker.tests hold it up with votes waiting. With the built progra
 settles 20,000 listings with 100 reviewers at once, test/backlog.py takes in 200,000, and
 test/idle.py checks that a reviewer with nothing to take doesn't slow the others. test/stdin.py
 tries standard input as LISTINGS, under many names. test/restart.py saves 200,000 decisions and
-starts from them.
+starts from them, and test/edits.py does so with 100,000 edits.
