@@ -65,8 +65,8 @@ With `--state`:
   settled listing is never reopened.
 - A disqualified reviewer's votes are still shown, with a weight of 0, and don't count toward
   `--max-votes`. Losing them can settle a listing that they were holding up.
-- An edit's text is compared exactly, and may be empty. Going back to an earlier text is an edit like
-  any other, and brings no votes back.
+- An edit's text is compared exactly, and may be empty. Going back to an earlier text is an edit
+  like any other, and brings no votes back.
 - A vote that an edit dropped still brought its reviewer's next question closer. It doesn't stop a
   supervisor who sells the listing from disqualifying them.
 - An edit doesn't take back a question that was asked in the listing's place.

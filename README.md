@@ -36,9 +36,9 @@ A seller can change the text of their open listing with a message:
 
 - **It prints `edited`,** with the new text. Each offer of the listing is then `taken_back`, oldest
   first. Those reviewers stay ready, behind any who are already waiting.
-- **The votes so far are dropped.** No later event shows them, and they don't count toward the margin
-  or `--max-votes`. Nobody votes twice on a listing, so the fresh opinions come from reviewers who
-  haven't voted on any of its texts. If too few are left, it waits for a supervisor.
+- **The votes so far are dropped.** No later event shows them, and they don't count toward the
+  margin or `--max-votes`. Nobody votes twice on a listing, so fresh opinions come from reviewers
+  who haven't voted on any of its texts. If too few are left, it waits for a supervisor.
 - **The listing keeps its place** and its `--escalate-after` deadline. If it was escalated, it stays
   so, with no new event. So pass the new text on to the supervisors, whose ruling will be on that.
 - **An edit to the text that it already has** prints `edited`, and changes nothing.
