@@ -171,30 +171,34 @@ These hold at the desk (src/desk.stet), which takes each listing and message and
   event shows the listing's own seller, and exactly the votes that were taken for its latest text,
   in order.
 - **Edits.** An edit is taken exactly when the listing is open and the sender is its seller. The
-  listing then has that text. If it's a new one, no earlier vote or offer is left on the listing, so
-  none can help to settle it. If it's the same, the votes stay.
+  listing then has that text. A new text drops the listing's votes and offers, and the same text
+  keeps its votes. A late vote on the old text is refused as long as its offer's number isn't used
+  again, which is only tested. A ruling names no text, so a late one settles the new text.
 - **Disqualification.** A vote in a decision weighs 0 exactly when its reviewer is disqualified.
   It takes a supervisor's `disqualify` message or the reviewer's own wrong answer to a question,
   and it's never undone. A supervisor's `disqualify` never changes a vote, or its weight, on an open
   listing that they sell.
-- **Extra opinions.** A listing is only offered if its holders couldn't settle it however they
-  voted, and they and its votes that count come to fewer than the most allowed. A question is only
-  asked in place of such an offer.
+- **Extra opinions.** A listing is only offered if those who hold it couldn't settle it, however
+  they voted. Its holders plus its votes that count must also be fewer than `--max-votes`, and an
+  edit starts that count again. A question is only asked in place of such an offer.
 - **Questions.** No record holds two answers to one question. The question that's chosen for a
   reviewer is never one that they sell. Once their turn for one has come, one is always chosen,
   unless they sell them all.
 - **The backlog** never passes its limit. However full it is, a vote is taken exactly when it names
-  the reviewer's offer and a real category. Other sound messages are always taken too, and a refused
-  message or listing changes nothing.
-- **A restart.** Given what was read from the folder, the desk takes over exactly the open listings,
-  each with its text, its votes and who voted before an edit, and every record. The rules above then
-  hold for those too, and no earlier id is accepted again. It refuses to resume exactly when too
-  many are open, or one has a vote for a category that's gone or from a supervisor.
+  the reviewer's offer and a real category. A full backlog gets no other message refused either. A
+  refused message or listing changes nothing.
+- **A restart.** The desk takes over exactly the records and open listings that it's handed. Each
+  listing keeps its text, its votes and who voted before an edit, and the rules above hold for it.
+  No id that's handed over is accepted again. The desk refuses to resume exactly when too many
+  listings are open, or one has a vote for a category that's gone or from a supervisor. Working out
+  what to hand over, from the saved votes, edits and other changes, is only tested.
 
 Beyond the desk, it's proved that the worker only gives it a listing when there's room, and that
-each write of events follows a call to save. With `--state`, that call only returns once the journal
-has been given any changes that were waiting, has synced its lines and has then saved its end. The
-proofs take Stet's libraries as given. They're about calls that return, so they don't rule out a
+each write of events follows a call to save. With `--state`, if any changes are waiting, that call
+syncs the journal and then saves its end. That it writes the right changes, and the right end, is
+only tested.
+
+The proofs take Stet's libraries as given. They're about calls that return, so they don't rule out a
 crash or an endless loop. Without `--state`, a crash would lose the open listings.
 
 **Checked at run time:** that a listing which a stop reports, or a question that's answered, is
@@ -217,6 +221,7 @@ still on file, that the question was due and its index is in range, and that no 
   So the promises that span runs are only tested: nothing shown is lost, edits included, no dropped
   vote comes back, no listing is decided twice, no question is dodged, and `--decisions-after`
   repeats decisions exactly. So are `resumed`, `skipped`, and noticing damage or a second worker.
+- That open listings keep their order and their escalations across a restart.
 - Options, signals and exit codes, and that lines are read, and events printed, once and in order.
 
 src/audit.tests checks long random runs against a plain model, with and without restarts.
