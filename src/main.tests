@@ -1600,3 +1600,39 @@ test "while a seller edits and reviewers vote at once, only votes on the last te
     }
   })
 }
+
+// Has Sue rule on each listing that's accepted, until the run ends. Returns their ids.
+fn Session.rule_on_all(edit self) -> List<Text> {
+  var ids = List<Text>()
+  loop {
+    fresh = ids_in(@wait(), "accepted", "listing")
+    ids.extend(fresh)
+    if @process.exit_code() is not none { return ids }
+    @process.type_text(text_of(fresh.map(id => ruling("sue", id, "toys"))))
+  }
+}
+
+fn ids_in(lines: [Text], event_type: Str, field: Str) -> List<Text> {
+  lines
+    .filter(line => json.parse(line).at("type").text() == event_type)
+    .map(line => json.parse(line).at(field).text())
+}
+
+fn bookcases(first: Int, count: Size, text: Str = "Oak bookcase") -> Text {
+  line = bookcase.replace("Oak bookcase", text)
+  text_of(List.filled_by(count, i => line.replace("L1", "L{first + i}")))
+}
+
+const file_changed = "agreement: listings: the file changed during the run\n"
+
+test "a run stops with 2 if its file is overwritten before it has taken every line" with scenarios {
+  set_time_limit(120s)
+  with_files(bookcases(10001, 5000), () => {
+    var run = start("")
+    _ = tasks.sleep(1s)
+    write_file("listings", bookcases(10101, each(5100, 5000, 1000)))
+    accepted = run.rule_on_all()
+    expect run.process.exit_code() == 2 and run.process.stderr() == file_changed
+    for i, id in accepted { expect id == "L{10001 + i}" }
+  })
+}
