@@ -1605,14 +1605,14 @@ test "while a seller edits and reviewers vote at once, only votes on the last te
 fn Session.rule_on_all(edit self) -> List<Text> {
   var ids = List<Text>()
   loop {
-    fresh = ids_in(@wait(), "accepted", "listing")
+    fresh = fields_in(@wait(), "accepted", "listing")
     ids.extend(fresh)
     if @process.exit_code() is not none { return ids }
     @process.type_text(text_of(fresh.map(id => ruling("sue", id, "toys"))))
   }
 }
 
-fn ids_in(lines: [Text], event_type: Str, field: Str) -> List<Text> {
+fn fields_in(lines: [Text], event_type: Str, field: Str) -> List<Text> {
   lines
     .filter(line => json.parse(line).at("type").text() == event_type)
     .map(line => json.parse(line).at(field).text())
@@ -1634,5 +1634,71 @@ test "a run stops with 2 if its file is overwritten before it has taken every li
     accepted = run.rule_on_all()
     expect run.process.exit_code() == 2 and run.process.stderr() == file_changed
     for i, id in accepted { expect id == "L{10001 + i}" }
+  })
+}
+
+// What happens to a file of 40 long lines.
+data Position { line: Int where 0 <= it <= 39, byte: Int where 0 <= it <= 5000 }
+type Rewrite = one_byte(Position) | rest(Position) | cut(Position) | inserted(Position) | appended
+
+fn Rewrite.applied_to(self, file: Str) -> Text {
+  line_size = file.size / 40
+  Position { line, byte } = match self {
+    :one_byte(position) | :rest(position) | :cut(position) | :inserted(position) => position
+    :appended => return file + text_of([kite])
+  }
+
+  at = line * line_size + byte
+  file[..at] + match self {
+    :one_byte(_) => "y" + file[at + 1..]
+    :rest(_) => file[at..].replace("xx", "yy")
+    :inserted(_) => text_of([kite]) + file[at..]
+    :cut(_) | :appended => ""
+  }
+}
+
+// The backlog's limit sets how many lines are taken before the change.
+type TakenFirst = Int where 1 <= it <= 45
+
+test "however and whenever its file changes, a run takes only the lines that it began with" (
+  rewrite: Rewrite,
+  max_backlog: TakenFirst,
+) with scenarios {
+  set_time_limit(120s)
+  text = "x".repeat(5000)
+  original = bookcases(10, 40, text)
+  with_files(original, () => {
+    var run = start("--max-backlog {max_backlog}")
+    run.process.type_text(text_of([ready("ann")]))  // Her offers show each listing's text.
+    _ = tasks.sleep(1m)
+    rewritten = rewrite.applied_to(original)
+    write_file("listings", rewritten)
+
+    accepted = run.rule_on_all()
+    for i, id in accepted { expect id == "L{10 + i}" }
+    if accepted.size == 40 {
+      expect run.process.exit_code() == 0 and run.process.stderr() == ""
+    } else {
+      expect run.process.exit_code() == 2 and run.process.stderr() == file_changed
+      expect not rewritten.starts_with(original)
+    }
+
+    run.seen = 0
+    lines = run.wait()
+    expect fields_in(lines, "settled", "listing") + fields_in(lines, "unsettled", "id") == accepted
+    expect (fields_in(lines, "offer", "text") + fields_in(lines, "unsettled", "text")).all(
+      shown => shown == text
+    )
+    expect fields_in(lines, "refused", "reason") == []
+  })
+}
+
+test "a file may have a byte-order mark, CR LF, a very long line and no last newline"
+    with scenarios {
+  long = kite.replace("Red", "x".repeat(200_000))
+  with_files("\u{feff}\r\n{bookcase}\r\n{long}\r\nhello\n{shelf}", () => {
+    expect outline_of_run("").0
+      == "resumed, accepted L1, accepted L2, refused 4, accepted L3, "
+        + "unsettled L1, unsettled L2, unsettled L3"
   })
 }
