@@ -20,17 +20,18 @@
 10. Anyone who keeps voting keeps getting questions, if there's one that they don't sell, and never
     gets one that they do.
 11. No vote cast on an earlier text helps to settle a listing.
+12. A run that exits with 0 has dealt with every line that its file had at the start, and no other.
 
 With `--state`:
 
-12. Any listing, edit, vote, record or decision that an event has shown survives any stop, kill or
+13. Any listing, edit, vote, record or decision that an event has shown survives any stop, kill or
     power cut. No offer number is used twice.
-13. Across all runs on one folder, no accepted listing is lost or decided twice, and a decision
+14. Across all runs on one folder, no accepted listing is lost or decided twice, and a decision
     that's printed again is identical.
-14. A restart lets nobody vote twice on a listing, dodge a question or shed a disqualification.
-15. A kill or power cut loses only inputs that were taken after the last printed event, and none
+15. A restart lets nobody vote twice on a listing, dodge a question or shed a disqualification.
+16. A kill or power cut loses only inputs that were taken after the last printed event, and none
     that was taken over a second ago.
-16. A start that's refused prints no event, and changes nothing that was saved.
+17. A start that's refused prints no event, and changes nothing that was saved.
 
 ## Other rules
 - Ids and categories are compared exactly, so "Ann" isn't "ann". A reviewer owns a listing when
@@ -43,6 +44,9 @@ With `--state`:
 - Messages that follow the last decision may or may not be taken before the run ends.
 - A file is read only as far as it reached at the start, and a named pipe until its last writer
   closes it. Later lines aren't read or reported, and the run can still exit with 0.
+- A file's lines "at the start" are those found by reading it through, before any event is printed.
+  A later change is noticed when intake gets near it, so the lines just before it may not be taken.
+  A change to lines that were already read is harmless.
 - A stop reports only the listings that were accepted, and any that are still in a pipe are gone. So
   a feed has to keep each listing until it sees it `accepted`, `skipped` or `refused`.
 - The oldest listing gets its opinions first, from the reviewers who have waited longest.

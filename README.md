@@ -15,6 +15,12 @@ a short session can be replayed, with the same `--seed`. Lines that are added to
 aren't read. For listings that keep arriving, use a named pipe and keep it open. Messages never wait
 for a pipe. LISTINGS can't be /dev/stdin or /dev/fd/0, since the messages come from there.
 
+A run takes only the lines that its file had at the start, in order. If the file is overwritten or
+cut short so that it can't take them all, it stops with 2 when it gets near the change, reports its
+open listings, and says that the file changed. Appending to the file, touching it, removing it and
+replacing it by `mv` are harmless. To tell these apart, a start reads the whole file once, which
+takes under a second for each GB.
+
 ## Try it
 `stet build` writes the program to tmp/main. In this run, Bob's first offer is a known question.
 
@@ -154,8 +160,8 @@ along with any that were never `accepted`. After a signal, the front end has 10 
 last events. Any that are left then are lost.
 
 It exits with 0 if every listing was settled, 1 if any was left over or this run refused one, 2 for
-a bad option, an unreadable file or a start that's refused, and 3 if output was lost or saving
-failed. After a signal, it ends by that signal.
+a bad option, a file that's unreadable or has changed, or a start that's refused, and 3 if output
+was lost or saving failed. After a signal, it ends by that signal.
 
 ## What's proved
 These hold at the desk (src/desk.stet), which takes each listing and message and makes the events.
@@ -222,6 +228,7 @@ still on file, that the question was due and its index is in range, and that no 
   vote comes back, no listing is decided twice, no question is dodged, and `--decisions-after`
   repeats decisions exactly. So are `resumed`, `skipped`, and noticing damage or a second worker.
 - That open listings keep their order and their escalations across a restart.
+- That a run takes just the lines that its file began with, or else says that the file changed.
 - Options, signals and exit codes, and that lines are read, and events printed, once and in order.
 
 src/audit.tests checks long random runs against a plain model, with and without restarts.
@@ -229,5 +236,6 @@ src/main.tests runs the command on a simulated machine, with kills, power cuts a
 and it and src/worker.tests hold it up with votes waiting. With the built program, test/crowd.py
 settles 20,000 listings with 100 reviewers at once, test/backlog.py takes in 200,000, and
 test/idle.py checks that a reviewer with nothing to take doesn't slow the others. test/stdin.py
-tries standard input as LISTINGS, under many names. test/restart.py saves 200,000 decisions and
-starts from them, and test/edits.py does so with 100,000 edits.
+tries standard input as LISTINGS, under many names, and test/overwrite.py changes the file during a
+run. test/restart.py saves 200,000 decisions and starts from them, and test/edits.py does so with
+100,000 edits.

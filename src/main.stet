@@ -13,6 +13,7 @@ import ./roster
 import ./setup { Setup }
 import ./tally { Margin }
 import ./trust
+import ./upload
 import ./worker
 
 // Every offer goes through the one function whose callers have to prove that it's needed.
@@ -108,10 +109,12 @@ fn main() -> u8 {
     return report(2, "{options.setup}: {e}")
   }
 
+  // This comes before the saved work is read, which can take a while.
+  listings = upload.open(options.listings.path()) catch e { return report(2, "{e}") }
   rules = rules_of(options, marketplace)
   var start = some(start_of(options, rules) catch e { return report(2, e.reason) })
   (outcome, received) = sockets.until_signal([:int, :term, :hup], grace, () => {
-    worker.run(start.take() else panic("this runs once"), options.listings.path())
+    worker.run(start.take() else panic("this runs once"), listings)
   })
 
   exit_code = report_outcome(outcome)

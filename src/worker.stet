@@ -8,6 +8,7 @@ import ./desk { Desk }
 import ./journal { Journal }
 import ./protocol { Event, Message, Refusal, Refused, Skipped, Source }
 import ./review { Listing }
+import ./upload { Upload }
 
 pub type Outcome =
   | finished
@@ -53,13 +54,12 @@ type Worker {
   output: Text = "",
 }
 
-pub fn run(take start: Start, listings_file: Path) -> Outcome {
-  has_head_start = answers_at_once(listings_file) catch e { return :unreadable("{e}") }
+pub fn run(take start: Start, arriving: Upload) -> Outcome {
   var worker = Worker {
     desk: take start.desk,
     journal: take start.journal,
     started: Clock.monotonic(),
-    has_head_start,
+    has_head_start: arriving is not :stream(_),
     output: take start.opening,
   }
 
@@ -68,7 +68,10 @@ pub fn run(take start: Start, listings_file: Path) -> Outcome {
       tasks.cancel_when(
         () => worker.serve(listings, messages),
         () => {
-          _ = tasks.all(() => feed(listings_file, listings), () => feed(none, messages))
+          _ = tasks.all(
+            () => feed(listings, () => feed_listings(arriving, listings)),
+            () => feed(messages, () => feed_stream(none, messages)),
+          )
           _ = tasks.sleep(forever)  // Returning would cancel the loop, which may have work left.
         },
       )
@@ -76,19 +79,38 @@ pub fn run(take start: Start, listings_file: Path) -> Outcome {
   })
 }
 
-// An ordinary file is all there, and reading a folder or a missing file fails at once. But a pipe
-// or a device can be silent for any length of time.
-fn answers_at_once(file: Path) -> Bool { io.stat(file)?.kind is none | some(:file | :folder) }
+// `pass_lines` returns the item that follows the last line.
+fn feed(inbox: Inbox, pass_lines: fn() -> Input fails io.Error) {
+  last = pass_lines() catch e {
+    match e.reason {
+      :changed => Input.failed("{e.path}: the file changed during the run")
+      else => Input.failed("{e}")
+    }
+  }
 
-// Reads standard input if there's no file.
-fn feed(file: Path?, inbox: Inbox) {
-  last = feed_lines(file, inbox) catch e { Input.failed("{e}") }
   _ = queue.put(inbox, last)
 }
 
-fn feed_lines(file: Path?, inbox: Inbox) -> Input {
-  var reader = io.reader_or_stdin(file), number = 0
-  while reader.read_line() is some(line) {
+fn feed_listings(arriving: Upload, inbox: Inbox) -> Input {
+  match arriving {
+    :file(snapshot) => {
+      var cursor = upload.Cursor.new()
+      feed_lines(inbox, () => snapshot.read_line(edit cursor))
+    }
+    :stream(path) => feed_stream(path, inbox)
+    :unreadable(error) => fail error
+  }
+}
+
+// Reads standard input if there's no path.
+fn feed_stream(path: Path?, inbox: Inbox) -> Input {
+  var reader = io.reader_or_stdin(path)
+  feed_lines(inbox, () => reader.read_line())
+}
+
+fn feed_lines(inbox: Inbox, read_line: fn() -> List<u8>? fails io.Error) -> Input {
+  var number = 0
+  while read_line() is some(line) {
     number += 1
     if line.trim().is_empty() { continue }
     if not queue.put(inbox, :line(number, line)) { return :failed("reading was canceled") }
