@@ -1702,3 +1702,134 @@ test "a file may have a byte-order mark, CR LF, a very long line and no last new
         + "unsettled L1, unsettled L2, unsettled L3"
   })
 }
+
+const full_shop = `{"categories":["home","toys","books"],"supervisors":["sue","tom"]}`
+const oak = `{"id":"L1","seller":"sam","text":"Oak"}`
+
+fn ruling_on(text: Str, supervisor: Str, listing: Str, category: Str) -> Text {
+  json.object()
+    .put("type", "rule")
+    .put("supervisor", supervisor)
+    .put("listing", listing)
+    .put("category", category)
+    .put("text", text)
+    .finish()
+}
+
+fn refusal(line: Int, reason: Str) -> Text {
+  `{"type":"refused","input":"messages","line":` + "{line}" + `,"reason":"` + reason + `"}`
+}
+
+test "a ruling on a text that has since been edited is refused" with scenarios {
+  with_files(text_of([oak]), full_shop, () => {
+    messages: List<Text> = [
+      correction("sam", "L1", "Toy gun"),
+      ready("ann"),
+      ready("bob"),
+      ruling_on("Oak", "sue", "L1", "home"),
+      vote("ann", 1, "toys"),
+      ruling_on("Toy gun", "sue", "L1", "toys"),
+    ]
+    expect_replay("--margin 2", messages, exit_code: 0, events: [
+      `{"type":"accepted","listing":"L1","backlog":1}`,
+      `{"type":"edited","listing":"L1","text":"Toy gun"}`,
+      `{"type":"offer","offer":1,"reviewer":"ann","text":"Toy gun"}`,
+      `{"type":"offer","offer":2,"reviewer":"bob","text":"Toy gun"}`,
+      refusal(4, "the listing has a different text"),
+      `{"type":"taken_back","offer":2,"reviewer":"bob","reason":"settled"}`,
+      `{"type":"settled","listing":"L1","seller":"sam","category":"toys","margin":2,`
+        + `"supervisor":"sue","votes":[{"reviewer":"ann","category":"toys","weight":1}]}`,
+    ])
+  })
+}
+
+test "a ruling's text has to be exact, and is looked at last" with scenarios {
+  listings: List<Text> = [oak, `{"id":"L2","seller":"sue","text":"Kite"}`]
+  with_files(text_of(listings), full_shop, () => {
+    messages: List<Text> = [
+      ruling_on("x", "ann", "L1", "home"),
+      ruling_on("x", "sue", "L9", "home"),
+      ruling_on("x", "sue", "L2", "home"),
+      ruling_on("x", "sue", "L1", "cars"),
+      ruling_on("oak", "sue", "L1", "home"),
+      ruling_on("Oak ", "sue", "L1", "home"),
+      ruling_on("", "sue", "L1", "home"),
+      ruling_on("Kite", "sue", "L1", "home"),
+    ]
+    expect_replay("", messages, exit_code: 1, events: [
+      `{"type":"accepted","listing":"L1","backlog":1}`,
+      `{"type":"accepted","listing":"L2","backlog":2}`,
+      refusal(1, "only a supervisor may do this"),
+      refusal(2, "no open listing has this id"),
+      refusal(3, "nobody may rule on their own listing"),
+      refusal(4, "there's no such category"),
+      refusal(5, "the listing has a different text"),
+      refusal(6, "the listing has a different text"),
+      refusal(7, "the listing has a different text"),
+      refusal(8, "the listing has a different text"),
+      `{"type":"unsettled","id":"L1","seller":"sam","text":"Oak","votes":[]}`,
+      `{"type":"unsettled","id":"L2","seller":"sue","text":"Kite","votes":[]}`,
+    ])
+  })
+}
+
+test "a ruling may name a text that's back, an empty one or none" with scenarios {
+  listings: List<Text> = [
+    oak,
+    `{"id":"L2","seller":"sam","text":"Kite"}`,
+    `{"id":"L3","seller":"sam","text":"Atlas"}`,
+  ]
+  with_files(text_of(listings), full_shop, () => {
+    messages: List<Text> = [
+      correction("sam", "L1", "Toy gun"),
+      correction("sam", "L1", "Oak"),
+      ruling_on("Toy gun", "sue", "L1", "toys"),
+      ruling_on("Oak", "sue", "L1", "home"),
+      correction("sam", "L2", ""),
+      ruling_on("", "sue", "L2", "toys"),
+      correction("sam", "L3", "Road atlas"),
+      ruling("sue", "L3", "books"),
+    ]
+    expect_replay("", messages, exit_code: 0, events: [
+      `{"type":"accepted","listing":"L1","backlog":1}`,
+      `{"type":"accepted","listing":"L2","backlog":2}`,
+      `{"type":"accepted","listing":"L3","backlog":3}`,
+      `{"type":"edited","listing":"L1","text":"Toy gun"}`,
+      `{"type":"edited","listing":"L1","text":"Oak"}`,
+      refusal(3, "the listing has a different text"),
+      `{"type":"settled","listing":"L1","seller":"sam","category":"home","margin":4,`
+        + `"supervisor":"sue","votes":[]}`,
+      `{"type":"edited","listing":"L2","text":""}`,
+      `{"type":"settled","listing":"L2","seller":"sam","category":"toys","margin":4,`
+        + `"supervisor":"sue","votes":[]}`,
+      `{"type":"edited","listing":"L3","text":"Road atlas"}`,
+      `{"type":"settled","listing":"L3","seller":"sam","category":"books","margin":4,`
+        + `"supervisor":"sue","votes":[]}`,
+    ])
+  })
+}
+
+test "a ruling on an old text is still refused after a restart" with scenarios {
+  with_files(text_of([oak]), full_shop, () => {
+    var messages: List<Text> = [
+      correction("sam", "L1", "Toy gun"),
+      ruling_on("Oak", "sue", "L1", "home"),
+    ]
+    expect_replay("--state saved", messages, exit_code: 1, events: [
+      `{"type":"resumed","backlog":0,"settled":0}`,
+      `{"type":"accepted","listing":"L1","backlog":1}`,
+      `{"type":"edited","listing":"L1","text":"Toy gun"}`,
+      refusal(2, "the listing has a different text"),
+      `{"type":"unsettled","id":"L1","seller":"sam","text":"Toy gun","votes":[]}`,
+    ])
+
+    messages = [ruling_on("Oak", "sue", "L1", "home"), ruling_on("Toy gun", "sue", "L1", "toys")]
+    expect_replay("--state saved", messages, exit_code: 0, events: [
+      `{"type":"resumed","backlog":1,"settled":0}`,
+      `{"type":"skipped","listing":"L1"}`,
+      refusal(1, "the listing has a different text"),
+      `{"type":"settled","listing":"L1","seller":"sam","category":"toys","margin":4,`
+        + `"supervisor":"sue","votes":[]}`,
+    ])
+  })
+}
