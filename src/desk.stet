@@ -212,6 +212,11 @@ pub fn Desk.handle(edit self, message: Message, now: Duration) {
     identical(@ledger, old @ledger)
   }
 
+  // A ruling that names a text never settles a different one.
+  claim if message is :rule(ruling) and ruling.text is some(seen) {
+    every id, case in old @open { case.review.listing.text == seen or @open.has(id) }
+  }
+
   claim every reviewer: Text {
     if @has_disqualified(reviewer, old self) { (old self).could_disqualify(message, reviewer) }
   }
@@ -352,7 +357,7 @@ fn Desk.rule(edit self, ruling: Ruling) {
   claim succeeds == (old self).should_take(:rule(ruling))
   claim if fails { identical(self, old self) } else { not @open.has(ruling.listing) }
 
-  Ruling { supervisor, listing, category } = ruling
+  Ruling { supervisor, listing, category, .. } = ruling
   if not @rules.supervisors.has(supervisor) { fail Refusal.not_supervisor }
   case = @open.get(listing) else fail Refusal.not_open
   if supervisor == case.review.listing.seller { fail Refusal.own_listing }

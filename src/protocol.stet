@@ -19,9 +19,11 @@ pub Message is Json {
 
 pub data Presence { reviewer: Id }
 pub data Ballot { reviewer: Id, offer: Int, category: Text }
-pub data Ruling { supervisor: Id, listing: Id, category: Text }
 pub data Disqualification { supervisor: Id, reviewer: Id }
 pub data Correction { seller: Id, listing: Id, text: Text }
+
+// `text` is what the supervisor saw. Without it, the ruling is on whatever the listing now says.
+pub data Ruling { supervisor: Id, listing: Id, category: Text, text: Text? = none }
 
 pub type Event =
   | resumed(Resumed)
