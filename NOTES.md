@@ -1,11 +1,7 @@
 # Notes
 
 ## Open questions
-- **May someone whose vote an edit dropped vote on the new text?** Not now, since rule 1 says that
-  nobody votes twice on a listing. So edits use up reviewers. A seller can shut out those who have
-  voted so far, and with too few left, the listing waits for a supervisor.
-- **Should a ruling name the text that it's about?** It names only the listing, so one that crosses
-  with an edit settles the new text, which the supervisor may not have seen.
+None.
 
 ## Rules that must always hold
 1. Nobody votes twice on a listing, even if it's edited in between.
@@ -21,17 +17,18 @@
     gets one that they do.
 11. No vote cast on an earlier text helps to settle a listing.
 12. A run that exits with 0 has dealt with every line that its file had at the start, and no other.
+13. A ruling that names a text never settles a different one.
 
 With `--state`:
 
-13. Any listing, edit, vote, record or decision that an event has shown survives any stop, kill or
+14. Any listing, edit, vote, record or decision that an event has shown survives any stop, kill or
     power cut. No offer number is used twice.
-14. Across all runs on one folder, no accepted listing is lost or decided twice, and a decision
+15. Across all runs on one folder, no accepted listing is lost or decided twice, and a decision
     that's printed again is identical.
-15. A restart lets nobody vote twice on a listing, dodge a question or shed a disqualification.
-16. A kill or power cut loses only inputs that were taken after the last printed event, and none
+16. A restart lets nobody vote twice on a listing, dodge a question or shed a disqualification.
+17. A kill or power cut loses only inputs that were taken after the last printed event, and none
     that was taken over a second ago.
-17. A start that's refused prints no event, and changes nothing that was saved.
+18. A start that's refused prints no event, and changes nothing that was saved.
 
 ## Other rules
 - Ids and categories are compared exactly, so "Ann" isn't "ann". A reviewer owns a listing when
@@ -59,6 +56,8 @@ With `--state`:
   reading them. While they never pause, a deadline can be 3 s late, and any event 1 s.
 - A supervisor may rule on any open listing, escalated or not, unless it's their own. A supervisor
   can't be a reviewer, and can't be disqualified. Any other id can be, even an unknown one.
+- A ruling's `text` is compared with the listing's present one, so it's taken if edits have gone
+  back to that. An empty `text` is a text like any other, but a null one is the same as none.
 - A listing whose seller is the only supervisor stays open until reviewers agree or the run stops.
 - A listing is escalated once at most in a run, and stays in the backlog. While it has fewer than
   `--max-votes` votes that count, it still draws reviewers, and they may settle it first.

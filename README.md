@@ -46,9 +46,18 @@ A seller can change the text of their open listing with a message:
   margin or `--max-votes`. Nobody votes twice on a listing, so fresh opinions come from reviewers
   who haven't voted on any of its texts. If too few are left, it waits for a supervisor.
 - **The listing keeps its place** and its `--escalate-after` deadline. If it was escalated, it stays
-  so, with no new event. So pass the new text on to the supervisors, whose ruling will be on that.
+  so, with no new event. So pass the new text on to the supervisors.
 - **An edit to the text that it already has** prints `edited`, and changes nothing.
 - **It's refused** if the listing isn't open, or else if the sender isn't its seller.
+
+An edit can cross with a ruling. So your front end should send, with each `rule`, the text that the
+supervisor saw:
+
+    {"type":"rule","supervisor":"sue","listing":"L1","category":"home","text":"Oak bookcase"}
+
+If that isn't exactly the listing's present text, the ruling is refused with "the listing has a
+different text", unless another refusal comes first. A ruling without `text` settles whatever the
+listing now says.
 
 ## Carrying on after a restart
 With `--state DIR`, the worker saves its work in that folder, which it creates if it's missing. Here
@@ -130,7 +139,7 @@ Do the same after any stop, including an exit with 3.
 | `ready` | reviewer | They take offers, one at a time, from now on |
 | `leave` | reviewer | They're away, and give up any offer |
 | `vote` | reviewer, offer, category | Their answer to the offer that they hold |
-| `rule` | supervisor, listing, category | Settles an open listing |
+| `rule` | supervisor, listing, category, text (optional) | Settles an open listing, if it has that text |
 | `disqualify` | supervisor, reviewer | Disqualifies a reviewer, whatever their score |
 | `edit` | seller, listing, text | Replaces the text of their open listing |
 
@@ -172,6 +181,7 @@ These hold at the desk (src/desk.stet), which takes each listing and message and
   sent. Unless it's a question, it has the text of an open listing, and their vote goes to that one.
 - **Decisions.** Either the votes shown give the category a lead of the margin over every other, or
   the decision answers a `rule` message from a supervisor, for that very listing and category.
+  A ruling that names a text never settles a listing that has a different one.
 - **Nothing is lost in a run.** An accepted listing stays open until it's settled, or a stop reports
   it as `unsettled`. Only one of those happens, and only once, and a stop leaves none out. Either
   event shows the listing's own seller, and exactly the votes that were taken for its latest text,
@@ -179,7 +189,7 @@ These hold at the desk (src/desk.stet), which takes each listing and message and
 - **Edits.** An edit is taken exactly when the listing is open and the sender is its seller. The
   listing then has that text. A new text drops the listing's votes and offers, and the same text
   keeps its votes. A late vote on the old text is refused as long as its offer's number isn't used
-  again, which is only tested. A ruling names no text, so a late one settles the new text.
+  again, which is only tested.
 - **Disqualification.** A vote in a decision weighs 0 exactly when its reviewer is disqualified.
   It takes a supervisor's `disqualify` message or the reviewer's own wrong answer to a question,
   and it's never undone. A supervisor's `disqualify` never changes a vote, or its weight, on an open

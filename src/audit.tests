@@ -143,6 +143,7 @@ fn Model.tell(edit self, message: Message) -> Refusal? {
       if not @open.has(ruling.listing) { return :not_open }
       if @open[ruling.listing].seller == ruling.supervisor { return :own_listing }
       if not categories.has(ruling.category) { return :unknown_category }
+      if ruling.text is some(seen) and seen != @open[ruling.listing].text { return :different_text }
       @ruling = ruling
     }
     :disqualify(order) => {
@@ -317,8 +318,8 @@ fn Model.check(edit self, event: Event) {
       @check_votes(made.listing, made.votes)
       expect made.seller == @open[made.listing].seller
       if made.supervisor is some(supervisor) {
-        expect @ruling.take()
-          == Ruling { supervisor, listing: made.listing, category: made.category }
+        sent = @ruling.take() else panic("no ruling was sent")
+        expect sent == Ruling { ..sent, supervisor, listing: made.listing, category: made.category }
       } else {
         expect @lead_of(made.listing, made.category) >= @rules.margin
       }
@@ -382,6 +383,10 @@ fn random_category(edit rng: Rng, who: Int) -> Text {
 }
 
 // A listing has three texts to choose from, so an edit often repeats one or goes back to one.
+fn random_text(edit rng: Rng, listing: Str) -> Text {
+  listing + pick(edit rng, ["", " in oak", " in elm"])
+}
+
 fn Model.random_edit(self, edit rng: Rng, listing: Str) -> Correction {
   seller = if @open.has(listing) and rng.chance(0.8) {
     copy @open[listing].seller
@@ -389,7 +394,7 @@ fn Model.random_edit(self, edit rng: Rng, listing: Str) -> Correction {
     pick(edit rng, sellers)
   }
 
-  Correction { seller, listing, text: listing + pick(edit rng, ["", " in oak", " in elm"]) }
+  Correction { seller, listing, text: random_text(edit rng, listing) }
 }
 
 // Most messages are sound, but any name can turn up in any role.
@@ -407,6 +412,7 @@ fn Model.random_message(self, edit rng: Rng) -> Message {
     15..=22 => :vote(Ballot { reviewer, offer: offer - 1, category })
     23..=60 => :ready(Presence { reviewer })
     61..=70 => :correct(@random_edit(edit rng, listing))
+    71..=76 => :rule(Ruling { supervisor, listing, category, text: random_text(edit rng, listing) })
     else => :vote(Ballot { reviewer, offer, category })
   }
 }

@@ -356,12 +356,14 @@ fn Desk.rule(edit self, ruling: Ruling) {
   claim @is_fair_since(old self, ruling) and @took_nothing(old self) and @sent_no_offers(old self)
   claim succeeds == (old self).should_take(:rule(ruling))
   claim if fails { identical(self, old self) } else { not @open.has(ruling.listing) }
+  claim @kept_open_except(ruling.listing, old self)
 
-  Ruling { supervisor, listing, category, .. } = ruling
+  Ruling { supervisor, listing, category, text } = ruling
   if not @rules.supervisors.has(supervisor) { fail Refusal.not_supervisor }
   case = @open.get(listing) else fail Refusal.not_open
   if supervisor == case.review.listing.seller { fail Refusal.own_listing }
   if not @rules.categories.has(category) { fail Refusal.unknown_category }
+  if text is some(seen) and seen != case.review.listing.text { fail Refusal.different_text }
 
   @settle(decision.by_ruling(case.review, @records, @rules.margin, supervisor, category))
 }

@@ -127,6 +127,7 @@ spec fn Desk.should_take(self, message: Message) -> Bool {
       and @open.get(ruling.listing) is some(case)
       and case.review.listing.seller != ruling.supervisor
       and @rules.categories.has(ruling.category)
+      and (ruling.text is none or ruling.text == case.review.listing.text)
     :disqualify(order) => @may_disqualify(order.supervisor, order.reviewer)
     :correct(correction) =>
       @open.get(correction.listing)?.review.listing.seller == correction.seller

@@ -77,6 +77,7 @@ pub table Refusal  | reason: Str {
   not_seller       | "only the seller may edit a listing"
   is_supervisor    | "a supervisor can't also be a reviewer"
   own_listing      | "nobody may rule on their own listing"
+  different_text   | "the listing has a different text"
   own_voter        | "nobody may disqualify a voter on their own listing"
   disqualified     | "the reviewer is disqualified"
 }
