@@ -1,3 +1,5 @@
+import ./trust { Trust }
+
 fn questions(count: Int) -> List<Question> {
   List.filled_by(count, i => Question { text: "Q{i}", category: "books" })
 }
@@ -142,4 +144,27 @@ test "a newcomer is hurried to three questions in all, however often the worker 
   }
 
   expect texts.size == 3 and Set.of(texts).size == 3
+}
+
+const categories: List<Text> = ["books", "home", "toys"]
+
+// Whether Ann reaches the top weight in two rounds, by answering toys to everything.
+fn does_guessing_pay(listed: List<Question>, seed: Int) -> Bool {
+  var quiz = Quiz.new(listed, 1, seed), records = Trust.new()
+  for _ in 0..2 * listed.size {
+    (text, _) = quiz.reach_question()
+    records.grade("ann", text, quiz.due_question("ann")?.category == "toys")
+    quiz.note_answer("ann")
+    if records.weight("ann") == 3 { return true }
+  }
+
+  false
+}
+
+test "listing the questions by category doesn't reward giving one answer to everything" {
+  listed = categories.flat_map(category => {
+    List.filled_by(50, i => Question { text: "{category} {i}", category })
+  })
+
+  expect List.filled_by(100, seed => seed).count(seed => does_guessing_pay(listed, seed)) <= 5
 }
