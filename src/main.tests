@@ -1,4 +1,5 @@
 // These tests run the real main on a simulated machine.
+import crc
 import sim
 import tasks
 import server/scenarios {
@@ -1831,5 +1832,53 @@ test "a ruling on an old text is still refused after a restart" with scenarios {
       `{"type":"settled","listing":"L1","seller":"sam","category":"toys","margin":4,`
         + `"supervisor":"sue","votes":[]}`,
     ])
+  })
+}
+
+// Has Ann work in a new run until she has answered this many questions, and returns them.
+fn questions_of_run(count: Int, seed: Int) -> List<Text> {
+  var run = start("--state saved --question-interval 1 --seed {seed}"), asked = List<Text>()
+  var lines = run.send(ready("ann"))
+  while asked.size < count {
+    offer = json.parse(lines[lines.size - 1])
+    if offer.at("text").text() != "Atlas" { asked.push(offer.at("text").text()) }
+    lines = run.send(vote("ann", offer.at("offer").int(), "books"))
+  }
+
+  run.process.close_input()
+  _ = run.wait()
+  asked
+}
+
+test "a reviewer gets every question before any repeats, whatever each run's seed" (
+  runs: [(Digit, Int); 5],
+) with scenarios {
+  set_time_limit(120s)
+  with_files(listing_lines(100), marketplace_with_questions(8), () => {
+    asked = runs.flat_map(((count, seed)) => questions_of_run(count, seed))
+    for round in asked.chunks(8) { expect Set.of(round).size == round.size }
+  })
+}
+
+// Makes a folder with these changes in it, as an older version would have.
+fn write_journal(changes: [Text]) {
+  lines = text_of(changes)
+  end = json.object().put("size", lines.size).put("checksum", crc.crc32c(0, lines)).finish()
+  write_file("saved/journal.jsonl", lines)
+  write_file("saved/journal.end", end)
+}
+
+fn graded(question: Str, is_right: Bool) -> Text {
+  `{"type":"graded","reviewer":"ann","question":"` + question + `","is_right":` + "{is_right}}"
+}
+
+test "a round that began in the setup's order is finished before any question repeats" (seed: Int)
+    with scenarios {
+  with_files(listing_lines(100), marketplace_with_questions(8), () => {
+    placed = `{"type":"placed","reviewer":"ann","next":"Q6","votes_to_go":0}`
+    write_journal([2, 3, 4, 5].map(number => graded("Q{number}", true)) + [placed])
+    asked = questions_of_run(2, seed) + questions_of_run(10, seed)
+    expect asked[0] == "Q6" and asked[..4].sorted() == ["Q0", "Q1", "Q6", "Q7"]
+    expect Set.of(asked[4..]).size == 8
   })
 }

@@ -168,3 +168,30 @@ test "listing the questions by category doesn't reward giving one answer to ever
 
   expect List.filled_by(100, seed => seed).count(seed => does_guessing_pay(listed, seed)) <= 5
 }
+
+// The answers of a list's questions come in runs of this length.
+type Run = Int where 1 <= it <= 50
+
+test "however the questions are listed and named, one's answer doesn't give the next away" (
+  run: Run,
+  prefixes: [Text; 3],
+  seed: Int,
+) {
+  listed = List.filled_by(300, i => Question {
+    text: "{prefixes[i / run % 3]} {i.zero_pad(3)}",
+    category: categories[i / run % 3],
+  })
+
+  var quiz = Quiz.new(listed, 1, seed), steps = [0, 0, 0], last = 0
+  for _ in 0..300 {
+    _ = quiz.reach_question()
+    question = quiz.due_question("ann") else panic("it's due")
+    answer = categories.find(question.category) else panic("it's a category")
+    steps[(answer - last).floor_mod(3)] += 1
+    last = answer
+    quiz.note_answer("ann")
+  }
+
+  // A shuffle gives about 100 of each, and fewer than one in a billion gives over 155.
+  expect steps.all(count => count <= 155)
+}
