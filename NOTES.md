@@ -74,9 +74,11 @@ With `--state`:
   supervisor who sells the listing from disqualifying them.
 - An edit doesn't take back a question that was asked in the listing's place.
 - Listings that one change of weight settles, or that a stop reports, come out oldest first.
-- A question is only asked in place of real work. Its optional `seller` says who sells it. Each
-  reviewer goes through the setup's questions in order, from a random one. One that's given up stays
-  due, so that nobody can dodge it.
+- A question is only asked in place of real work. Its optional `seller` says who sells it. One
+  that's given up stays due, so that nobody can dodge it.
+- The mixed order depends only on the questions' texts, so it's the same for every reviewer and
+  seed. Each reviewer goes through it from a random one, passing over any that they've answered in
+  this round. So a round that an older version began in the setup's order is finished first.
 - A `--margin` that `--max-votes` of the heaviest votes couldn't reach is refused at the start.
 - Blank lines are skipped, and so are unknown fields in a line. In the setup file, an unknown
   field is an error, and so are two questions with the same text.

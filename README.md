@@ -124,9 +124,10 @@ Do the same after any stop, including an exit with 3.
 - **Timeouts.** An offer is taken back after `--timeout` (5m), and its reviewer is away until they
   send `ready` again.
 - **Questions.** A reviewer gets one at random, after `--question-interval` (10) votes on average.
-  A newcomer's first three come within nine offers, unless they're repeats. Once a reviewer has had
-  every question that they don't sell, the questions come round again in the same order. A new
-  answer replaces their earlier one to that question. `--seed` makes the choices repeatable.
+  A newcomer's first three come within nine offers, unless they're repeats. They come in a mixed
+  order, however the setup lists them. Once a reviewer has had every question that they don't sell,
+  the questions come round again in the same order. A new answer replaces their earlier one to that
+  question. `--seed` makes the choices repeatable.
 - **What questions can miss.** List many, since a short list can be learned by heart. With fewer
   than three, answers can't raise a weight or disqualify anyone. And a question that's given up
   comes back, so a reviewer who often leaves and returns may spot it.

@@ -46,7 +46,9 @@ type Model {
   waiting: List<Text> = [],  // whoever has waited longest is first
   answers: Map<Text, List<Answer>> = Map(),
   unchecked_votes: Map<Text, Int> = Map(),  // how many each has cast since their last question
-  next_question: Map<Text, Text> = Map(),  // for those who don't go on from a random one
+  round: Map<Text, List<Text>> = Map(),  // the questions that each has answered since a repeat
+  due_question: Map<Text, Text> = Map(),  // the one that each has seen, and has yet to answer
+  may_repeat: Set<Text> = Set(),  // those who have had them all, under this setup or an earlier one
   owe_answers: Set<Text> = Set(),  // those who have seen a question, and have yet to answer one
   banned: Set<Text> = Set(),
   // What the latest input still has to lead to.
@@ -67,6 +69,10 @@ fn Model.score(self, reviewer: Str) -> Int { @latest(reviewer).sum() }
 
 fn Model.questions_for(self, reviewer: Str) -> List<Text> {
   @rules.questions.map(question => copy question.text).filter(text => text != "Q of {reviewer}")
+}
+
+fn Model.has_had_all(self, reviewer: Str) -> Bool {
+  @questions_for(reviewer).all(text => (@round.get(reviewer) else []).has(text))
 }
 
 fn Model.weight(self, reviewer: Str) -> Int {
@@ -195,9 +201,16 @@ fn Model.tell_vote(edit self, ballot: Ballot) -> Refusal? {
     })
 
     @unchecked_votes[reviewer] = 0
-    allowed = @questions_for(reviewer)
-    index = allowed.find(held.subject) else panic("they were asked it")
-    @next_question[reviewer] = allowed[(index + 1) % allowed.size]
+    edit round = @round.get_or_insert(reviewer, [])
+    if round.has(held.subject) { round.clear() }
+    round.push(held.subject)
+    if @has_had_all(reviewer) {
+      @may_repeat.add(reviewer)
+    } else {
+      @may_repeat.swap_remove(reviewer)
+    }
+
+    _ = @due_question.swap_remove(reviewer)
     _ = @owe_answers.swap_remove(reviewer)
     @unannounced_record = reviewer
     if @score(reviewer) <= -3 { @ban(reviewer) }
@@ -226,6 +239,7 @@ fn Model.check_offer(edit self, offered: Offered) {
   expect reviewer == next_reviewer and offer > @last_offer
   expect not @banned.has(reviewer) and not @held.has(reviewer)
   allowed = @questions_for(reviewer)
+  if @has_had_all(reviewer) { @may_repeat.add(reviewer) }
   if text.starts_with("L") {
     expect text == @open[id].text
     expect allowed.is_empty() or not @owe_answers.has(reviewer)
@@ -233,14 +247,15 @@ fn Model.check_offer(edit self, offered: Offered) {
       or (@unchecked_votes.get(reviewer) else 0) < 2 * Int(@rules.question_interval)
   } else {
     expect allowed.has(text)
-    if @next_question.get(reviewer) is some(next) and allowed.has(next) { expect text == next }
-    @next_question[reviewer] = text
+    expect @may_repeat.has(reviewer) or not (@round.get(reviewer) else []).has(text)
+    if @due_question.get(reviewer) is some(due) and allowed.has(due) { expect text == due }
+    @due_question[reviewer] = text
     @owe_answers.add(reviewer)
   }
 
   // A random question has now taken the place of one that's gone.
-  if @next_question.get(reviewer) is some(next) and not allowed.has(next) {
-    _ = @next_question.swap_remove(reviewer)
+  if @due_question.get(reviewer) is some(due) and not allowed.has(due) {
+    _ = @due_question.swap_remove(reviewer)
   }
 
   @last_offer = offer

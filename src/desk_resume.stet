@@ -21,7 +21,7 @@ pub fn Desk.resume(rules: Rules, seed: Int, before: Past) -> Desk {
     rules,
     records: before.records,
     roster: Roster.new(rules.timeout, before.last_offer),
-    quiz: Quiz.new(rules.questions, rules.question_interval, seed, before.places),
+    quiz: Quiz.new(rules.questions, rules.question_interval, seed, before.places, before.rounds),
     earlier: before.listings,
     changes: Changes.new(are_kept: true),
   }

@@ -1,7 +1,7 @@
 // What earlier runs left, rebuilt from their changes. It doesn't depend on any setup or option.
 import ./change { Change }
 import ./protocol { Impasse }
-import ./quiz { Place }
+import ./quiz { Place, Rounds }
 import ./review { Fingerprint, Review }
 import ./trust { Trust }
 
@@ -17,6 +17,7 @@ pub type Past {
   pub readonly open: Map<Text, Leftover> = Map(),
   pub readonly records: Trust = Trust.new(),
   pub readonly places: Map<Text, Place> = Map(),
+  pub readonly rounds: Rounds = Rounds.new(),
   pub readonly last_offer: Int = 0,
 }
   claim every id, left in @open {
@@ -50,7 +51,10 @@ pub fn Past.apply(edit self, change: Change) {
       if edited.text == left.review.listing.text { fail Impossible {} }
       left.review.reword(edited.text)
     }
-    :graded(answer) => @records.grade(answer.reviewer, answer.question, answer.is_right)
+    :graded(answer) => {
+      @records.grade(answer.reviewer, answer.question, answer.is_right)
+      @rounds.note_answer(answer.reviewer, answer.question)
+    }
     :disqualified(order) => @records.disqualify(order.reviewer)
     :placed(place) => @places[place.reviewer] = place
     :escalated(escalation) => {

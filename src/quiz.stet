@@ -1,6 +1,7 @@
 // When each reviewer gets a question whose answer is known, and which one. Both are random, so that
 // nobody can save their effort for the questions.
 import random { Rng }
+import sha256
 import ./setup { Question }
 
 // The average number of listings that a reviewer votes on between two questions.
@@ -26,11 +27,28 @@ pub fn Place.note_vote(edit self) {
   if @votes_to_go > 0 { @votes_to_go -= 1 }
 }
 
+// The questions that each reviewer has answered in their present round. A repeat begins the next.
+// With this, a round stays whole even if the order isn't the one that it began in.
+pub type Rounds { answered: Map<Text, Set<Text>> }
+
+pub fn Rounds.new() -> Rounds { Rounds { answered: Map() } }
+
+pub fn Rounds.note_answer(edit self, reviewer: Str, question: Str) {
+  edit answered = @answered.get_or_insert(reviewer, Set())
+  if answered.has(question) { answered.clear() }
+  answered.add(question)
+}
+
+fn Rounds.has_answered(self, reviewer: Str, question: Str) -> Bool {
+  @answered.get(reviewer) is some(answered) and answered.has(question)
+}
+
 pub type Quiz {
-  questions: List<Question>,
+  questions: List<Question>,  // in the order that they're asked
   interval: Interval,
   rng: Rng,
   earlier: Map<Text, Place>,  // where earlier runs left each reviewer
+  rounds: Rounds,
   progress: Map<Text, Progress> = Map(),
 }
   claim every reviewer, progress in @progress { may_be_next(progress.next, @questions, reviewer) }
@@ -41,14 +59,24 @@ spec fn may_be_next(next: Size?, questions: [Question], reviewer: Str) -> Bool {
   index < questions.size and questions[index].seller != reviewer
 }
 
-// The first question that the reviewer doesn't sell, going round from this index.
-fn next_for(reviewer: Str, questions: [Question], from: Size) -> Size? {
+// Going round from this index, the first question that the reviewer doesn't sell. It's only one
+// that they've answered in this round if there's no other.
+fn next_for(reviewer: Str, questions: [Question], rounds: Rounds, from: Size) -> Size? {
   require from <= questions.size
   claim may_be_next(result, questions, reviewer)
 
-  later = questions[from..].find_where(question => question.seller != reviewer)
-  if later is some(offset) { return from + offset }
-  questions.find_where(question => question.seller != reviewer)
+  fresh = find_from(questions, from, question => {
+    question.seller != reviewer and not rounds.has_answered(reviewer, question.text)
+  })
+
+  fresh else find_from(questions, from, question => question.seller != reviewer)
+}
+
+fn find_from(questions: [Question], from: Size, is_wanted: fn(Question) -> Bool) -> Size? {
+  require from <= questions.size
+
+  if questions[from..].find_where(is_wanted) is some(offset) { return from + offset }
+  questions[..from].find_where(is_wanted)
 }
 
 pub fn Quiz.new(
@@ -56,15 +84,18 @@ pub fn Quiz.new(
   interval: Interval,
   seed: Int,
   take earlier: Map<Text, Place> = Map(),
+  take rounds: Rounds = Rounds.new(),
 ) -> Quiz {
-  Quiz { questions, interval, rng: random.new(seed), earlier }
+  // This mixes them as well as a shuffle, but the same way in every run, whatever its seed.
+  questions.sort_by(question => sha256.sha256(question.text))
+  Quiz { questions, interval, rng: random.new(seed), earlier, rounds }
 }
 
 // Where a reviewer begins this run.
 fn Quiz.starting_point(edit self, reviewer: Str) -> Progress {
   require not @questions.is_empty()
 
-  at_random = next_for(reviewer, @questions, @rng.below(@questions.size))
+  at_random = next_for(reviewer, @questions, @rounds, @rng.below(@questions.size))
   place = @earlier.get(reviewer) else {
     votes_to_go = @rng.between(0, longest_probation_gap)
     return Progress { next: at_random, votes_to_go, probation: some([]) }
@@ -115,7 +146,8 @@ pub fn Quiz.note_vote(edit self, reviewer: Str) {
 pub fn Quiz.note_answer(edit self, reviewer: Str) {
   edit progress = @progress[reviewer]
   asked = progress.next else panic("only a question that was due is answered")
-  progress.next = next_for(reviewer, @questions, asked + 1)
+  @rounds.note_answer(reviewer, @questions[asked].text)
+  progress.next = next_for(reviewer, @questions, @rounds, asked + 1)
   if edit progress.probation is some(answered) { answered.push_unique(@questions[asked].text) }
   if progress.probation?.size == probation_questions { progress.probation = none }
   is_hurried = progress.probation is some(answered)

@@ -57,9 +57,8 @@ test "whoever keeps voting goes round and round the questions that they don't se
     texts += latest
   }
 
-  first = texts.first() else return
-  start = allowed.find(first) else panic("Ann was asked her own question")
-  for i, text in texts { expect text == allowed[(start + i) % allowed.size] }
+  expect texts[..allowed.size].sorted() == allowed
+  for i, text in texts { expect text == texts[i % allowed.size] }
 }
 
 test "a newcomer is only hurried to questions that they haven't had" (
@@ -90,7 +89,7 @@ test "without questions, none is ever due" {
 // The next run's quiz, which knows only Ann's place.
 fn Quiz.restarted(self, listed: List<Question>, interval: Interval, seed: Int) -> Quiz {
   place = @place_of("ann") else panic("Ann has had no offer")
-  Quiz.new(listed, interval, seed, earlier: Map.of_pairs([("ann", place)]))
+  Quiz.new(listed, interval, seed, Map.of_pairs([("ann", place)]), @rounds)
 }
 
 // Has Ann vote until a question is due, and returns its text and the number of votes.
