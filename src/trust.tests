@@ -44,3 +44,20 @@ test "one reviewer's standing doesn't touch another's" {
   trust.disqualify("bob")
   expect ["ann", "bob", "cy"].map(name => Int(trust.weight(name))) == [2, 0, 1]
 }
+
+fn Trust.standing(self) -> (Int, Int, Int) {
+  record = @record("ann")
+  (record.right(), record.wrong(), record.weight())
+}
+
+test "right answers to retired questions don't shelter a reviewer for ever" {
+  var trust = Trust.new()
+  for i in 0..10 { trust.grade("ann", "Old {i}", true) }
+  for i in 1..=10 {
+    expect not trust.is_disqualified("ann")
+    trust.grade("ann", "New {i % 3}", false)
+    if i == 4 { expect trust.standing() == (6, 3, 2) }
+  }
+
+  expect trust.standing() == (0, 3, 0)
+}
