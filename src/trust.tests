@@ -61,3 +61,42 @@ test "right answers to retired questions don't shelter a reviewer for ever" {
 
   expect trust.standing() == (0, 3, 0)
 }
+
+test "a right answer that leaves a score of -3 doesn't disqualify, but the next wrong one does" {
+  var trust = Trust.new()
+  for question in ["A", "B"] { trust.grade("ann", question, true) }
+  for i in 0..8 { trust.grade("ann", "Q{i % 4}", false) }
+  trust.grade("ann", "B", true)
+  expect trust.standing() == (1, 4, 1)
+
+  trust.grade("ann", "Q0", false)
+  expect trust.standing() == (1, 4, 0)
+}
+
+// Some answers to a few questions, which other stretches may share.
+data Stretch {
+  first_question: Int where 0 <= it <= 12,
+  questions: Int where 1 <= it <= 12,
+  are_right: List<Bool> where it.size <= 25,
+}
+
+test "whatever was asked, a record has just the latest to each question of the last 10 answers" (
+  stretches: [Stretch; 4],
+) {
+  var trust = Trust.new(), given = List<(Text, Bool)>(), is_out = false
+  for stretch in stretches {
+    for i, is_right in stretch.are_right {
+      question: Text = "Q{stretch.first_question + i % stretch.questions}"
+      trust.grade("ann", question, is_right)
+      given.push((question, is_right))
+
+      var latest = Map<Text, Bool>()
+      for (asked, was_right) in given.last_items(10) { latest[asked] = was_right }
+      right = latest.count((_, was_right) => was_right)
+      wrong = latest.size - right
+      if not is_right and right - wrong <= -3 { is_out = true }
+      weight = if is_out { 0 } else { 1 + [3, 7].count(bar => right - wrong >= bar) }
+      expect trust.standing() == (right, wrong, weight)
+    }
+  }
+}
