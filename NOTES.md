@@ -18,17 +18,19 @@ None.
 11. No vote cast on an earlier text helps to settle a listing.
 12. A run that exits with 0 has dealt with every line that its file had at the start, and no other.
 13. A ruling that names a text never settles a different one.
+14. No answer counts after 10 later ones. But a record that an older version saved stands as it was
+    until its reviewer's next answer.
 
 With `--state`:
 
-14. Any listing, edit, vote, record or decision that an event has shown survives any stop, kill or
+15. Any listing, edit, vote, record or decision that an event has shown survives any stop, kill or
     power cut. No offer number is used twice.
-15. Across all runs on one folder, no accepted listing is lost or decided twice, and a decision
+16. Across all runs on one folder, no accepted listing is lost or decided twice, and a decision
     that's printed again is identical.
-16. A restart lets nobody vote twice on a listing, dodge a question or shed a disqualification.
-17. A kill or power cut loses only inputs that were taken after the last printed event, and none
+17. A restart lets nobody vote twice on a listing, dodge a question or shed a disqualification.
+18. A kill or power cut loses only inputs that were taken after the last printed event, and none
     that was taken over a second ago.
-18. A start that's refused prints no event, and changes nothing that was saved.
+19. A start that's refused prints no event, and changes nothing that was saved.
 
 ## Other rules
 - Ids and categories are compared exactly, so "Ann" isn't "ann". A reviewer owns a listing when
@@ -93,6 +95,8 @@ With `--state`:
 - A line that would be `skipped` keeps its place in LISTINGS, so it's behind any new one that waits.
 - A reviewer keeps the number of votes until their next question, but it's cut to twice this run's
   `--question-interval`. If a question was due and is gone, the random one is due in its place.
+- Answers that an older version saved count among the 10 later ones. So a reviewer's first answer
+  under this version can push many out at once, and disqualify them if it's wrong.
 - `--seed` starts its choices afresh in each run.
 - A message is taken when the worker acts on it, so none is taken while nobody reads the events.
 - A LISTINGS that can't be read is found after the start's events, and stops the run with 2.

@@ -90,6 +90,9 @@ The second run prints:
   is refused, even with the text that an edit gave it.
 - **The setup and options may change.** Questions are known by their text, and past answers stand.
   A reviewer whose next question is gone, or is now their own, goes on from a random one.
+- **A folder from an older version,** in which a repeat pushed no answer out, starts with the
+  records that it had. From a reviewer's next answer on, only their last 10 count. Once a folder has
+  such an answer, the older version calls it damaged.
 - **A start is refused** if more listings are open than `--max-backlog`, or if one has a vote for a
   category that's gone or from someone who is now a supervisor. Settle those under the old setup
   first. Votes that an edit dropped don't matter. It's also refused if `--decisions-after` is more
@@ -111,9 +114,11 @@ Do the same after any stop, including an exit with 3.
 4. Expect `escalated` again for listings that your supervisors already have.
 
 ## How it decides
-- **Weights.** A reviewer's score is right answers less wrong ones, over their last 10 questions. A
-  vote weighs 1 at first, 2 from a score of 3, and 3 from a score of 7. A score of -3 disqualifies
-  the reviewer for good, and their votes on open listings then weigh 0.
+- **Weights.** An answer is forgotten once its reviewer has given 10 later ones, counting repeats.
+  Of those that remain, only the latest to each question counts, and the score is the right ones
+  less the wrong ones. A vote weighs 2 from a score of 3, 3 from a score of 7, and otherwise 1. A
+  wrong answer that leaves a score of -3 or less disqualifies the reviewer for good, and their votes
+  on open listings then weigh 0. A right answer never does.
 - **Agreement.** A listing is settled as soon as one category leads the next by `--margin` (4). It's
   offered to another reviewer only if those who already hold it couldn't reach the margin.
 - **Supervisors.** A listing goes to one when it has `--max-votes` (8) votes that count, or has been
@@ -126,8 +131,7 @@ Do the same after any stop, including an exit with 3.
 - **Questions.** A reviewer gets one at random, after `--question-interval` (10) votes on average.
   A newcomer's first three come within nine offers, unless they're repeats. They come in a mixed
   order, however the setup lists them. Once a reviewer has had every question that they don't sell,
-  the questions come round again in the same order. A new answer replaces their earlier one to that
-  question. `--seed` makes the choices repeatable.
+  the questions come round again in the same order. `--seed` makes the choices repeatable.
 - **What questions can miss.** List many, since a short list can be learned by heart. With fewer
   than three, answers can't raise a weight or disqualify anyone. And a question that's given up
   comes back, so a reviewer who often leaves and returns may spot it.
@@ -198,9 +202,9 @@ These hold at the desk (src/desk.stet), which takes each listing and message and
 - **Extra opinions.** A listing is only offered if those who hold it couldn't settle it, however
   they voted. Its holders plus its votes that count must also be fewer than `--max-votes`, and an
   edit starts that count again. A question is only asked in place of such an offer.
-- **Questions.** No record holds two answers to one question. The question that's chosen for a
-  reviewer is never one that they sell. Once their turn for one has come, one is always chosen,
-  unless they sell them all.
+- **Questions.** No record holds two answers to one question. Grading an answer leaves none on the
+  record that has had 10 later ones. The question that's chosen for a reviewer is never one that
+  they sell. Once their turn for one has come, one is always chosen, unless they sell them all.
 - **The backlog** never passes its limit. However full it is, a vote is taken exactly when it names
   the reviewer's offer and a real category. A full backlog gets no other message refused either. A
   refused message or listing changes nothing.
@@ -238,7 +242,8 @@ still on file, that the question was due and its index is in range, and that no 
   So the promises that span runs are only tested: nothing shown is lost, edits included, no dropped
   vote comes back, no listing is decided twice, no question is dodged, and `--decisions-after`
   repeats decisions exactly. So are `resumed`, `skipped`, and noticing damage or a second worker.
-- That open listings keep their order and their escalations across a restart.
+- That open listings keep their order and their escalations across a restart, and that an older
+  version's folder gives the records that it had, with the right age for each answer.
 - That a run takes just the lines that its file began with, or else says that the file changed.
 - Options, signals and exit codes, and that lines are read, and events printed, once and in order.
 

@@ -62,7 +62,12 @@ type Model {
 }
 
 fn Model.latest(self, reviewer: Str) -> List<Int> {
-  (@answers.get(reviewer) else []).last_items(10).map(answer => answer.points)
+  var points = Map<Text, Int>()
+  for answer in (@answers.get(reviewer) else []).last_items(10) {
+    points[answer.question] = answer.points
+  }
+
+  points.values()
 }
 
 fn Model.score(self, reviewer: Str) -> Int { @latest(reviewer).sum() }
@@ -194,7 +199,6 @@ fn Model.tell_vote(edit self, ballot: Ballot) -> Refusal? {
     @unchecked_votes.increment(reviewer)
   } else {
     edit answers = @answers.get_or_insert(reviewer, [])
-    answers.retain(answer => answer.question != held.subject)
     answers.push(Answer {
       question: held.subject,
       points: if category == "books" { 1 } else { -1 },
@@ -213,7 +217,7 @@ fn Model.tell_vote(edit self, ballot: Ballot) -> Refusal? {
     _ = @due_question.swap_remove(reviewer)
     _ = @owe_answers.swap_remove(reviewer)
     @unannounced_record = reviewer
-    if @score(reviewer) <= -3 { @ban(reviewer) }
+    if category != "books" and @score(reviewer) <= -3 { @ban(reviewer) }
   }
 
   none

@@ -9,12 +9,13 @@ pub type Change =
   | accepted(Listing)
   | offered(Numbered)
   | voted(Voted)
-  | graded(Graded)
+  | graded(Graded)  // only from older versions, which had another rule for forgetting answers
   | disqualified(Disqualified)
   | placed(Place)
   | escalated(Escalation)
   | settled(Settlement)
   | edited(Edited)
+  | answered(Graded)
 
 pub Change is Json {
   tag = :member("type")

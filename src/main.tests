@@ -1882,3 +1882,30 @@ test "a round that began in the setup's order is finished before any question re
     expect Set.of(asked[4..]).size == 8
   })
 }
+
+test "an older version's records stand until the next answer, which forgets all but the last 10"
+    with scenarios {
+  with_files(listing_lines(2), marketplace_with_questions(3), () => {
+    retired = List.filled_by(10, i => graded("Old {i}", true))
+    wrong = List.filled_by(200, i => graded("Q{i % 3}", false))
+    write_journal(
+      retired + wrong + [
+        `{"type":"accepted","id":"L1","seller":"sam","text":"Atlas"}`,
+        `{"type":"voted","listing":"L1","reviewer":"ann","category":"toys"}`,
+        `{"type":"placed","reviewer":"ann","next":"Q2","votes_to_go":0}`,
+      ]
+    )
+
+    command = "setup listings --state saved"
+    anns_vote = `{"reviewer":"ann","category":"toys","weight":`
+    for _ in 0..2 { expect run_command(command).stdout.contains(anns_vote + "2") }
+
+    (category, record, weight) = each(
+      ("toys", `"right":0,"wrong":3,"weight":0,"disqualified":true`, "0"),
+      ("books", `"right":1,"wrong":2,"weight":1,"disqualified":false`, "1"),
+    )
+    messages = text_of([ready("ann"), vote("ann", 1, category)])
+    expect run_command(command, input: messages).stdout.contains(record)
+    expect run_command(command).stdout.contains(anns_vote + weight)
+  })
+}

@@ -52,6 +52,10 @@ pub fn Past.apply(edit self, change: Change) {
       left.review.reword(edited.text)
     }
     :graded(answer) => {
+      @records.grade_by_old_rule(answer.reviewer, answer.question, answer.is_right)
+      @rounds.note_answer(answer.reviewer, answer.question)
+    }
+    :answered(answer) => {
       @records.grade(answer.reviewer, answer.question, answer.is_right)
       @rounds.note_answer(answer.reviewer, answer.question)
     }

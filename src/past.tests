@@ -31,6 +31,14 @@ test "saved changes rebuild the open listings, records and places" {
   expect past.places["ann"].next == "Q2" and past.places["ann"].votes_to_go == 1
 }
 
+test "a saved answer is graded by the rule of the version that saved it" {
+  old_line = `{"type":"graded","reviewer":"ann","question":"Q2","is_right":true}`
+  new_line = `{"type":"answered","reviewer":"ann","question":"Q2","is_right":true}`
+  lines = saved + List.filled(10, copy old_line)
+  expect past_of(lines).records.record("ann").wrong() == 1
+  expect past_of(lines + [new_line]).records.record("ann").wrong() == 0
+}
+
 const saved_edit = `{"type":"edited","listing":"L1","text":"Doll's bookcase"}`
 
 test "a saved edit replaces a listing's text and votes, and leaves the rest" {

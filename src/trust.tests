@@ -31,11 +31,11 @@ test "only the latest answer to a question counts" {
   expect weights_after("++++++---", questions: 3) == "112222110"
 }
 
-test "a repeat joins a full record as the latest, and pushes no other answer out" {
+test "a repeat joins a full record as the latest, and pushes the oldest answer out" {
   var trust = Trust.new()
   for i in [0, 1, 2, 3, 4, 5, 6, 7, 8, 9, 5] { trust.grade("ann", "Q{i}", true) }
   expect trust.record("ann").answers.map(answer => copy answer.question).join(" ")
-    == "Q0 Q1 Q2 Q3 Q4 Q6 Q7 Q8 Q9 Q5"
+    == "Q1 Q2 Q3 Q4 Q6 Q7 Q8 Q9 Q5"
 }
 
 test "one reviewer's standing doesn't touch another's" {
