@@ -1909,3 +1909,90 @@ test "an older version's records stand until the next answer, which forgets all 
     expect run_command(command).stdout.contains(anns_vote + weight)
   })
 }
+
+test "a seller is offered the older listings that others give up, apart from their own"
+    with scenarios {
+  listings: List<Text> = [
+    oak,
+    `{"id":"L2","seller":"max","text":"Kite"}`,
+    `{"id":"L3","seller":"max","text":"Atlas"}`,
+    `{"id":"L4","seller":"max","text":"Lamp"}`,
+  ]
+  with_files(text_of(listings), full_shop, () => {
+    messages: List<Text> = [
+      ready("ann"),
+      ready("bob"),
+      ready("sam"),
+      leave("ann"),
+      leave("bob"),
+      vote("sam", 3, "books"),
+      vote("sam", 4, "toys"),
+      vote("sam", 5, "home"),
+      ready("bob"),
+      vote("bob", 6, "home"),
+    ]
+    expect_replay("--margin 1", messages, exit_code: 0, events: [
+      `{"type":"accepted","listing":"L1","backlog":1}`,
+      `{"type":"accepted","listing":"L2","backlog":2}`,
+      `{"type":"accepted","listing":"L3","backlog":3}`,
+      `{"type":"accepted","listing":"L4","backlog":4}`,
+      `{"type":"offer","offer":1,"reviewer":"ann","text":"Oak"}`,
+      `{"type":"offer","offer":2,"reviewer":"bob","text":"Kite"}`,
+      `{"type":"offer","offer":3,"reviewer":"sam","text":"Atlas"}`,
+      `{"type":"taken_back","offer":1,"reviewer":"ann","reason":"left"}`,
+      `{"type":"taken_back","offer":2,"reviewer":"bob","reason":"left"}`,
+      `{"type":"settled","listing":"L3","seller":"max","category":"books","margin":1,"votes":[`
+        + `{"reviewer":"sam","category":"books","weight":1}]}`,
+      `{"type":"offer","offer":4,"reviewer":"sam","text":"Kite"}`,
+      `{"type":"settled","listing":"L2","seller":"max","category":"toys","margin":1,"votes":[`
+        + `{"reviewer":"sam","category":"toys","weight":1}]}`,
+      `{"type":"offer","offer":5,"reviewer":"sam","text":"Lamp"}`,
+      `{"type":"settled","listing":"L4","seller":"max","category":"home","margin":1,"votes":[`
+        + `{"reviewer":"sam","category":"home","weight":1}]}`,
+      `{"type":"offer","offer":6,"reviewer":"bob","text":"Oak"}`,
+      `{"type":"settled","listing":"L1","seller":"sam","category":"home","margin":1,"votes":[`
+        + `{"reviewer":"bob","category":"home","weight":1}]}`,
+    ])
+  })
+}
+
+test "a reviewer passes over what they sell or have voted on, through leaves and edits"
+    with scenarios {
+  listings: List<Text> = [
+    oak,
+    `{"id":"L2","seller":"max","text":"Kite"}`,
+    `{"id":"L3","seller":"max","text":"Atlas"}`,
+  ]
+  with_files(text_of(listings), full_shop, () => {
+    messages: List<Text> = [
+      ready("ann"),
+      vote("ann", 1, "home"),
+      leave("ann"),
+      ready("ann"),
+      correction("sam", "L1", "Elm"),
+      vote("ann", 3, "toys"),
+      ready("sam"),
+      ready("bob"),
+    ]
+    expect_replay("--margin 2", messages, exit_code: 1, events: [
+      `{"type":"accepted","listing":"L1","backlog":1}`,
+      `{"type":"accepted","listing":"L2","backlog":2}`,
+      `{"type":"accepted","listing":"L3","backlog":3}`,
+      `{"type":"offer","offer":1,"reviewer":"ann","text":"Oak"}`,
+      `{"type":"offer","offer":2,"reviewer":"ann","text":"Kite"}`,
+      `{"type":"taken_back","offer":2,"reviewer":"ann","reason":"left"}`,
+      `{"type":"offer","offer":3,"reviewer":"ann","text":"Kite"}`,
+      `{"type":"edited","listing":"L1","text":"Elm"}`,
+      `{"type":"offer","offer":4,"reviewer":"ann","text":"Atlas"}`,
+      `{"type":"offer","offer":5,"reviewer":"sam","text":"Kite"}`,
+      `{"type":"offer","offer":6,"reviewer":"bob","text":"Elm"}`,
+      `{"type":"taken_back","offer":4,"reviewer":"ann","reason":"stopped"}`,
+      `{"type":"taken_back","offer":5,"reviewer":"sam","reason":"stopped"}`,
+      `{"type":"taken_back","offer":6,"reviewer":"bob","reason":"stopped"}`,
+      `{"type":"unsettled","id":"L1","seller":"sam","text":"Elm","votes":[]}`,
+      `{"type":"unsettled","id":"L2","seller":"max","text":"Kite","votes":[`
+        + `{"reviewer":"ann","category":"toys","weight":1}]}`,
+      `{"type":"unsettled","id":"L3","seller":"max","text":"Atlas","votes":[]}`,
+    ])
+  })
+}
