@@ -1,5 +1,6 @@
 #!/usr/bin/env python3
 """Checks that a reviewer who may not take the oldest listings doesn't slow $PROGRAM down."""
+import itertools
 import json
 import os
 import resource
@@ -38,9 +39,13 @@ def cpu_seconds(messages, *options):
     return after.ru_utime + after.ru_stime - before.ru_utime - before.ru_stime
 
 
-def shift(reviewer, votes):
+def shift(reviewer, votes, after_each=()):
     vote = message("vote", reviewer, category="toys")
-    return [message("ready", reviewer), *[vote] * votes, message("leave", reviewer)]
+    return [message("ready", reviewer), *[vote, *after_each] * votes, message("leave", reviewer)]
+
+
+def edit(seller, number, text="Road atlas"):
+    return {"type": "edit", "seller": seller, "listing": f"L{number}", "text": text}
 
 
 too_slow = []
@@ -59,5 +64,37 @@ usual = cpu_seconds(shift("ann", 2000), "--margin", "1")
 compare("Sam sells the first 200,000", cpu_seconds(shift("sam", 2000), "--margin", "1"), usual)
 write_listings(["sam"] * 20_000, 0)
 compare("Ann votes on each of 20,000", cpu_seconds(shift("ann", 20_000)), usual)
+
+# Why Ann can't have any old listing: who sells them, and the messages that come first.
+OLD, NEW = 20_000, 10_000
+REASONS = {
+    "sells them": (["ann"] * OLD, []),
+    "has voted on them": (["sam"] * OLD, shift("ann", OLD)),
+    "voted before an edit": (["sam"] * OLD, shift("ann", OLD) + [edit("sam", i) for i in range(OLD)]),
+    "sells half, and has voted on half": (["ann", "sam"] * (OLD // 2), shift("ann", OLD // 2)),
+    "sells half, and half need no opinion": (
+        ["ann", "sam"] * (OLD // 2),
+        shift("bob", OLD) + shift("cy", OLD) + [edit("ann", i) for i in range(0, OLD, 2)],
+    ),
+}
+
+
+def interruptions(first_seller):
+    """What may happen between two of Ann's votes."""
+    visits = itertools.product(["ready", "leave"], ["di", "ed", "flo"])
+    return {
+        "nothing": [],
+        "a break": [message("leave", "ann"), message("ready", "ann")],
+        "others take the oldest and give it up": [message(kind, name) for kind, name in visits],
+        "the oldest is edited": [edit(first_seller, 0, text) for text in ["Map", "Globe"]],
+    }
+
+
+# Each of these is less work than the very first run.
+for reason, (sellers, opening) in REASONS.items():
+    write_listings(sellers, NEW + 1)
+    for between, messages in interruptions(sellers[0]).items():
+        seconds = cpu_seconds(opening + shift("ann", NEW, messages), "--margin", "3", "--max-votes", "2")
+        compare(f"Ann {reason}; between votes, {between}", seconds, usual)
 
 assert not too_slow, "\n".join(too_slow)
