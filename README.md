@@ -224,6 +224,7 @@ crash or an endless loop. Without `--state`, a crash would lose the open listing
 
 **Checked at run time:** that a listing which a stop reports, or a question that's answered, is
 still on file, that the question was due and its index is in range, and that no count overflows.
+Also that the search for a reviewer's next offer stays in range, and finds a listing that's on file.
 
 **Only tested:**
 - That listings do get offered, escalated and settled by agreement as soon as they can be, and that
@@ -251,7 +252,7 @@ src/audit.tests checks long random runs against a plain model, with and without 
 src/main.tests runs the command on a simulated machine, with kills, power cuts and a failing disk,
 and it and src/worker.tests hold it up with votes waiting. With the built program, test/crowd.py
 settles 20,000 listings with 100 reviewers at once, test/backlog.py takes in 200,000, and
-test/idle.py checks that a reviewer with nothing to take doesn't slow the others. test/stdin.py
-tries standard input as LISTINGS, under many names, and test/overwrite.py changes the file during a
-run. test/restart.py saves 200,000 decisions and starts from them, and test/edits.py does so with
-100,000 edits.
+test/idle.py checks that a reviewer with nothing to take doesn't slow the others. test/barred.py
+does so for one who may not take the oldest listings. test/stdin.py tries standard input as
+LISTINGS, under many names, and test/overwrite.py changes the file during a run. test/restart.py
+saves 200,000 decisions and starts from them, and test/edits.py does so with 100,000 edits.

@@ -7,7 +7,7 @@ part desk_resume, desk_terms
 must only panic explicitly
 
 import json
-import sorted { SortedMap, SortedSet }
+import sorted { SortedMap }
 import ./change { Change, Changes }
 import ./decision { Decision }
 import ./history { Ledger, closings }
@@ -22,6 +22,7 @@ import ./roster { Roster, Subject }
 import ./setup { Question }
 import ./tally { Margin, Vote }
 import ./trust { Trust }
+import ./wanting { Wanting }
 
 pub type Count = Int where it >= 1
 
@@ -55,13 +56,9 @@ pub type Desk {
   accepted: Set<Text> = Set(),              // the ids that have been open in this run
   last_accepted_at: Duration = 0s,
   open: Map<Text, Case> = Map(),
-  // By arrival, the open listings that may need another opinion. Each change to a listing puts it
-  // here, and `make_offers` drops those that turn out to need none.
-  wanting: SortedMap<Int, Text> = SortedMap.new(),
-  // Those in line up to this ticket were waiting when `make_offers` last ended. They had nothing to
-  // take then, so they can only take a listing that has changed since. `changed` has its arrival.
-  idle_up_to: Int = 0,
-  changed: SortedSet<Int> = SortedSet.new(),
+  // Each change to a listing puts it here, and `make_offers` drops those that need no opinion.
+  wanting: Wanting = Wanting.new(),
+  idle_up_to: Int = 0,  // those in line up to this ticket may take nothing that's in `wanting`
   // By arrival, and so by deadline too, the open listings that haven't gone to a supervisor.
   unescalated: SortedMap<Int, Due> = SortedMap.new(),
   changes: Changes = Changes.new(are_kept: false),
@@ -74,8 +71,8 @@ pub type Desk {
   claim every id: Text { @accepted.has(id) == @ledger.entries.has(id) }
 
   // The two indexes only name open listings.
-  claim @wanting.is_valid() and @unescalated.is_valid()
-  claim every entry in @wanting.entries() { @open.get(entry.value)?.arrival == entry.key }
+  claim @wanting.ids.is_valid() and @unescalated.is_valid()
+  claim every entry in @wanting.ids.entries() { @open.get(entry.value)?.arrival == entry.key }
   claim every entry in @unescalated.entries() {
     @open.get(entry.value.listing)?.arrival == entry.key
   }
@@ -281,7 +278,7 @@ fn Desk.report_unsettled(edit self, id: Str) {
   claim every left, _ in @open { left != id and (old @open).has(left) }
 
   case = @open.swap_remove(id) else panic("only an open listing is left unsettled")
-  _ = @wanting.remove(case.arrival)
+  @wanting.remove(case.arrival)
   _ = @unescalated.remove(case.arrival)
   Listing { seller, text, .. } = case.review.listing
   votes = case.review.votes(@records)
@@ -461,8 +458,7 @@ fn Desk.recount(edit self, id: Str) {
     return @settle(made)
   }
 
-  _ = @wanting.put(case.arrival, id)
-  _ = @changed.add(case.arrival)
+  if @wanting.add(case.arrival, id) { @idle_up_to = 0 }
   if case.review.counted_votes(@records) >= @rules.max_votes { @escalate(id, :no_agreement) }
 }
 
@@ -496,7 +492,7 @@ fn Desk.settle(edit self, take made: Decision) {
 
   @free_holders(made.listing, :settled)
   case = @open.swap_remove(made.listing) else panic("only an open listing is settled")
-  _ = @wanting.remove(case.arrival)
+  @wanting.remove(case.arrival)
   _ = @unescalated.remove(case.arrival)
   @changes.note(() => :settled(change.Settlement {
     listing: made.listing,
@@ -552,29 +548,40 @@ fn Desk.make_offers(edit self, now: Duration) {
   claim @sent_only_held_offers(old self)
   claim every id: Text { @open.has(id) == (old @open).has(id) }
 
-  var from = 0
-  while @roster.is_anyone_waiting() {
+  while @next_pairing() is some((id, reviewer)) {
     invariant @is_fair_since(old self, none) and @sent_only_held_offers(old self)
 
-    is_everyone_idle = @roster.newest_ticket() <= @idle_up_to
-    if is_everyone_idle { from = @changed.iter().at_least(from).first() else break }
-    entry = @wanting.iter().at_least(from).first() else break
-    (arrival, id) = (entry.key, copy entry.value)
-    open = @open[id].review
-    reviewer = @roster.first_waiting(name => open.may_offer_to(name)) else {
-      from = arrival + 1
-      continue
-    }
-
-    if open.needs_opinion(@records, @rules.margin, @rules.max_votes) {
+    case = @open[id]
+    if case.review.needs_opinion(@records, @rules.margin, @rules.max_votes) {
       @offer(id, reviewer, now)
     } else {
-      _ = @wanting.remove(arrival)
+      @wanting.remove(case.arrival)
     }
   }
 
   @idle_up_to = @roster.newest_ticket()
-  @changed.clear()
+}
+
+// The oldest listing in `wanting` that anyone in line may take, and the first of them who may.
+fn Desk.next_pairing(edit self) -> (Text, Text)? {
+  if @roster.newest_ticket() <= @idle_up_to { return none }
+
+  // Usually someone near the front may take the very oldest, and the rest needn't be asked.
+  if @pairing_for((try @wanting.ids.first()).value) is some(pairing) { return pairing }
+
+  // Nobody in line holds a listing, so what they may not take now, they never may.
+  arrivals = @roster.waiting_after(@idle_up_to).filter_map(reviewer => {
+    @wanting.oldest_for(reviewer, id => @open[id].review.may_offer_to(reviewer))
+  })
+
+  @pairing_for(@wanting.ids.get(try arrivals.min()) else panic("it was just found"))
+}
+
+fn Desk.pairing_for(self, id: Str) -> (Text, Text)? {
+  proved require @open.has(id)
+
+  open = @open[id].review
+  (id, try @roster.first_waiting(name => open.may_offer_to(name)))
 }
 
 // A question only ever takes the place of real work, and its offer looks just the same.

@@ -86,10 +86,12 @@ pub fn Roster.remove(edit self, reviewer: Str) -> Offer? {
   }
 }
 
-pub fn Roster.is_anyone_waiting(self) -> Bool { not @line.is_empty() }
-
 // The ticket of the last in line, or 0 if nobody's waiting. Whoever joins later gets a higher one.
 pub fn Roster.newest_ticket(self) -> Int { @line.last()?.key else 0 }
+
+pub fn Roster.waiting_after(self, ticket: Int) -> List<Text> {
+  @line.iter().greater_than(ticket).map((_, reviewer) => copy reviewer)
+}
 
 pub fn Roster.first_waiting(self, is_suitable: fn(Str) -> Bool) -> Text? {
   claim if result is some(reviewer) {

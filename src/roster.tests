@@ -15,7 +15,7 @@ test "a reviewer who holds an offer can't join the line for a second" {
   var roster = roster_of(["ann"])
   number = roster.offer("ann", :listing("L1"), 0s)
   roster.join("ann")
-  expect not roster.is_anyone_waiting()
+  expect roster.waiting_after(0).is_empty()
   expect roster.held_by("ann")?.number == number
 }
 
@@ -24,7 +24,7 @@ test "removing a reviewer frees their offer or their place in line" {
   _ = roster.offer("ann", :listing("L1"), 0s)
   expect roster.remove("ann")?.subject == :listing("L1")
   expect roster.remove("bob") is none and roster.remove("nobody") is none
-  expect roster.oldest_offer() is none and not roster.is_anyone_waiting()
+  expect roster.oldest_offer() is none and roster.waiting_after(0).is_empty()
 }
 
 test "the oldest offer has the first deadline" {
