@@ -202,8 +202,8 @@ These hold at the desk (src/desk.stet), which takes each listing and message and
 - **Extra opinions.** A listing is only offered if those who hold it couldn't settle it, however
   they voted. Its holders plus its votes that count must also be fewer than `--max-votes`, and an
   edit starts that count again. A question is only asked in place of such an offer.
-- **Questions.** No record holds two answers to one question. Grading an answer leaves none on the
-  record that has had 10 later ones. The question that's chosen for a reviewer is never one that
+- **Questions.** No record holds two answers to one question. Grading a new answer leaves none on
+  the record that has had 10 later ones. The question that's chosen for a reviewer is never one that
   they sell. Once their turn for one has come, one is always chosen, unless they sell them all.
 - **The backlog** never passes its limit. However full it is, a vote is taken exactly when it names
   the reviewer's offer and a real category. A full backlog gets no other message refused either. A
