@@ -71,7 +71,7 @@ pub type Desk {
   claim every id: Text { @accepted.has(id) == @ledger.entries.has(id) }
 
   // The two indexes only name open listings.
-  claim @wanting.ids.is_valid() and @unescalated.is_valid()
+  claim @unescalated.is_valid()
   claim every entry in @wanting.ids.entries() { @open.get(entry.value)?.arrival == entry.key }
   claim every entry in @unescalated.entries() {
     @open.get(entry.value.listing)?.arrival == entry.key

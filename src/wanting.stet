@@ -18,6 +18,7 @@ pub type Wanting {
   // By reviewer. Each bookmark in a list is newer than the one before it, and ends sooner.
   bookmarks: Map<Text, List<Bookmark>> = Map(),
 }
+  claim @ids.is_valid()
 
 pub fn Wanting.new() -> Wanting { Wanting {} }
 
