@@ -6,7 +6,7 @@ import server/scenarios {
   CommandResult, HostProcess, read_file, run_command, start_command, write_file,
 }
 
-const marketplace = `{"categories":["books","toys"],"supervisors":["sue"]}`
+const marketplace = `{"categories":["home","toys","books"],"supervisors":["sue","tom"]}`
 
 fn listing_lines(count: Int) -> Text {
   List
@@ -14,10 +14,18 @@ fn listing_lines(count: Int) -> Text {
     .join("")
 }
 
+fn known_question(text: Str, category: Str, seller: Str? = none) -> Text {
+  fields = json.object().put("text", text).put("category", category)
+  if seller is some(name) { fields.put("seller", name).finish() } else { fields.finish() }
+}
+
+fn marketplace_asking(questions: [Text]) -> Text {
+  marketplace.replace("]}", `],"questions":[` + questions.join(",") + "]}")
+}
+
 // A marketplace whose known questions are Q0, Q1 and so on. Each one's answer is books.
 fn marketplace_with_questions(count: Int) -> Text {
-  questions = List.filled_by(count, i => `{"text":"Q` + "{i}" + `","category":"books"}`)
-  marketplace.replace("]}", `],"questions":[` + questions.join(",") + "]}")
+  marketplace_asking(List.filled_by(count, i => known_question("Q{i}", "books")))
 }
 
 fn with_files(listings: Str, setup_json: Str = marketplace, scene: fn()) {
@@ -245,7 +253,7 @@ test "an overdue listing goes to a supervisor, whose ruling settles it" with sce
 const no_repeats = "--question-interval 4000000000"
 
 test "a question looks like any other offer, and its answer goes on the record" with scenarios {
-  with_question = marketplace.replace("]}", `],"questions":[{"text":"Atlas","category":"books"}]}`)
+  with_question = marketplace_asking([known_question("Atlas", "books")])
   with_files(listing_lines(3), with_question, () => {
     var run = start(no_repeats)
     _ = run.wait()
@@ -375,7 +383,7 @@ test "a ruling among the listings is refused, since only messages are vouched fo
 }
 
 test "a question whose answer isn't a category is refused at the start" with scenarios {
-  with_question = marketplace.replace("]}", `],"questions":[{"text":"Atlas","category":"maps"}]}`)
+  with_question = marketplace_asking([known_question("Atlas", "maps")])
   with_files("", with_question, () => {
     expect run_command("setup listings") == CommandResult {
       exit_code: 2,
@@ -398,15 +406,13 @@ data DrawnQuestion { text: Int where 0 <= it <= 3, is_book: Bool, has_seller: Bo
 type DrawnQuestions = List<DrawnQuestion> where it.size <= 5
 
 fn DrawnQuestion.to_json(self) -> Text {
-  fields =
-    json.object().put("text", "Q{@text}").put("category", if @is_book { "books" } else { "toys" })
-  if @has_seller { fields.put("seller", "sam").finish() } else { fields.finish() }
+  seller: Str? = if @has_seller { "sam" } else { none }
+  known_question("Q{@text}", if @is_book { "books" } else { "toys" }, seller)
 }
 
 test "no setup has a reviewer asked the same thing twice in a round" (questions: DrawnQuestions)
     with scenarios {
-  listed = questions.map(question => question.to_json()).join(",")
-  setup_json = marketplace.replace("]}", `],"questions":[` + listed + "]}")
+  setup_json = marketplace_asking(questions.map(question => question.to_json()))
   with_files(listing_lines(20), setup_json, () => {
     var run = start("--question-interval 1")
     _ = run.wait()
@@ -540,7 +546,6 @@ test "a damaged line never ends a run" (position: u16, new_byte: u8?) with scena
   })
 }
 
-const shop = `{"categories":["home","toys"],"supervisors":["sue","tom"],"questions":[]}`
 const bookcase = `{"id":"L1","seller":"sam","text":"Oak bookcase"}`
 const kite = `{"id":"L2","seller":"sam","text":"Red kite"}`
 const shelf = `{"id":"L3","seller":"sam","text":"Pine shelf"}`
@@ -554,7 +559,7 @@ fn expect_replay(options: Str, messages: [Text], exit_code: Int, events: [Text])
 }
 
 test "a file's listings are all reported, though there are no messages" with scenarios {
-  with_files(text_of([bookcase, kite, shelf]), shop, () => {
+  with_files(text_of([bookcase, kite, shelf]), () => {
     expect_replay("--margin 2", messages: [], exit_code: 1, events: [
       `{"type":"accepted","listing":"L1","backlog":1}`,
       `{"type":"accepted","listing":"L2","backlog":2}`,
@@ -567,7 +572,7 @@ test "a file's listings are all reported, though there are no messages" with sce
 }
 
 test "a file's lines come before the first message, until the backlog is full" with scenarios {
-  with_files(text_of([bookcase, bookcase, kite, shelf]), shop, () => {
+  with_files(text_of([bookcase, bookcase, kite, shelf]), () => {
     expect_replay("--margin 2 --max-backlog 2", messages: [ready("ann")], exit_code: 1, events: [
       `{"type":"accepted","listing":"L1","backlog":1}`,
       `{"type":"refused","input":"listings","line":2,`
@@ -590,7 +595,7 @@ test "a replay that settles every listing is finished" with scenarios {
     `{"type":"vote","reviewer":"ann","offer":3,"category":"toys"}`,
     `{"type":"vote","reviewer":"bob","offer":4,"category":"toys"}`,
   ]
-  with_files(text_of([bookcase, kite]), shop, () => {
+  with_files(text_of([bookcase, kite]), each(copy marketplace, marketplace_asking([])), () => {
     expect_replay("--margin 2", messages, exit_code: 0, events: [
       `{"type":"accepted","listing":"L1","backlog":1}`,
       `{"type":"accepted","listing":"L2","backlog":2}`,
@@ -684,7 +689,7 @@ test "no message overtakes the news that LISTINGS is empty or can't be read" wit
 }
 
 test "LISTINGS can't be standard input" with scenarios {
-  with_files("", shop, () => {
+  with_files("", () => {
     ended = run_command("setup {each("/dev/stdin", "/dev/fd/0")}", input: text_of([bookcase]))
     expect ended.exit_code == 2 and ended.stdout == ""
     expect ended.stderr.contains("LISTINGS")
@@ -713,7 +718,7 @@ test "a supervisor can't settle their own listing by disqualifying a voter, but 
     disqualify("sue", "bob"),
     disqualify("tom", "bob"),
   ]
-  with_files(text_of([sues_bookcase]), shop, () => {
+  with_files(text_of([sues_bookcase]), () => {
     expect_replay("--margin 2", messages, exit_code: 0, events: [
       `{"type":"accepted","listing":"L1","backlog":1}`,
       `{"type":"offer","offer":1,"reviewer":"ann","text":"Oak bookcase"}`,
@@ -740,7 +745,7 @@ test "neither an offer nor a vote that no longer counts protects a reviewer" wit
     disqualify("tom", "ann"),
     disqualify("sue", "ann"),
   ]
-  with_files(text_of([sues_bookcase]), shop, () => {
+  with_files(text_of([sues_bookcase]), () => {
     expect_replay("--margin 2", messages, exit_code: 1, events: [
       `{"type":"accepted","listing":"L1","backlog":1}`,
       `{"type":"offer","offer":1,"reviewer":"ann","text":"Oak bookcase"}`,
@@ -766,7 +771,7 @@ test "a supervisor may disqualify a voter once their own listing is settled" wit
     ruling("tom", "L1", "home"),
     disqualify("sue", "bob"),
   ]
-  with_files(text_of([sues_bookcase, kite]), shop, () => {
+  with_files(text_of([sues_bookcase, kite]), () => {
     expect_replay("--margin 2", messages, exit_code: 1, events: [
       `{"type":"accepted","listing":"L1","backlog":1}`,
       `{"type":"accepted","listing":"L2","backlog":2}`,
@@ -994,7 +999,7 @@ test "a skipped line waits for no pause and no room, even after the head start" 
 }
 
 test "three days on one folder, with a file that grows and is then edited" with scenarios {
-  with_files(text_of([bookcase, kite]), shop, () => {
+  with_files(text_of([bookcase, kite]), () => {
     var messages: List<Text> = [
       ready("ann"),
       vote("ann", 1, "home"),
@@ -1073,7 +1078,7 @@ test "three days on one folder, with a file that grows and is then edited" with 
 }
 
 test "a lower margin settles a saved listing, after two starts that are refused" with scenarios {
-  with_files(text_of([bookcase, kite, shelf]), shop, () => {
+  with_files(text_of([bookcase, kite, shelf]), () => {
     var messages: List<Text> = [
       ready("ann"),
       ready("bob"),
@@ -1114,10 +1119,10 @@ test "a lower margin settles a saved listing, after two starts that are refused"
 
     expect_refused_start("setup listings --margin 2 --max-backlog 2 --state saved", "--max-backlog")
 
-    write_file("setup", shop.replace(`"tom"`, `"tom","bob"`))
+    write_file("setup", marketplace.replace(`"tom"`, `"tom","bob"`))
     expect_refused_start("setup listings --margin 2 --state saved", "bob")
 
-    write_file("setup", shop)
+    write_file("setup", marketplace)
     messages = [ready("ann"), ruling("sue", "L1", "home")]
     expect_replay(
       "--margin 2 --max-votes 2 --max-backlog 3 --state saved",
@@ -1277,7 +1282,6 @@ test "a question that's due is asked again after any restart, until it's answere
   })
 }
 
-const lone_shop = `{"categories":["home","toys","books"],"supervisors":["sue"],"questions":[]}`
 const pats_kite = `{"id":"L2","seller":"pat","text":"Red kite"}`
 const for_dolls = "Oak bookcase for a doll's house"
 
@@ -1295,7 +1299,7 @@ fn correction(seller: Str, listing: Str, text: Str) -> Text {
 }
 
 test "an edit drops a vote and an offer, and fresh votes settle the listing" with scenarios {
-  with_files(text_of([bookcase]), lone_shop, () => {
+  with_files(text_of([bookcase]), () => {
     messages: List<Text> = [
       ready("ann"),
       ready("bob"),
@@ -1325,7 +1329,7 @@ test "an edit drops a vote and an offer, and fresh votes settle the listing" wit
 }
 
 test "an edit is refused unless the listing is open and the sender sells it" with scenarios {
-  with_files(text_of([bookcase, pats_kite]), lone_shop, () => {
+  with_files(text_of([bookcase, pats_kite]), () => {
     messages: List<Text> = [
       ready("ann"),
       ruling("sue", "L2", "toys"),
@@ -1354,7 +1358,7 @@ test "an edit is refused unless the listing is open and the sender sells it" wit
 }
 
 test "an edit to the same text changes nothing" with scenarios {
-  with_files(text_of([bookcase]), lone_shop, () => {
+  with_files(text_of([bookcase]), () => {
     messages: List<Text> = [
       ready("ann"),
       ready("bob"),
@@ -1375,7 +1379,7 @@ test "an edit to the same text changes nothing" with scenarios {
 }
 
 test "those who held an edited listing wait behind the others" with scenarios {
-  with_files(text_of([bookcase]), lone_shop, () => {
+  with_files(text_of([bookcase]), () => {
     messages: List<Text> = [
       ready("ann"),
       ready("bob"),
@@ -1401,7 +1405,7 @@ test "those who held an edited listing wait behind the others" with scenarios {
 }
 
 test "an edited listing stays first, and a stop reports its new text and votes" with scenarios {
-  with_files(text_of([bookcase, pats_kite]), lone_shop, () => {
+  with_files(text_of([bookcase, pats_kite]), () => {
     messages: List<Text> = [
       ready("ann"),
       vote("ann", 1, "home"),
@@ -1433,7 +1437,7 @@ test "an edited listing stays first, and a stop reports its new text and votes" 
 }
 
 test "an escalated listing stays so after an edit, with no new event" with scenarios {
-  with_files(text_of([bookcase]), lone_shop, () => {
+  with_files(text_of([bookcase]), () => {
     messages: List<Text> = [
       ready("ann"),
       ready("bob"),
@@ -1468,7 +1472,7 @@ test "an escalated listing stays so after an edit, with no new event" with scena
 }
 
 test "an edit is saved, and it's safe to send it and the first line again" with scenarios {
-  with_files(text_of([bookcase]), lone_shop, () => {
+  with_files(text_of([bookcase]), () => {
     var messages: List<Text> = [
       ready("ann"),
       vote("ann", 1, "home"),
@@ -1704,7 +1708,6 @@ test "a file may have a byte-order mark, CR LF, a very long line and no last new
   })
 }
 
-const full_shop = `{"categories":["home","toys","books"],"supervisors":["sue","tom"]}`
 const oak = `{"id":"L1","seller":"sam","text":"Oak"}`
 
 fn ruling_on(text: Str, supervisor: Str, listing: Str, category: Str) -> Text {
@@ -1722,7 +1725,7 @@ fn refusal(line: Int, reason: Str) -> Text {
 }
 
 test "a ruling on a text that has since been edited is refused" with scenarios {
-  with_files(text_of([oak]), full_shop, () => {
+  with_files(text_of([oak]), () => {
     messages: List<Text> = [
       correction("sam", "L1", "Toy gun"),
       ready("ann"),
@@ -1746,7 +1749,7 @@ test "a ruling on a text that has since been edited is refused" with scenarios {
 
 test "a ruling's text has to be exact, and is looked at last" with scenarios {
   listings: List<Text> = [oak, `{"id":"L2","seller":"sue","text":"Kite"}`]
-  with_files(text_of(listings), full_shop, () => {
+  with_files(text_of(listings), () => {
     messages: List<Text> = [
       ruling_on("x", "ann", "L1", "home"),
       ruling_on("x", "sue", "L9", "home"),
@@ -1780,7 +1783,7 @@ test "a ruling may name a text that's back, an empty one or none" with scenarios
     `{"id":"L2","seller":"sam","text":"Kite"}`,
     `{"id":"L3","seller":"sam","text":"Atlas"}`,
   ]
-  with_files(text_of(listings), full_shop, () => {
+  with_files(text_of(listings), () => {
     messages: List<Text> = [
       correction("sam", "L1", "Toy gun"),
       correction("sam", "L1", "Oak"),
@@ -1811,7 +1814,7 @@ test "a ruling may name a text that's back, an empty one or none" with scenarios
 }
 
 test "a ruling on an old text is still refused after a restart" with scenarios {
-  with_files(text_of([oak]), full_shop, () => {
+  with_files(text_of([oak]), () => {
     var messages: List<Text> = [
       correction("sam", "L1", "Toy gun"),
       ruling_on("Oak", "sue", "L1", "home"),
@@ -1918,7 +1921,7 @@ test "a seller is offered the older listings that others give up, apart from the
     `{"id":"L3","seller":"max","text":"Atlas"}`,
     `{"id":"L4","seller":"max","text":"Lamp"}`,
   ]
-  with_files(text_of(listings), full_shop, () => {
+  with_files(text_of(listings), () => {
     messages: List<Text> = [
       ready("ann"),
       ready("bob"),
@@ -1963,7 +1966,7 @@ test "a reviewer passes over what they sell or have voted on, through leaves and
     `{"id":"L2","seller":"max","text":"Kite"}`,
     `{"id":"L3","seller":"max","text":"Atlas"}`,
   ]
-  with_files(text_of(listings), full_shop, () => {
+  with_files(text_of(listings), () => {
     messages: List<Text> = [
       ready("ann"),
       vote("ann", 1, "home"),
