@@ -8,10 +8,13 @@ import server/scenarios {
 
 const marketplace = `{"categories":["home","toys","books"],"supervisors":["sue","tom"]}`
 
-fn listing_lines(count: Int) -> Text {
-  List
-    .filled_by(count, i => `{"id":"L` + "{i + 1}" + `","seller":"sam","text":"Atlas"}` + "\n")
-    .join("")
+fn listing_line(id: Str, seller: Str, text: Str) -> Text {
+  json.object().put("id", id).put("seller", seller).put("text", text).finish()
+}
+
+// A file of Sam's listings, whose ids count up from L1, or from `first`.
+fn listing_lines(count: Int, first: Int = 1, text: Str = "Atlas") -> Text {
+  text_of(List.filled_by(count, i => listing_line("L{first + i}", "sam", text)))
 }
 
 fn known_question(text: Str, category: Str, seller: Str? = none) -> Text {
@@ -199,7 +202,7 @@ test "after any freeze, each vote counts and each unanswered offer times out" (
 ) with scenarios {
   set_time_limit(120s)
   offers: List<Int> = [1, 2, 3, 4]
-  var waiting = (`{"type":"leave","reviewer":"di"}` + "\n").repeat(freeze.other_messages)
+  var waiting = (leave("di") + "\n").repeat(freeze.other_messages)
   for offer in offers.filter(offer => has_voted[offer - 1]) {
     waiting.add("{vote("r{offer}", offer, "books")}{" ".repeat(freeze.padding)}\n")
   }
@@ -241,7 +244,7 @@ test "an overdue listing goes to a supervisor, whose ruling settles it" with sce
       `{"type":"escalated","listing":"L1","seller":"sam","text":"Atlas","reason":"overdue",`
         + `"votes":[]}`,
     ]
-    expect run.send(`{"type":"rule","supervisor":"sue","listing":"L1","category":"toys"}`) == [
+    expect run.send(ruling("sue", "L1", "toys")) == [
       `{"type":"settled","listing":"L1","seller":"sam","category":"toys","margin":4,`
         + `"supervisor":"sue","votes":[]}`,
     ]
@@ -318,7 +321,7 @@ test "a record shows that a supervisor has disqualified a reviewer" with scenari
     var run = start("")
     _ = run.wait()
     _ = run.send(ready("ann"))
-    expect run.send(`{"type":"disqualify","supervisor":"sue","reviewer":"ann"}`) == [
+    expect run.send(disqualify("sue", "ann")) == [
       `{"type":"record","reviewer":"ann","right":0,"wrong":0,"weight":0,"disqualified":true}`,
       `{"type":"taken_back","offer":1,"reviewer":"ann","reason":"disqualified"}`,
     ]
@@ -588,12 +591,12 @@ test "a file's lines come before the first message, until the backlog is full" w
 
 test "a replay that settles every listing is finished" with scenarios {
   messages: List<Text> = [
-    `{"type":"ready","reviewer":"ann"}`,
-    `{"type":"ready","reviewer":"bob"}`,
-    `{"type":"vote","reviewer":"ann","offer":1,"category":"home"}`,
-    `{"type":"vote","reviewer":"bob","offer":2,"category":"home"}`,
-    `{"type":"vote","reviewer":"ann","offer":3,"category":"toys"}`,
-    `{"type":"vote","reviewer":"bob","offer":4,"category":"toys"}`,
+    ready("ann"),
+    ready("bob"),
+    vote("ann", 1, "home"),
+    vote("bob", 2, "home"),
+    vote("ann", 3, "toys"),
+    vote("bob", 4, "toys"),
   ]
   with_files(text_of([bookcase, kite]), each(copy marketplace, marketplace_asking([])), () => {
     expect_replay("--margin 2", messages, exit_code: 0, events: [
@@ -645,13 +648,13 @@ fn opening_of(lines: [DrawnLine], max_backlog: Int) -> Opening {
   Opening { ..opening, has_ended: true }
 }
 
-fn ruling(supervisor: Str, listing: Str, category: Str) -> Text {
-  json.object()
+fn ruling(supervisor: Str, listing: Str, category: Str, text: Str? = none) -> Text {
+  fields = json.object()
     .put("type", "rule")
     .put("supervisor", supervisor)
     .put("listing", listing)
     .put("category", category)
-    .finish()
+  if text is some(seen) { fields.put("text", seen).finish() } else { fields.finish() }
 }
 
 test "whichever input is read first, messages wait for just the lines that need no pause" (
@@ -1169,7 +1172,7 @@ test "a vote is saved within a second, though a flood of messages follows it" wi
     // The vote comes just after the offers' deadline, when the worker has begun to catch up.
     _ = run.wait(950ms)
     for i in 0..150 {
-      run.process.type_text(`{"type":"leave","reviewer":"di"}` + "\n")
+      run.process.type_text(leave("di") + "\n")
       if i == 50 { run.process.type_text(vote("bob", 3, "toys") + "\n") }
       _ = tasks.sleep(4ms)
     }
@@ -1623,19 +1626,15 @@ fn fields_in(lines: [Text], event_type: Str, field: Str) -> List<Text> {
     .map(line => json.parse(line).at(field).text())
 }
 
-fn bookcases(first: Int, count: Size, text: Str = "Oak bookcase") -> Text {
-  line = bookcase.replace("Oak bookcase", text)
-  text_of(List.filled_by(count, i => line.replace("L1", "L{first + i}")))
-}
-
 const file_changed = "agreement: listings: the file changed during the run\n"
 
 test "a run stops with 2 if its file is overwritten before it has taken every line" with scenarios {
   set_time_limit(120s)
-  with_files(bookcases(10001, 5000), () => {
+  with_files(listing_lines(5000, first: 10001, text: "Oak bookcase"), () => {
     var run = start("")
     _ = tasks.sleep(1s)
-    write_file("listings", bookcases(10101, each(5100, 5000, 1000)))
+    count = each(5100, 5000, 1000)
+    write_file("listings", listing_lines(count, first: 10101, text: "Oak bookcase"))
     accepted = run.rule_on_all()
     expect run.process.exit_code() == 2 and run.process.stderr() == file_changed
     for i, id in accepted { expect id == "L{10001 + i}" }
@@ -1671,7 +1670,7 @@ test "however and whenever its file changes, a run takes only the lines that it 
 ) with scenarios {
   set_time_limit(120s)
   text = "x".repeat(5000)
-  original = bookcases(10, 40, text)
+  original = listing_lines(40, first: 10, text: text)
   with_files(original, () => {
     var run = start("--max-backlog {max_backlog}")
     run.process.type_text(text_of([ready("ann")]))  // Her offers show each listing's text.
@@ -1710,16 +1709,6 @@ test "a file may have a byte-order mark, CR LF, a very long line and no last new
 
 const oak = `{"id":"L1","seller":"sam","text":"Oak"}`
 
-fn ruling_on(text: Str, supervisor: Str, listing: Str, category: Str) -> Text {
-  json.object()
-    .put("type", "rule")
-    .put("supervisor", supervisor)
-    .put("listing", listing)
-    .put("category", category)
-    .put("text", text)
-    .finish()
-}
-
 fn refusal(line: Int, reason: Str) -> Text {
   `{"type":"refused","input":"messages","line":` + "{line}" + `,"reason":"` + reason + `"}`
 }
@@ -1730,9 +1719,9 @@ test "a ruling on a text that has since been edited is refused" with scenarios {
       correction("sam", "L1", "Toy gun"),
       ready("ann"),
       ready("bob"),
-      ruling_on("Oak", "sue", "L1", "home"),
+      ruling("sue", "L1", "home", text: "Oak"),
       vote("ann", 1, "toys"),
-      ruling_on("Toy gun", "sue", "L1", "toys"),
+      ruling("sue", "L1", "toys", text: "Toy gun"),
     ]
     expect_replay("--margin 2", messages, exit_code: 0, events: [
       `{"type":"accepted","listing":"L1","backlog":1}`,
@@ -1748,17 +1737,17 @@ test "a ruling on a text that has since been edited is refused" with scenarios {
 }
 
 test "a ruling's text has to be exact, and is looked at last" with scenarios {
-  listings: List<Text> = [oak, `{"id":"L2","seller":"sue","text":"Kite"}`]
+  listings: List<Text> = [oak, listing_line("L2", "sue", "Kite")]
   with_files(text_of(listings), () => {
     messages: List<Text> = [
-      ruling_on("x", "ann", "L1", "home"),
-      ruling_on("x", "sue", "L9", "home"),
-      ruling_on("x", "sue", "L2", "home"),
-      ruling_on("x", "sue", "L1", "cars"),
-      ruling_on("oak", "sue", "L1", "home"),
-      ruling_on("Oak ", "sue", "L1", "home"),
-      ruling_on("", "sue", "L1", "home"),
-      ruling_on("Kite", "sue", "L1", "home"),
+      ruling("ann", "L1", "home", text: "x"),
+      ruling("sue", "L9", "home", text: "x"),
+      ruling("sue", "L2", "home", text: "x"),
+      ruling("sue", "L1", "cars", text: "x"),
+      ruling("sue", "L1", "home", text: "oak"),
+      ruling("sue", "L1", "home", text: "Oak "),
+      ruling("sue", "L1", "home", text: ""),
+      ruling("sue", "L1", "home", text: "Kite"),
     ]
     expect_replay("", messages, exit_code: 1, events: [
       `{"type":"accepted","listing":"L1","backlog":1}`,
@@ -1780,17 +1769,17 @@ test "a ruling's text has to be exact, and is looked at last" with scenarios {
 test "a ruling may name a text that's back, an empty one or none" with scenarios {
   listings: List<Text> = [
     oak,
-    `{"id":"L2","seller":"sam","text":"Kite"}`,
-    `{"id":"L3","seller":"sam","text":"Atlas"}`,
+    listing_line("L2", "sam", "Kite"),
+    listing_line("L3", "sam", "Atlas"),
   ]
   with_files(text_of(listings), () => {
     messages: List<Text> = [
       correction("sam", "L1", "Toy gun"),
       correction("sam", "L1", "Oak"),
-      ruling_on("Toy gun", "sue", "L1", "toys"),
-      ruling_on("Oak", "sue", "L1", "home"),
+      ruling("sue", "L1", "toys", text: "Toy gun"),
+      ruling("sue", "L1", "home", text: "Oak"),
       correction("sam", "L2", ""),
-      ruling_on("", "sue", "L2", "toys"),
+      ruling("sue", "L2", "toys", text: ""),
       correction("sam", "L3", "Road atlas"),
       ruling("sue", "L3", "books"),
     ]
@@ -1817,7 +1806,7 @@ test "a ruling on an old text is still refused after a restart" with scenarios {
   with_files(text_of([oak]), () => {
     var messages: List<Text> = [
       correction("sam", "L1", "Toy gun"),
-      ruling_on("Oak", "sue", "L1", "home"),
+      ruling("sue", "L1", "home", text: "Oak"),
     ]
     expect_replay("--state saved", messages, exit_code: 1, events: [
       `{"type":"resumed","backlog":0,"settled":0}`,
@@ -1827,7 +1816,10 @@ test "a ruling on an old text is still refused after a restart" with scenarios {
       `{"type":"unsettled","id":"L1","seller":"sam","text":"Toy gun","votes":[]}`,
     ])
 
-    messages = [ruling_on("Oak", "sue", "L1", "home"), ruling_on("Toy gun", "sue", "L1", "toys")]
+    messages = [
+      ruling("sue", "L1", "home", text: "Oak"),
+      ruling("sue", "L1", "toys", text: "Toy gun"),
+    ]
     expect_replay("--state saved", messages, exit_code: 0, events: [
       `{"type":"resumed","backlog":1,"settled":0}`,
       `{"type":"skipped","listing":"L1"}`,
@@ -1917,9 +1909,9 @@ test "a seller is offered the older listings that others give up, apart from the
     with scenarios {
   listings: List<Text> = [
     oak,
-    `{"id":"L2","seller":"max","text":"Kite"}`,
-    `{"id":"L3","seller":"max","text":"Atlas"}`,
-    `{"id":"L4","seller":"max","text":"Lamp"}`,
+    listing_line("L2", "max", "Kite"),
+    listing_line("L3", "max", "Atlas"),
+    listing_line("L4", "max", "Lamp"),
   ]
   with_files(text_of(listings), () => {
     messages: List<Text> = [
@@ -1963,8 +1955,8 @@ test "a reviewer passes over what they sell or have voted on, through leaves and
     with scenarios {
   listings: List<Text> = [
     oak,
-    `{"id":"L2","seller":"max","text":"Kite"}`,
-    `{"id":"L3","seller":"max","text":"Atlas"}`,
+    listing_line("L2", "max", "Kite"),
+    listing_line("L3", "max", "Atlas"),
   ]
   with_files(text_of(listings), () => {
     messages: List<Text> = [
