@@ -91,16 +91,12 @@ test "a bad line is refused by its number, and the run goes on" with scenarios {
   with_files(`{"id":"","seller":"sam","text":""}` + "\n\n" + listing_lines(1).repeat(2), () => {
     var run = start("--margin 1")
     expect run.wait() == [
-      `{"type":"refused","input":"listings","line":1,"reason":"\"id\": can't be empty"}`,
+      refusal(1, "\"id\": can't be empty", input: "listings"),
       `{"type":"accepted","listing":"L1","backlog":1}`,
-      `{"type":"refused","input":"listings","line":4,`
-        + `"reason":"a listing with this id has already been accepted"}`,
+      refusal(4, "a listing with this id has already been accepted", input: "listings"),
     ]
-    expect run.send(vote("ann", 1, "books")) == [
-      `{"type":"refused","input":"messages","line":1,`
-        + `"reason":"the reviewer doesn't hold this offer"}`,
-    ]
-    expect run.send("hello")[0].starts_with(`{"type":"refused","input":"messages","line":2,`)
+    expect run.send(vote("ann", 1, "books")) == [refusal(1, "the reviewer doesn't hold this offer")]
+    expect run.send("hello")[0].starts_with(refusal_start(2))
     _ = run.send(ready("ann"))
     _ = run.send(vote("ann", 1, "books"))
     expect run.process.exit_code() == 1
@@ -115,8 +111,7 @@ test "a refusal is printed after what the lines before it did" with scenarios {
     lines = run.send("{ready("ann")}\n{ready("sue")}")
     expect lines == [
       `{"type":"offer","offer":1,"reviewer":"ann","text":"Atlas"}`,
-      `{"type":"refused","input":"messages","line":2,`
-        + `"reason":"a supervisor can't also be a reviewer"}`,
+      refusal(2, "a supervisor can't also be a reviewer"),
     ]
   })
 }
@@ -381,7 +376,7 @@ test "a ruling among the listings is refused, since only messages are vouched fo
     var run = start("")
     lines = run.wait()
     expect lines.size == 2
-    expect lines[1].starts_with(`{"type":"refused","input":"listings","line":2,`)
+    expect lines[1].starts_with(refusal_start(2, input: "listings"))
   })
 }
 
@@ -578,8 +573,7 @@ test "a file's lines come before the first message, until the backlog is full" w
   with_files(text_of([bookcase, bookcase, kite, shelf]), () => {
     expect_replay("--margin 2 --max-backlog 2", messages: [ready("ann")], exit_code: 1, events: [
       `{"type":"accepted","listing":"L1","backlog":1}`,
-      `{"type":"refused","input":"listings","line":2,`
-        + `"reason":"a listing with this id has already been accepted"}`,
+      refusal(2, "a listing with this id has already been accepted", input: "listings"),
       `{"type":"accepted","listing":"L2","backlog":2}`,
       `{"type":"offer","offer":1,"reviewer":"ann","text":"Oak bookcase"}`,
       `{"type":"taken_back","offer":1,"reviewer":"ann","reason":"stopped"}`,
@@ -727,8 +721,7 @@ test "a supervisor can't settle their own listing by disqualifying a voter, but 
       `{"type":"offer","offer":1,"reviewer":"ann","text":"Oak bookcase"}`,
       `{"type":"offer","offer":2,"reviewer":"bob","text":"Oak bookcase"}`,
       `{"type":"offer","offer":3,"reviewer":"cy","text":"Oak bookcase"}`,
-      `{"type":"refused","input":"messages","line":7,`
-        + `"reason":"nobody may disqualify a voter on their own listing"}`,
+      refusal(7, "nobody may disqualify a voter on their own listing"),
       `{"type":"record","reviewer":"bob","right":0,"wrong":0,"weight":0,"disqualified":true}`,
       `{"type":"settled","listing":"L1","seller":"sue","category":"toys","margin":2,"votes":[`
         + `{"reviewer":"ann","category":"toys","weight":1},`
@@ -753,8 +746,7 @@ test "neither an offer nor a vote that no longer counts protects a reviewer" wit
       `{"type":"accepted","listing":"L1","backlog":1}`,
       `{"type":"offer","offer":1,"reviewer":"ann","text":"Oak bookcase"}`,
       `{"type":"offer","offer":2,"reviewer":"bob","text":"Oak bookcase"}`,
-      `{"type":"refused","input":"messages","line":4,`
-        + `"reason":"nobody may disqualify a voter on their own listing"}`,
+      refusal(4, "nobody may disqualify a voter on their own listing"),
       `{"type":"record","reviewer":"bob","right":0,"wrong":0,"weight":0,"disqualified":true}`,
       `{"type":"taken_back","offer":2,"reviewer":"bob","reason":"disqualified"}`,
       `{"type":"record","reviewer":"ann","right":0,"wrong":0,"weight":0,"disqualified":true}`,
@@ -780,8 +772,7 @@ test "a supervisor may disqualify a voter once their own listing is settled" wit
       `{"type":"accepted","listing":"L2","backlog":2}`,
       `{"type":"offer","offer":1,"reviewer":"bob","text":"Oak bookcase"}`,
       `{"type":"offer","offer":2,"reviewer":"bob","text":"Red kite"}`,
-      `{"type":"refused","input":"messages","line":4,`
-        + `"reason":"nobody may disqualify a voter on their own listing"}`,
+      refusal(4, "nobody may disqualify a voter on their own listing"),
       `{"type":"settled","listing":"L1","seller":"sue","category":"home","margin":2,`
         + `"supervisor":"tom","votes":[{"reviewer":"bob","category":"home","weight":1}]}`,
       `{"type":"record","reviewer":"bob","right":0,"wrong":0,"weight":0,"disqualified":true}`,
@@ -1049,9 +1040,8 @@ test "three days on one folder, with a file that grows and is then edited" with 
       `{"type":"skipped","listing":"L1"}`,
       `{"type":"skipped","listing":"L2"}`,
       `{"type":"accepted","listing":"L3","backlog":2}`,
-      `{"type":"refused","input":"messages","line":1,`
-        + `"reason":"the reviewer doesn't hold this offer"}`,
-      `{"type":"refused","input":"messages","line":2,"reason":"the reviewer is disqualified"}`,
+      refusal(1, "the reviewer doesn't hold this offer"),
+      refusal(2, "the reviewer is disqualified"),
       `{"type":"offer","offer":6,"reviewer":"ann","text":"Pine shelf"}`,
       `{"type":"offer","offer":7,"reviewer":"cy","text":"Red kite"}`,
       `{"type":"settled","listing":"L2","seller":"sam","category":"toys","margin":2,"votes":[`
@@ -1070,8 +1060,7 @@ test "three days on one folder, with a file that grows and is then edited" with 
       `{"type":"settled","listing":"L3","seller":"sam","category":"home","margin":2,"votes":[`
         + `{"reviewer":"ann","category":"home","weight":1},`
         + `{"reviewer":"cy","category":"home","weight":1}]}`,
-      `{"type":"refused","input":"listings","line":1,`
-        + `"reason":"a listing with this id has already been accepted"}`,
+      refusal(1, "a listing with this id has already been accepted", input: "listings"),
       `{"type":"skipped","listing":"L2"}`,
     ])
 
@@ -1321,8 +1310,7 @@ test "an edit drops a vote and an offer, and fresh votes settle the listing" wit
       `{"type":"edited","listing":"L1","text":"Oak bookcase for a doll's house"}`,
       `{"type":"taken_back","offer":2,"reviewer":"bob","reason":"edited"}`,
       `{"type":"offer","offer":3,"reviewer":"bob","text":"Oak bookcase for a doll's house"}`,
-      `{"type":"refused","input":"messages","line":6,`
-        + `"reason":"the reviewer doesn't hold this offer"}`,
+      refusal(6, "the reviewer doesn't hold this offer"),
       `{"type":"offer","offer":4,"reviewer":"cy","text":"Oak bookcase for a doll's house"}`,
       `{"type":"settled","listing":"L1","seller":"sam","category":"toys","margin":2,"votes":[`
         + `{"reviewer":"bob","category":"toys","weight":1},`
@@ -1348,12 +1336,10 @@ test "an edit is refused unless the listing is open and the sender sells it" wit
       `{"type":"offer","offer":1,"reviewer":"ann","text":"Oak bookcase"}`,
       `{"type":"settled","listing":"L2","seller":"pat","category":"toys","margin":1,`
         + `"supervisor":"sue","votes":[]}`,
-      `{"type":"refused","input":"messages","line":3,"reason":"no open listing has this id"}`,
-      `{"type":"refused","input":"messages","line":4,"reason":"no open listing has this id"}`,
-      `{"type":"refused","input":"messages","line":5,`
-        + `"reason":"only the seller may edit a listing"}`,
-      `{"type":"refused","input":"messages","line":6,`
-        + `"reason":"only the seller may edit a listing"}`,
+      refusal(3, "no open listing has this id"),
+      refusal(4, "no open listing has this id"),
+      refusal(5, "only the seller may edit a listing"),
+      refusal(6, "only the seller may edit a listing"),
       `{"type":"settled","listing":"L1","seller":"sam","category":"home","margin":1,"votes":[`
         + `{"reviewer":"ann","category":"home","weight":1}]}`,
     ])
@@ -1709,8 +1695,13 @@ test "a file may have a byte-order mark, CR LF, a very long line and no last new
 
 const oak = `{"id":"L1","seller":"sam","text":"Oak"}`
 
-fn refusal(line: Int, reason: Str) -> Text {
-  `{"type":"refused","input":"messages","line":` + "{line}" + `,"reason":"` + reason + `"}`
+// How a `refused` event begins, up to its reason.
+fn refusal_start(line: Int, input: Str = "messages") -> Text {
+  `{"type":"refused","input":"` + input + `","line":` + "{line}" + `,"reason":`
+}
+
+fn refusal(line: Int, reason: Str, input: Str = "messages") -> Text {
+  refusal_start(line, input) + json.quote(reason) + "}"
 }
 
 test "a ruling on a text that has since been edited is refused" with scenarios {
