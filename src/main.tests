@@ -2,73 +2,18 @@
 import crc
 import sim
 import tasks
-import server/scenarios {
-  CommandResult, HostProcess, read_file, run_command, start_command, write_file,
+import server/scenarios { CommandResult, read_file, run_command, write_file }
+import ./command/lines {
+  Digit, bookcase, correction, disqualify, fields_in, kite, known_question, leave, listing_line,
+  listing_lines, marketplace, marketplace_asking, marketplace_with_questions, oak, ready, refusal,
+  refusal_start, ruling, shelf, text_of, vote,
 }
+import ./command/runs { Session, expect_replay, outline_of_run, review_eagerly, start }
 
-const marketplace = `{"categories":["home","toys","books"],"supervisors":["sue","tom"]}`
-
-fn listing_line(id: Str, seller: Str, text: Str) -> Text {
-  json.object().put("id", id).put("seller", seller).put("text", text).finish()
-}
-
-// A file of Sam's listings, whose ids count up from L1, or from `first`.
-fn listing_lines(count: Int, first: Int = 1, text: Str = "Atlas") -> Text {
-  text_of(List.filled_by(count, i => listing_line("L{first + i}", "sam", text)))
-}
-
-fn known_question(text: Str, category: Str, seller: Str? = none) -> Text {
-  fields = json.object().put("text", text).put("category", category)
-  if seller is some(name) { fields.put("seller", name).finish() } else { fields.finish() }
-}
-
-fn marketplace_asking(questions: [Text]) -> Text {
-  marketplace.replace("]}", `],"questions":[` + questions.join(",") + "]}")
-}
-
-// A marketplace whose known questions are Q0, Q1 and so on. Each one's answer is books.
-fn marketplace_with_questions(count: Int) -> Text {
-  marketplace_asking(List.filled_by(count, i => known_question("Q{i}", "books")))
-}
-
-fn with_files(listings: Str, setup_json: Str = marketplace, scene: fn()) {
+// Runs the scene on a simulated machine that has the real main, and the files setup and listings.
+pub fn with_files(listings: Str, setup_json: Str = marketplace, scene: fn()) {
   files: List<(Str, [u8])> = [("setup", setup_json), ("listings", listings)]
   scenarios.run(main, autostart: false, files: files, scene)
-}
-
-// A running worker, and how many of its lines the test has seen.
-type Session { process: HostProcess, seen: Size = 0 }
-
-fn start(options: Str) -> Session {
-  Session { process: start_command("setup listings {options}") }
-}
-
-// Lets some time pass, and returns the lines that are new.
-fn Session.wait(edit self, time: Duration = 1s) -> List<Text> {
-  _ = tasks.sleep(time)
-  output = @process.stdout()
-  lines = output.lines()
-  fresh: List<Text> = lines[@seen..].map(line => copy line)
-  @seen = lines.size
-  fresh
-}
-
-fn Session.send(edit self, line: Str) -> List<Text> {
-  @process.type_text("{line}\n")
-  @wait()
-}
-
-fn ready(reviewer: Str) -> Text {
-  json.object().put("type", "ready").put("reviewer", reviewer).finish()
-}
-
-fn vote(reviewer: Str, offer: Int, category: Str) -> Text {
-  json.object()
-    .put("type", "vote")
-    .put("reviewer", reviewer)
-    .put("offer", offer)
-    .put("category", category)
-    .finish()
 }
 
 test "a run ends by itself once its last listing is settled" with scenarios {
@@ -492,22 +437,6 @@ test "an unsettled line can be fed to the next run as a listing" with scenarios 
   })
 }
 
-// Votes books on each offer that the reviewer gets, twice over, until the worker exits.
-fn review_eagerly(process: HostProcess, reviewer: Str) {
-  var run = Session { process }
-  process.type_text("{ready(reviewer)}\n")
-  for _ in 0..100 {
-    lines = run.wait(200ms)
-    if process.exit_code() is not none { return }
-    for line in lines {
-      event = json.parse(line)
-      if event.at("type").text() == "offer" and event.at("reviewer").text() == reviewer {
-        process.type_text("{vote(reviewer, event.at("offer").int(), "books")}\n".repeat(2))
-      }
-    }
-  }
-}
-
 test "reviewers who act at once, and repeat themselves, settle each listing once" with scenarios {
   with_files(listing_lines(5), () => {
     process = simulate(only: [], () => {
@@ -542,18 +471,6 @@ test "a damaged line never ends a run" (position: u16, new_byte: u8?) with scena
     _ = run.wait()
     expect run.send(ready("bob")) == [`{"type":"offer","offer":2,"reviewer":"bob","text":"Atlas"}`]
   })
-}
-
-const bookcase = `{"id":"L1","seller":"sam","text":"Oak bookcase"}`
-const kite = `{"id":"L2","seller":"sam","text":"Red kite"}`
-const shelf = `{"id":"L3","seller":"sam","text":"Pine shelf"}`
-
-fn text_of(lines: [Text]) -> Text { lines.map(line => "{line}\n").join("") }
-
-// Runs the command with all of its messages waiting from the start, and the end of input too.
-fn expect_replay(options: Str, messages: [Text], exit_code: Int, events: [Text]) {
-  ended = run_command("setup listings {options}", input: text_of(messages))
-  expect ended.stdout == text_of(events) and ended.exit_code == exit_code
 }
 
 test "a file's listings are all reported, though there are no messages" with scenarios {
@@ -610,7 +527,6 @@ test "a replay that settles every listing is finished" with scenarios {
   })
 }
 
-type Digit = Int where 0 <= it <= 9
 type DrawnLine = listing(Digit) | damaged | blank
 type DrawnLines = List<DrawnLine> where it.size <= 10
 type SmallBacklog = Int where 1 <= it <= 12
@@ -640,15 +556,6 @@ fn opening_of(lines: [DrawnLine], max_backlog: Int) -> Opening {
   }
 
   Opening { ..opening, has_ended: true }
-}
-
-fn ruling(supervisor: Str, listing: Str, category: Str, text: Str? = none) -> Text {
-  fields = json.object()
-    .put("type", "rule")
-    .put("supervisor", supervisor)
-    .put("listing", listing)
-    .put("category", category)
-  if text is some(seen) { fields.put("text", seen).finish() } else { fields.finish() }
 }
 
 test "whichever input is read first, messages wait for just the lines that need no pause" (
@@ -694,14 +601,6 @@ test "LISTINGS can't be standard input" with scenarios {
 }
 
 const sues_bookcase = `{"id":"L1","seller":"sue","text":"Oak bookcase"}`
-
-fn disqualify(supervisor: Str, reviewer: Str) -> Text {
-  json.object()
-    .put("type", "disqualify")
-    .put("supervisor", supervisor)
-    .put("reviewer", reviewer)
-    .finish()
-}
 
 test "a supervisor can't settle their own listing by disqualifying a voter, but another can"
     with scenarios {
@@ -938,22 +837,6 @@ test "--decisions-after needs --state, and a number of decisions that were saved
       expect_refused_start("setup listings --decisions-after {bad}", "--decisions-after")
     }
   })
-}
-
-// The events of a run with no messages, each as its type and then its listing or line.
-fn outline_of_run(options: Str) -> (Text, Int) {
-  ended = run_command("setup listings --state saved {options}")
-  events: List<Text> = ended.stdout.lines().map(line => {
-    event = json.parse(line)
-    match event.at("type").text() {
-      "resumed" => "resumed"
-      "refused" => "refused {event.at("line").int()}"
-      "unsettled" => "unsettled {event.at("id").text()}"
-      else => "{event.at("type").text()} {event.at("listing").text()}"
-    }
-  })
-
-  (events.join(", "), ended.exit_code)
 }
 
 test "only a listing that an earlier run accepted, with its seller and text, is skipped"
@@ -1277,19 +1160,6 @@ test "a question that's due is asked again after any restart, until it's answere
 const pats_kite = `{"id":"L2","seller":"pat","text":"Red kite"}`
 const for_dolls = "Oak bookcase for a doll's house"
 
-fn leave(reviewer: Str) -> Text {
-  json.object().put("type", "leave").put("reviewer", reviewer).finish()
-}
-
-fn correction(seller: Str, listing: Str, text: Str) -> Text {
-  json.object()
-    .put("type", "edit")
-    .put("seller", seller)
-    .put("listing", listing)
-    .put("text", text)
-    .finish()
-}
-
 test "an edit drops a vote and an offer, and fresh votes settle the listing" with scenarios {
   with_files(text_of([bookcase]), () => {
     messages: List<Text> = [
@@ -1606,12 +1476,6 @@ fn Session.rule_on_all(edit self) -> List<Text> {
   }
 }
 
-fn fields_in(lines: [Text], event_type: Str, field: Str) -> List<Text> {
-  lines
-    .filter(line => json.parse(line).at("type").text() == event_type)
-    .map(line => json.parse(line).at(field).text())
-}
-
 const file_changed = "agreement: listings: the file changed during the run\n"
 
 test "a run stops with 2 if its file is overwritten before it has taken every line" with scenarios {
@@ -1691,17 +1555,6 @@ test "a file may have a byte-order mark, CR LF, a very long line and no last new
       == "resumed, accepted L1, accepted L2, refused 4, accepted L3, "
         + "unsettled L1, unsettled L2, unsettled L3"
   })
-}
-
-const oak = `{"id":"L1","seller":"sam","text":"Oak"}`
-
-// How a `refused` event begins, up to its reason.
-fn refusal_start(line: Int, input: Str = "messages") -> Text {
-  `{"type":"refused","input":"` + input + `","line":` + "{line}" + `,"reason":`
-}
-
-fn refusal(line: Int, reason: Str, input: Str = "messages") -> Text {
-  refusal_start(line, input) + json.quote(reason) + "}"
 }
 
 test "a ruling on a text that has since been edited is refused" with scenarios {
