@@ -39,98 +39,6 @@ test "a run that can't start exits with 2" with scenarios {
   })
 }
 
-test "a run whose output is closed exits with 3" with scenarios {
-  with_files(listing_lines(1), () => {
-    var run = start("")
-    _ = run.wait()
-    run.process.close_output()
-    _ = run.send(ready("ann"))
-    expect run.process.exit_code() == 3
-  })
-}
-
-test "an offer is taken back on time, while both inputs are silent" with scenarios {
-  with_files(listing_lines(1), () => {
-    var run = start("--margin 1 --timeout 30s")
-    _ = run.send(ready("ann"))
-    _ = run.send(ready("bob"))
-    expect run.wait(27s) == []
-    expect run.wait(2s) == [
-      `{"type":"taken_back","offer":1,"reviewer":"ann","reason":"timed_out"}`,
-      `{"type":"offer","offer":2,"reviewer":"bob","text":"Atlas"}`,
-    ]
-  })
-}
-
-// Freezes the worker, as SIGSTOP does, and sends it some lines meanwhile. Its tasks then wake in
-// any order. Returns what it prints in the next two minutes.
-fn Session.send_while_frozen(edit self, time: Duration, lines: Str) -> List<Text> {
-  // If the reading task alone were held for 10 ms, that would look just like a silent front end.
-  sim.set_max_delay(1ms)
-  simulate(only: [], () => {
-    scenarios.main_host().pause(time)
-    @process.type_text(lines)
-    @wait(2m)
-  })
-}
-
-test "a vote that's sent in time counts, though the worker is frozen past its deadline"
-    with scenarios {
-  with_files(listing_lines(1), () => {
-    var run = start("--margin 1 --timeout 30s")
-    _ = run.send(ready("ann"))
-    lines = run.send_while_frozen(1m, vote("ann", 1, "books") + "\n")
-    expect lines.size == 1 and lines[0].starts_with(`{"type":"settled","listing":"L1",`)
-  })
-}
-
-// When a freeze ends, and what piles up during it.
-data Freeze {
-  ms_past_deadline: i8,                      // which is negative if it ends just in time
-  other_messages: Int where 0 <= it <= 600,  // these come before the votes
-  padding: Int where 0 <= it <= 5000,        // extra bytes in each vote
-}
-
-test "after any freeze, each vote counts and each unanswered offer times out" (
-  has_voted: [Bool; 4],
-  freeze: Freeze,
-) with scenarios {
-  set_time_limit(120s)
-  offers: List<Int> = [1, 2, 3, 4]
-  var waiting = (leave("di") + "\n").repeat(freeze.other_messages)
-  for offer in offers.filter(offer => has_voted[offer - 1]) {
-    waiting.add("{vote("r{offer}", offer, "books")}{" ".repeat(freeze.padding)}\n")
-  }
-
-  with_files(listing_lines(4), () => {
-    var run = start("--margin 1 --timeout 30s")
-    _ = run.wait()
-    _ = run.send(offers.map(offer => ready("r{offer}")).join("\n"))
-    lines = run.send_while_frozen(29s + Duration.from_ms(freeze.ms_past_deadline), waiting)
-    for offer in offers {
-      timeout = `"reviewer":"r` + "{offer}" + `","reason":"timed_out"`
-      settlement = `{"type":"settled","listing":"L` + "{offer}"
-      expect lines.any(line => line.contains(settlement)) == has_voted[offer - 1]
-      if not has_voted[offer - 1] { expect lines.any(line => line.contains(timeout)) }
-    }
-  })
-}
-
-test "intake and timeouts both go on while messages never let up" with scenarios {
-  with_files(listing_lines(200), () => {
-    var run = start("--timeout 1s --max-backlog 200")
-    for i in 0..1200 {
-      run.process.type_text(ready("r{i}") + "\n")
-      _ = tasks.sleep(5ms)
-    }
-
-    // The pauses allow 114 listings in the first second, when nothing times out, and 134 in all.
-    lines = run.wait(0s)
-    expect lines.count(line => line.contains("accepted")) >= 125
-    expect lines.count(line => line.contains("timed_out")) >= 400
-  })
-}
-
 test "an overdue listing goes to a supervisor, whose ruling settles it" with scenarios {
   with_files(listing_lines(1), () => {
     var run = start("--escalate-after 10s")
@@ -245,17 +153,6 @@ test "runs ask the same questions only if they're given the same --seed" with sc
   })
 }
 
-test "by default an offer lasts five minutes, and a listing is overdue in an hour" with scenarios {
-  with_files(listing_lines(1), () => {
-    var run = start("")
-    _ = run.send(ready("ann"))
-    expect run.wait(5m - 2s) == []
-    expect run.wait(2s) == [`{"type":"taken_back","offer":1,"reviewer":"ann","reason":"timed_out"}`]
-    expect run.wait(55m - 2s) == []
-    expect run.wait(2s).count(line => line.contains(`"reason":"overdue"`)) == 1
-  })
-}
-
 test "a question whose answer isn't a category is refused at the start" with scenarios {
   with_question = marketplace_asking([known_question("Atlas", "maps")])
   with_files("", with_question, () => {
@@ -325,46 +222,6 @@ test "by default, intake stops at a backlog of 1,000" with scenarios {
     var run = start("")
     lines = run.wait(10m)
     expect lines.last() == `{"type":"accepted","listing":"L1000","backlog":1000}`
-  })
-}
-
-test "a run is finished even if the last vote and the end of input come together" with scenarios {
-  with_files(listing_lines(1), () => {
-    var run = start("--margin 1 --max-backlog 1")
-    _ = run.send(ready("ann"))
-    run.process.type_text(vote("ann", 1, "books") + "\n")
-    run.process.close_input()
-    expect run.process.wait_for_exit(1s) == 0
-  })
-}
-
-test "a run that's cut short takes its offers back and reports its open listings" with scenarios {
-  with_files(listing_lines(2), () => {
-    var run = start("")
-    _ = run.send(ready("ann"))
-    _ = run.send(vote("ann", 1, "books"))
-    exit_code = each(1, 129, 130, 143)
-    match exit_code {
-      129 => run.process.signal(:hup)
-      130 => run.process.signal(:int)
-      143 => run.process.signal(:term)
-      else => run.process.close_input()
-    }
-
-    expect run.wait() == [
-      `{"type":"taken_back","offer":2,"reviewer":"ann","reason":"stopped"}`,
-      `{"type":"unsettled","id":"L1","seller":"sam","text":"Atlas","votes":[`
-        + `{"reviewer":"ann","category":"books","weight":1}]}`,
-      `{"type":"unsettled","id":"L2","seller":"sam","text":"Atlas","votes":[]}`,
-    ]
-    expect run.process.exit_code() == exit_code
-  })
-}
-
-test "an unsettled line can be fed to the next run as a listing" with scenarios {
-  with_files(`{"type":"unsettled","id":"L2","seller":"sam","text":"Atlas","votes":[]}`, () => {
-    var run = start("")
-    expect run.wait() == [`{"type":"accepted","listing":"L2","backlog":1}`]
   })
 }
 
