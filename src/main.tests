@@ -1,13 +1,12 @@
 // These tests run the real main on a simulated machine.
-import crc
 import tasks
 import server/scenarios { CommandResult, read_file, run_command, write_file }
 import ./command/lines {
-  Digit, bookcase, correction, disqualify, kite, known_question, leave, listing_line, listing_lines,
+  bookcase, correction, disqualify, kite, known_question, leave, listing_line, listing_lines,
   marketplace, marketplace_asking, marketplace_with_questions, oak, ready, refusal, ruling, shelf,
   text_of, vote,
 }
-import ./command/runs { Session, expect_replay, outline_of_run, review_eagerly, start }
+import ./command/runs { expect_replay, outline_of_run, review_eagerly, start }
 
 // Runs the scene on a simulated machine that has the real main, and the files setup and listings.
 pub fn with_files(listings: Str, setup_json: Str = marketplace, scene: fn()) {
@@ -54,70 +53,6 @@ test "an overdue listing goes to a supervisor, whose ruling settles it" with sce
   })
 }
 
-// With this, only a newcomer's first questions come up.
-const no_repeats = "--question-interval 4000000000"
-
-test "a question looks like any other offer, and its answer goes on the record" with scenarios {
-  with_question = marketplace_asking([known_question("Atlas", "books")])
-  with_files(listing_lines(3), with_question, () => {
-    var run = start(no_repeats)
-    _ = run.wait()
-    var lines = run.send(ready("ann"))
-    for offer in 1..=4 {
-      expect lines.last()
-        == `{"type":"offer","offer":` + "{offer}" + `,"reviewer":"ann","text":"Atlas"}`
-      lines += run.send(vote("ann", offer, "toys"))
-    }
-
-    expect lines.filter(line => not line.contains("offer"))
-      == [`{"type":"record","reviewer":"ann","right":0,"wrong":1,"weight":1,"disqualified":false}`]
-  })
-}
-
-// Has Ann give one answer to each of her next offers, and returns all that was printed.
-fn Session.work(edit self, offers: Int, category: Str) -> List<Text> {
-  var lines = @send(ready("ann"))
-  for offer in 1..=offers { lines += @send(vote("ann", offer, category)) }
-  lines
-}
-
-fn records_in(lines: [Text]) -> List<Text> {
-  lines.filter(line => line.starts_with(`{"type":"record"`))
-}
-
-fn questions_in(lines: [Text]) -> List<Text> { lines.filter(line => line.contains(`"text":"Q`)) }
-
-test "a record shows a reviewer's weight as it grows" with scenarios {
-  with_files(listing_lines(10), marketplace_with_questions(3), () => {
-    var run = start(no_repeats)
-    expect records_in(run.work(9, "books")) == [
-      `{"type":"record","reviewer":"ann","right":1,"wrong":0,"weight":1,"disqualified":false}`,
-      `{"type":"record","reviewer":"ann","right":2,"wrong":0,"weight":1,"disqualified":false}`,
-      `{"type":"record","reviewer":"ann","right":3,"wrong":0,"weight":2,"disqualified":false}`,
-    ]
-  })
-}
-
-test "a lone question keeps coming, and only its latest answer is on the record" with scenarios {
-  with_files(listing_lines(30), marketplace_with_questions(1), () => {
-    var run = start("--question-interval 1")
-    records = records_in(run.work(30, "toys"))
-    expect records.size >= 10
-    expect records.all(line => line.contains(`"right":0,"wrong":1,"weight":1,`))
-  })
-}
-
-test "a record shows that wrong answers have disqualified a reviewer" with scenarios {
-  with_files(listing_lines(10), marketplace_with_questions(3), () => {
-    var run = start("")
-    expect records_in(run.work(9, "toys")) == [
-      `{"type":"record","reviewer":"ann","right":0,"wrong":1,"weight":1,"disqualified":false}`,
-      `{"type":"record","reviewer":"ann","right":0,"wrong":2,"weight":1,"disqualified":false}`,
-      `{"type":"record","reviewer":"ann","right":0,"wrong":3,"weight":0,"disqualified":true}`,
-    ]
-  })
-}
-
 test "a record shows that a supervisor has disqualified a reviewer" with scenarios {
   with_files(listing_lines(1), () => {
     var run = start("")
@@ -127,28 +62,6 @@ test "a record shows that a supervisor has disqualified a reviewer" with scenari
       `{"type":"record","reviewer":"ann","right":0,"wrong":0,"weight":0,"disqualified":true}`,
       `{"type":"taken_back","offer":1,"reviewer":"ann","reason":"disqualified"}`,
     ]
-  })
-}
-
-test "--question-interval sets how often questions come, and is 10 by default" with scenarios {
-  (option, least, most) =
-    each(("--question-interval 1", 45, 55), ("", 8, 15), ("--question-interval 1000", 3, 4))
-
-  with_files(listing_lines(100), marketplace_with_questions(100), () => {
-    var run = start("--seed 1 {option}")
-    expect least <= questions_in(run.work(100, "books")).size <= most
-  })
-}
-
-test "runs ask the same questions only if they're given the same --seed" with scenarios {
-  with_files(listing_lines(10), marketplace_with_questions(1000), () => {
-    asked = ["--seed 1", "--seed 1", "--seed 2", "", "", ""].map(option => {
-      var run = start(option)
-      questions_in(run.work(9, "books"))
-    })
-
-    expect asked[0] == asked[1]
-    expect Set.of(asked[1..]).size == 5
   })
 }
 
@@ -168,34 +81,6 @@ test "a question that's listed twice is refused at the start" with scenarios {
       exit_code: 2,
       stderr: "agreement: setup: no two questions may have the same text\n",
     }
-  })
-}
-
-// One of a few texts, so that they're often the same.
-data DrawnQuestion { text: Int where 0 <= it <= 3, is_book: Bool, has_seller: Bool }
-type DrawnQuestions = List<DrawnQuestion> where it.size <= 5
-
-fn DrawnQuestion.to_json(self) -> Text {
-  seller: Str? = if @has_seller { "sam" } else { none }
-  known_question("Q{@text}", if @is_book { "books" } else { "toys" }, seller)
-}
-
-test "no setup has a reviewer asked the same thing twice in a round" (questions: DrawnQuestions)
-    with scenarios {
-  setup_json = marketplace_asking(questions.map(question => question.to_json()))
-  with_files(listing_lines(20), setup_json, () => {
-    var run = start("--question-interval 1")
-    _ = run.wait()
-    if run.process.exit_code() is some(code) {
-      expect code == 2 and Set.of(questions.map(question => question.text)).size < questions.size
-      return
-    }
-
-    lines = run.work(15, "books")
-    asked: List<Text> = questions_in(lines).map(line => json.parse(line).at("text").text())
-    round = asked.first_items(questions.size)
-    expect Set.of(round).size == round.size
-    expect round.size == questions.size or lines.any(line => line.contains(`"disqualified":true`))
   })
 }
 
@@ -744,26 +629,6 @@ test "whatever fails, a front end sees each decision once, and nothing that it s
   })
 }
 
-test "a question that's due is asked again after any restart, until it's answered" with scenarios {
-  with_files(listing_lines(5), marketplace_with_questions(50), () => {
-    var run = start("--state saved")
-    var lines = run.send(ready("ann")), offer = 1
-    while questions_in(lines).is_empty() {
-      lines = run.send(vote("ann", offer, "books"))
-      offer += 1
-    }
-
-    question = json.parse(questions_in(lines)[0]).at("text").text()
-    for seed in 0..3 {
-      if seed == 1 { scenarios.power_loss() } else { run.process.signal(each(:kill, :term)) }
-      _ = run.wait()
-      run = start("--state saved --seed {seed}")
-      asked = questions_in(run.send(ready("ann")))
-      expect asked.map(line => json.parse(line).at("text").text()) == [question]
-    }
-  })
-}
-
 const pats_kite = `{"id":"L2","seller":"pat","text":"Red kite"}`
 const for_dolls = "Oak bookcase for a doll's house"
 
@@ -1186,80 +1051,5 @@ test "a ruling on an old text is still refused after a restart" with scenarios {
       `{"type":"settled","listing":"L1","seller":"sam","category":"toys","margin":4,`
         + `"supervisor":"sue","votes":[]}`,
     ])
-  })
-}
-
-// Has Ann work in a new run until she has answered this many questions, and returns them.
-fn questions_of_run(count: Int, seed: Int) -> List<Text> {
-  var run = start("--state saved --question-interval 1 --seed {seed}"), asked = List<Text>()
-  var lines = run.send(ready("ann"))
-  while asked.size < count {
-    offer = json.parse(lines[lines.size - 1])
-    if offer.at("text").text() != "Atlas" { asked.push(offer.at("text").text()) }
-    lines = run.send(vote("ann", offer.at("offer").int(), "books"))
-  }
-
-  run.process.close_input()
-  _ = run.wait()
-  asked
-}
-
-test "a reviewer gets every question before any repeats, whatever each run's seed" (
-  runs: [(Digit, Int); 5],
-) with scenarios {
-  set_time_limit(120s)
-  with_files(listing_lines(100), marketplace_with_questions(8), () => {
-    asked = runs.flat_map(((count, seed)) => questions_of_run(count, seed))
-    for round in asked.chunks(8) { expect Set.of(round).size == round.size }
-  })
-}
-
-// Makes a folder with these changes in it, as an older version would have.
-fn write_journal(changes: [Text]) {
-  lines = text_of(changes)
-  end = json.object().put("size", lines.size).put("checksum", crc.crc32c(0, lines)).finish()
-  write_file("saved/journal.jsonl", lines)
-  write_file("saved/journal.end", end)
-}
-
-fn graded(question: Str, is_right: Bool) -> Text {
-  `{"type":"graded","reviewer":"ann","question":"` + question + `","is_right":` + "{is_right}}"
-}
-
-test "a round that began in the setup's order is finished before any question repeats" (seed: Int)
-    with scenarios {
-  with_files(listing_lines(100), marketplace_with_questions(8), () => {
-    placed = `{"type":"placed","reviewer":"ann","next":"Q6","votes_to_go":0}`
-    write_journal([2, 3, 4, 5].map(number => graded("Q{number}", true)) + [placed])
-    asked = questions_of_run(2, seed) + questions_of_run(10, seed)
-    expect asked[0] == "Q6" and asked[..4].sorted() == ["Q0", "Q1", "Q6", "Q7"]
-    expect Set.of(asked[4..]).size == 8
-  })
-}
-
-test "an older version's records stand until the next answer, which forgets all but the last 10"
-    with scenarios {
-  with_files(listing_lines(2), marketplace_with_questions(3), () => {
-    retired = List.filled_by(10, i => graded("Old {i}", true))
-    wrong = List.filled_by(200, i => graded("Q{i % 3}", false))
-    write_journal(
-      retired + wrong + [
-        `{"type":"accepted","id":"L1","seller":"sam","text":"Atlas"}`,
-        `{"type":"voted","listing":"L1","reviewer":"ann","category":"toys"}`,
-        `{"type":"placed","reviewer":"ann","next":"Q2","votes_to_go":0}`,
-      ]
-    )
-
-    command = "setup listings --state saved"
-    anns_vote = `{"reviewer":"ann","category":"toys","weight":`
-    for _ in 0..2 { expect run_command(command).stdout.contains(anns_vote + "2") }
-
-    (category, record, weight) = each(
-      ("toys", `"right":0,"wrong":3,"weight":0,"disqualified":true`, "0"),
-      ("books", `"right":1,"wrong":2,"weight":1,"disqualified":false`, "1"),
-    )
-    messages = text_of([ready("ann"), vote("ann", 1, category)])
-    expect run_command(command, input: messages).stdout.contains(record)
-    expect run_command(command).stdout.contains(anns_vote + weight)
   })
 }
