@@ -2,7 +2,8 @@
 // a file in command/.
 import server/scenarios { CommandResult, run_command }
 import ./command/lines {
-  bookcase, known_question, marketplace, marketplace_asking, marketplace_with_questions, text_of,
+  bookcase, known_question, marketplace, marketplace_asking, marketplace_with_questions, oak,
+  text_of,
 }
 import ./command/runs { start }
 
@@ -26,6 +27,13 @@ test "a run that can't start exits with 2" with scenarios {
     for bad in ["--margin 0", "--max-votes 0", "--timeout 0s", "--margin 25"] {
       expect run_command("setup listings {bad}").exit_code == 2
     }
+  })
+}
+
+test "a margin that --max-votes can't reach is refused at the start" with scenarios {
+  with_files(text_of([oak]), () => {
+    ended = run_command("setup listings --margin 7 --max-votes 2")
+    expect ended.exit_code == 2 and ended.stdout == "" and ended.stderr.contains("--max-votes")
   })
 }
 

@@ -1,8 +1,10 @@
 // A line that can't be taken is refused, and the run goes on.
 import server/scenarios
 import ../main { with_files }
-import ./lines { listing_lines, ready, refusal, refusal_start, ruling, vote }
-import ./runs { start }
+import ./lines {
+  disqualify, listing_lines, oak, ready, refusal, refusal_start, ruling, text_of, vote,
+}
+import ./runs { expect_replay, start }
 
 test "a bad line is refused by its number, and the run goes on" with scenarios {
   with_files(`{"id":"","seller":"sam","text":""}` + "\n\n" + listing_lines(1).repeat(2), () => {
@@ -30,6 +32,29 @@ test "a refusal is printed after what the lines before it did" with scenarios {
       `{"type":"offer","offer":1,"reviewer":"ann","text":"Atlas"}`,
       refusal(2, "a supervisor can't also be a reviewer"),
     ]
+  })
+}
+
+test "names are compared exactly, and blank lines and unknown fields are skipped" with scenarios {
+  with_files(text_of([oak]), () => {
+    messages: List<Text> = [
+      ready("sue"),
+      "",
+      disqualify("sue", "tom"),
+      ready("sam"),
+      `{"type":"ready","reviewer":"Sam","desk":4}`,
+      vote("Sam", 1, "Home"),
+      vote("Sam", 1, "home"),
+    ]
+    expect_replay("--margin 1", messages, exit_code: 0, events: [
+      `{"type":"accepted","listing":"L1","backlog":1}`,
+      refusal(1, "a supervisor can't also be a reviewer"),
+      refusal(3, "a supervisor can't also be a reviewer"),
+      `{"type":"offer","offer":1,"reviewer":"Sam","text":"Oak"}`,
+      refusal(6, "there's no such category"),
+      `{"type":"settled","listing":"L1","seller":"sam","category":"home","margin":1,"votes":[`
+        + `{"reviewer":"Sam","category":"home","weight":1}]}`,
+    ])
   })
 }
 

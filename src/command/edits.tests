@@ -3,7 +3,10 @@ import json
 import tasks
 import server/scenarios { run_command, write_file }
 import ../main { with_files }
-import ./lines { bookcase, correction, leave, listing_lines, ready, refusal, ruling, text_of, vote }
+import ./lines {
+  bookcase, correction, leave, listing_line, listing_lines, oak, ready, refusal, ruling, text_of,
+  vote,
+}
 import ./runs { expect_replay, outline_of_run, review_eagerly, start }
 
 const pats_kite = `{"id":"L2","seller":"pat","text":"Red kite"}`
@@ -61,6 +64,17 @@ test "an edit is refused unless the listing is open and the sender sells it" wit
       refusal(6, "only the seller may edit a listing"),
       `{"type":"settled","listing":"L1","seller":"sam","category":"home","margin":1,"votes":[`
         + `{"reviewer":"ann","category":"home","weight":1}]}`,
+    ])
+  })
+}
+
+test "an edit is refused while its listing waits for intake" with scenarios {
+  with_files(text_of([oak, listing_line("L2", "sam", "Elm")]), () => {
+    messages: List<Text> = [correction("sam", "L2", "Elm stool")]
+    expect_replay("--max-backlog 1", messages, exit_code: 1, events: [
+      `{"type":"accepted","listing":"L1","backlog":1}`,
+      refusal(1, "no open listing has this id"),
+      `{"type":"unsettled","id":"L1","seller":"sam","text":"Oak","votes":[]}`,
     ])
   })
 }

@@ -4,10 +4,10 @@ import json
 import server/scenarios { run_command, write_file }
 import ../main { with_files }
 import ./lines {
-  Digit, known_question, listing_lines, marketplace_asking, marketplace_with_questions, ready,
-  text_of, vote,
+  Digit, disqualify, known_question, listing_line, listing_lines, marketplace_asking,
+  marketplace_with_questions, ready, ruling, text_of, vote,
 }
-import ./runs { Session, start }
+import ./runs { Session, expect_replay, start }
 
 // With this, only a newcomer's first questions come up.
 const no_repeats = "--question-interval 4000000000"
@@ -92,6 +92,142 @@ test "runs ask the same questions only if they're given the same --seed" with sc
 
     expect asked[0] == asked[1]
     expect Set.of(asked[1..]).size == 5
+  })
+}
+
+// The tests that use this fix what each seed chooses, so that a replay keeps giving the same
+// events.
+fn with_five_listings_and_four_questions(scene: fn()) {
+  questions: List<Text> = [
+    known_question("Road atlas", "books"),
+    known_question("Table lamp", "home"),
+    known_question("Spinning top", "toys"),
+    known_question("Rag doll", "toys", seller: "ann"),
+  ]
+  texts = ["Oak", "Elm", "Pine", "Ash", "Yew"]
+  listings = List.filled_by(texts.size, i => listing_line("L{i + 1}", "sam", texts[i]))
+  with_files(text_of(listings), marketplace_asking(questions), scene)
+}
+
+test "a seed gives the same questions at the same times" with scenarios {
+  with_five_listings_and_four_questions(() => {
+    messages: List<Text> = [
+      ready("ann"),
+      vote("ann", 1, "home"),
+      vote("ann", 2, "home"),
+      vote("ann", 3, "home"),
+      vote("ann", 4, "toys"),
+      vote("ann", 5, "home"),
+      vote("ann", 6, "books"),
+      vote("ann", 7, "home"),
+      vote("ann", 8, "home"),
+    ]
+    expect_replay("--margin 2 --seed 1", messages, exit_code: 0, events: [
+      `{"type":"accepted","listing":"L1","backlog":1}`,
+      `{"type":"accepted","listing":"L2","backlog":2}`,
+      `{"type":"accepted","listing":"L3","backlog":3}`,
+      `{"type":"accepted","listing":"L4","backlog":4}`,
+      `{"type":"accepted","listing":"L5","backlog":5}`,
+      `{"type":"offer","offer":1,"reviewer":"ann","text":"Oak"}`,
+      `{"type":"offer","offer":2,"reviewer":"ann","text":"Table lamp"}`,
+      `{"type":"record","reviewer":"ann","right":1,"wrong":0,"weight":1,"disqualified":false}`,
+      `{"type":"offer","offer":3,"reviewer":"ann","text":"Elm"}`,
+      `{"type":"offer","offer":4,"reviewer":"ann","text":"Spinning top"}`,
+      `{"type":"record","reviewer":"ann","right":2,"wrong":0,"weight":1,"disqualified":false}`,
+      `{"type":"offer","offer":5,"reviewer":"ann","text":"Pine"}`,
+      `{"type":"offer","offer":6,"reviewer":"ann","text":"Road atlas"}`,
+      `{"type":"record","reviewer":"ann","right":3,"wrong":0,"weight":2,"disqualified":false}`,
+      `{"type":"settled","listing":"L1","seller":"sam","category":"home","margin":2,"votes":[`
+        + `{"reviewer":"ann","category":"home","weight":2}]}`,
+      `{"type":"settled","listing":"L2","seller":"sam","category":"home","margin":2,"votes":[`
+        + `{"reviewer":"ann","category":"home","weight":2}]}`,
+      `{"type":"settled","listing":"L3","seller":"sam","category":"home","margin":2,"votes":[`
+        + `{"reviewer":"ann","category":"home","weight":2}]}`,
+      `{"type":"offer","offer":7,"reviewer":"ann","text":"Ash"}`,
+      `{"type":"settled","listing":"L4","seller":"sam","category":"home","margin":2,"votes":[`
+        + `{"reviewer":"ann","category":"home","weight":2}]}`,
+      `{"type":"offer","offer":8,"reviewer":"ann","text":"Yew"}`,
+      `{"type":"settled","listing":"L5","seller":"sam","category":"home","margin":2,"votes":[`
+        + `{"reviewer":"ann","category":"home","weight":2}]}`,
+    ])
+  })
+}
+
+test "seeded runs on one folder carry a record on, and a start with no work takes no message"
+    with scenarios {
+  with_five_listings_and_four_questions(() => {
+    var messages: List<Text> = [
+      ready("ann"),
+      vote("ann", 1, "home"),
+      vote("ann", 2, "home"),
+      vote("ann", 3, "home"),
+    ]
+    expect_replay("--margin 2 --seed 2 --state saved", messages, exit_code: 1, events: [
+      `{"type":"resumed","backlog":0,"settled":0}`,
+      `{"type":"accepted","listing":"L1","backlog":1}`,
+      `{"type":"accepted","listing":"L2","backlog":2}`,
+      `{"type":"accepted","listing":"L3","backlog":3}`,
+      `{"type":"accepted","listing":"L4","backlog":4}`,
+      `{"type":"accepted","listing":"L5","backlog":5}`,
+      `{"type":"offer","offer":1,"reviewer":"ann","text":"Oak"}`,
+      `{"type":"offer","offer":2,"reviewer":"ann","text":"Elm"}`,
+      `{"type":"offer","offer":3,"reviewer":"ann","text":"Spinning top"}`,
+      `{"type":"record","reviewer":"ann","right":0,"wrong":1,"weight":1,"disqualified":false}`,
+      `{"type":"offer","offer":4,"reviewer":"ann","text":"Road atlas"}`,
+      `{"type":"taken_back","offer":4,"reviewer":"ann","reason":"stopped"}`,
+      `{"type":"unsettled","id":"L1","seller":"sam","text":"Oak","votes":[`
+        + `{"reviewer":"ann","category":"home","weight":1}]}`,
+      `{"type":"unsettled","id":"L2","seller":"sam","text":"Elm","votes":[`
+        + `{"reviewer":"ann","category":"home","weight":1}]}`,
+      `{"type":"unsettled","id":"L3","seller":"sam","text":"Pine","votes":[]}`,
+      `{"type":"unsettled","id":"L4","seller":"sam","text":"Ash","votes":[]}`,
+      `{"type":"unsettled","id":"L5","seller":"sam","text":"Yew","votes":[]}`,
+    ])
+
+    messages = [
+      ready("ann"),
+      vote("ann", 5, "home"),
+      vote("ann", 6, "home"),
+      vote("ann", 7, "toys"),
+      ruling("sue", "L1", "home"),
+      ruling("sue", "L2", "home"),
+      ruling("sue", "L3", "home"),
+      ruling("sue", "L4", "home"),
+      ruling("sue", "L5", "home"),
+    ]
+    expect_replay("--margin 2 --seed 3 --state saved", messages, exit_code: 0, events: [
+      `{"type":"resumed","backlog":5,"settled":0}`,
+      `{"type":"skipped","listing":"L1"}`,
+      `{"type":"skipped","listing":"L2"}`,
+      `{"type":"skipped","listing":"L3"}`,
+      `{"type":"skipped","listing":"L4"}`,
+      `{"type":"skipped","listing":"L5"}`,
+      `{"type":"offer","offer":5,"reviewer":"ann","text":"Road atlas"}`,
+      `{"type":"record","reviewer":"ann","right":0,"wrong":2,"weight":1,"disqualified":false}`,
+      `{"type":"offer","offer":6,"reviewer":"ann","text":"Pine"}`,
+      `{"type":"offer","offer":7,"reviewer":"ann","text":"Table lamp"}`,
+      `{"type":"record","reviewer":"ann","right":0,"wrong":3,"weight":0,"disqualified":true}`,
+      `{"type":"settled","listing":"L1","seller":"sam","category":"home","margin":2,`
+        + `"supervisor":"sue","votes":[{"reviewer":"ann","category":"home","weight":0}]}`,
+      `{"type":"settled","listing":"L2","seller":"sam","category":"home","margin":2,`
+        + `"supervisor":"sue","votes":[{"reviewer":"ann","category":"home","weight":0}]}`,
+      `{"type":"settled","listing":"L3","seller":"sam","category":"home","margin":2,`
+        + `"supervisor":"sue","votes":[{"reviewer":"ann","category":"home","weight":0}]}`,
+      `{"type":"settled","listing":"L4","seller":"sam","category":"home","margin":2,`
+        + `"supervisor":"sue","votes":[]}`,
+      `{"type":"settled","listing":"L5","seller":"sam","category":"home","margin":2,`
+        + `"supervisor":"sue","votes":[]}`,
+    ])
+
+    messages = [disqualify("sue", "bob")]
+    expect_replay("--state saved", messages, exit_code: 0, events: [
+      `{"type":"resumed","backlog":0,"settled":5}`,
+      `{"type":"skipped","listing":"L1"}`,
+      `{"type":"skipped","listing":"L2"}`,
+      `{"type":"skipped","listing":"L3"}`,
+      `{"type":"skipped","listing":"L4"}`,
+      `{"type":"skipped","listing":"L5"}`,
+    ])
   })
 }
 

@@ -1,8 +1,8 @@
 // How a run ends, and what it says of the listings that are still open.
 import server/scenarios
 import ../main { with_files }
-import ./lines { listing_lines, ready, vote }
-import ./runs { start }
+import ./lines { listing_lines, ready, text_of, vote }
+import ./runs { expect_replay, start }
 
 test "a run is finished even if the last vote and the end of input come together" with scenarios {
   with_files(listing_lines(1), () => {
@@ -41,6 +41,22 @@ test "an unsettled line can be fed to the next run as a listing" with scenarios 
   with_files(`{"type":"unsettled","id":"L2","seller":"sam","text":"Atlas","votes":[]}`, () => {
     var run = start("")
     expect run.wait() == [`{"type":"accepted","listing":"L2","backlog":1}`]
+  })
+}
+
+test "an unsettled line brings no votes along, and a ruling with a null text settles it"
+    with scenarios {
+  left = `{"type":"unsettled","id":"L1","seller":"sam","text":"Oak","votes":[`
+    + `{"reviewer":"ann","category":"home","weight":1}]}`
+  with_files(text_of([left]), () => {
+    messages: List<Text> = [
+      `{"type":"rule","supervisor":"sue","listing":"L1","category":"toys","text":null}`,
+    ]
+    expect_replay("--margin 1", messages, exit_code: 0, events: [
+      `{"type":"accepted","listing":"L1","backlog":1}`,
+      `{"type":"settled","listing":"L1","seller":"sam","category":"toys","margin":1,`
+        + `"supervisor":"sue","votes":[]}`,
+    ])
   })
 }
 
