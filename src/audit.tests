@@ -6,8 +6,8 @@ import ./change { Change }
 import ./desk { Desk, Rules }
 import ./past { Past }
 import ./protocol {
-  Ballot, Correction, Disqualification, Event, Impasse, Message, Offered, Presence, Refusal, Ruling,
-  Standing, TakenBack,
+  Ballot, Disqualification, Event, Impasse, Message, Offered, Presence, Refusal, Ruling, Standing,
+  TakenBack, TextEdit,
 }
 import ./review { Listing }
 import ./setup { Question }
@@ -55,7 +55,7 @@ type Model {
   ruling: Ruling? = none,
   unannounced_listing: Text? = none,
   unannounced_record: Text? = none,
-  unannounced_edit: Correction? = none,
+  unannounced_edit: TextEdit? = none,
   outdated_offers: List<Int> = [],  // oldest first
   leaver: Text? = none,
   is_stopped: Bool = false,
@@ -164,18 +164,18 @@ fn Model.tell(edit self, message: Message) -> Refusal? {
       @ban(order.reviewer)
       @unannounced_record = order.reviewer
     }
-    :correct(correction) => return @tell_edit(correction)
+    :edit_text(text_edit) => return @tell_edit(text_edit)
   }
 
   none
 }
 
-fn Model.tell_edit(edit self, correction: Correction) -> Refusal? {
-  Correction { seller, listing: id, text } = correction
+fn Model.tell_edit(edit self, text_edit: TextEdit) -> Refusal? {
+  TextEdit { seller, listing: id, text } = text_edit
   if not @open.has(id) { return :not_open }
   if @open[id].seller != seller { return :not_seller }
 
-  @unannounced_edit = correction
+  @unannounced_edit = text_edit
   if @open[id].text == text { return none }
 
   @open[id].text = text
@@ -406,14 +406,14 @@ fn random_text(edit rng: Rng, listing: Str) -> Text {
   listing + pick(edit rng, ["", " in oak", " in elm"])
 }
 
-fn Model.random_edit(self, edit rng: Rng, listing: Str) -> Correction {
+fn Model.random_edit(self, edit rng: Rng, listing: Str) -> TextEdit {
   seller = if @open.has(listing) and rng.chance(0.8) {
     copy @open[listing].seller
   } else {
     pick(edit rng, sellers)
   }
 
-  Correction { seller, listing, text: random_text(edit rng, listing) }
+  TextEdit { seller, listing, text: random_text(edit rng, listing) }
 }
 
 // Most messages are sound, but any name can turn up in any role.
@@ -430,7 +430,7 @@ fn Model.random_message(self, edit rng: Rng) -> Message {
     9..=14 => :leave(Presence { reviewer })
     15..=22 => :vote(Ballot { reviewer, offer: offer - 1, category })
     23..=60 => :ready(Presence { reviewer })
-    61..=70 => :correct(@random_edit(edit rng, listing))
+    61..=70 => :edit_text(@random_edit(edit rng, listing))
     71..=76 => :rule(Ruling { supervisor, listing, category, text: random_text(edit rng, listing) })
     else => :vote(Ballot { reviewer, offer, category })
   }

@@ -14,7 +14,7 @@ import ./history { Ledger, closings }
 import ./intake
 import ./past { Leftover, Past }
 import ./protocol {
-  Ballot, Correction, Event, Impasse, Message, Offered, Refusal, Ruling, Withdrawal,
+  Ballot, Event, Impasse, Message, Offered, Refusal, Ruling, TextEdit, Withdrawal,
 }
 import ./quiz { Interval, Quiz }
 import ./review { Fingerprint, Listing, Review }
@@ -203,8 +203,8 @@ pub fn Desk.handle(edit self, message: Message, now: Duration) {
   claim if succeeds and message is :vote(ballot) {
     identical(@ledger, (old self).ledger_after(ballot))
       and (old self).is_first_vote(ballot.reviewer)
-  } else if succeeds and message is :correct(correction) {
-    identical(@ledger, (old @ledger).with_edit(correction))
+  } else if succeeds and message is :edit_text(text_edit) {
+    identical(@ledger, (old @ledger).with_edit(text_edit))
   } else {
     identical(@ledger, old @ledger)
   }
@@ -224,7 +224,7 @@ pub fn Desk.handle(edit self, message: Message, now: Duration) {
     :vote(ballot) => @vote(ballot)
     :rule(ruling) => @rule(ruling)
     :disqualify(order) => @disqualify(order.supervisor, order.reviewer)
-    :correct(correction) => @correct(correction)
+    :edit_text(text_edit) => @edit_text(text_edit)
   }
 
   @make_offers(now)
@@ -366,17 +366,17 @@ fn Desk.rule(edit self, ruling: Ruling) {
 }
 
 // The listing keeps its arrival, its deadline and any escalation.
-fn Desk.correct(edit self, correction: Correction) {
+fn Desk.edit_text(edit self, text_edit: TextEdit) {
   claim @is_fair_since(old self, none) and @sent_no_offers(old self)
   claim identical(@records, old @records)
-  claim succeeds == (old self).should_take(:correct(correction))
+  claim succeeds == (old self).should_take(:edit_text(text_edit))
   claim if fails {
     identical(self, old self)
   } else {
-    identical(@ledger, (old @ledger).with_edit(correction))
+    identical(@ledger, (old @ledger).with_edit(text_edit))
   }
 
-  Correction { seller, listing: id, text } = correction
+  TextEdit { seller, listing: id, text } = text_edit
   case = @open.get(id) else fail Refusal.not_open
   if seller != case.review.listing.seller { fail Refusal.not_seller }
 
@@ -384,8 +384,8 @@ fn Desk.correct(edit self, correction: Correction) {
   if text == case.review.listing.text { return }
 
   @free_holders(id, :edited)
-  @open[id].review.reword(text)
-  @ledger = proof_only(@ledger.with_edit(correction))
+  @open[id].review.edit_text(text)
+  @ledger = proof_only(@ledger.with_edit(text_edit))
   @changes.note(() => :edited(change.Edited { listing: id, text }))
   @recount(id)
 }

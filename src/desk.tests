@@ -64,14 +64,14 @@ fn Desk.ban(edit self, reviewer: Str, supervisor: Str = "sue") -> Text {
   @send(:disqualify(Disqualification { supervisor, reviewer }))
 }
 
-fn Desk.reword(
+fn Desk.send_edit(
   edit self,
   listing: Str,
   text: Str,
   seller: Str = "sam",
   now: Duration = 0s,
 ) -> Text {
-  @send(:correct(Correction { seller, listing, text }), now)
+  @send(:edit_text(TextEdit { seller, listing, text }), now)
 }
 
 fn Desk.at(edit self, now: Duration) -> Text {
@@ -262,7 +262,7 @@ test "only a supervisor can disqualify, and only a reviewer can be disqualified"
 test "an edit takes its listing's offers back, oldest first, and those reviewers go to the back" {
   var desk = desk_with(["bob", "ann", "cy"])
   _ = desk.list("L1")
-  expect desk.reword("L1", "Atlas")
+  expect desk.send_edit("L1", "Atlas")
     == "L1 now says Atlas, back from bob: edited, back from ann: edited, Atlas to cy, Atlas to bob"
   expect desk.send(:vote(Ballot { reviewer: "bob", offer: 1, category: "books" })) fails :not_held
 }
@@ -271,8 +271,8 @@ test "an edited listing is settled by fresh votes, and its earlier voters aren't
   var desk = desk_with(["ann"])
   _ = desk.list("L1")
   _ = desk.answer("ann", "books")
-  expect desk.reword("L1", "Kite") == "L1 now says Kite"
-  expect desk.reword("L1", "L1") == "L1 now says L1"
+  expect desk.send_edit("L1", "Kite") == "L1 now says Kite"
+  expect desk.send_edit("L1", "L1") == "L1 now says L1"
   expect desk.ready("bob") == "L1 to bob" and desk.answer("bob", "books") == ""
   expect desk.ready("cy") == "L1 to cy"
   expect desk.answer("cy", "books") == "L1 is books (bob:books:1 cy:books:1)"
@@ -284,7 +284,7 @@ test "an edit to the same text keeps the votes and the offers, and has nothing t
   desk.gather([("ann", "books")])
   _ = desk.ready("bob")
   _ = desk.take_changes()
-  expect desk.reword("L1", "L1") == "L1 now says L1" and desk.take_changes().is_empty()
+  expect desk.send_edit("L1", "L1") == "L1 now says L1" and desk.take_changes().is_empty()
   expect desk.answer("bob", "books") == "L1 is books (ann:books:1 bob:books:1)"
 }
 
@@ -292,8 +292,8 @@ test "an edit needs an open listing, and then its seller" {
   var desk = desk_with([])
   for id in ["L1", "L2"] { _ = desk.list(id) }
   _ = desk.overrule("sue", "L2", "toys")
-  expect desk.reword(each("L2", "L3"), "Kite", each("sam", "tim")) fails :not_open
-  expect desk.reword("L1", each("L1", "Kite"), each("tim", "sue", "Sam")) fails :not_seller
+  expect desk.send_edit(each("L2", "L3"), "Kite", each("sam", "tim")) fails :not_open
+  expect desk.send_edit("L1", each("L1", "Kite"), each("tim", "sue", "Sam")) fails :not_seller
 }
 
 test "an edited listing keeps its place and its deadline" {
@@ -301,7 +301,7 @@ test "an edited listing keeps its place and its deadline" {
   _ = desk.list("L1")
   _ = desk.list("L2", 10m)
   desk.gather([("ann", "books")])
-  _ = desk.reword("L1", "Kite", now: 59m)
+  _ = desk.send_edit("L1", "Kite", now: 59m)
   expect desk.ready("bob", 59m) == "Kite to bob"
   expect desk.at(1h) == "L1 escalated: overdue ()"
 }
@@ -311,7 +311,7 @@ test "an escalated listing draws waiting reviewers after an edit, and isn't esca
   _ = desk.list("L1")
   _ = desk.answer("ann", "books")
   expect desk.answer("bob", "toys") == "L1 escalated: no_agreement (ann:books:1 bob:toys:1)"
-  expect desk.reword("L1", "Kite") == "L1 now says Kite, Kite to cy, Kite to di"
+  expect desk.send_edit("L1", "Kite") == "L1 now says Kite, Kite to cy, Kite to di"
   expect desk.answer("cy", "books") == "" and desk.answer("di", "toys") == ""
   expect desk.next_deadline() is none
 }
@@ -321,7 +321,7 @@ test "a supervisor may disqualify a reviewer whose vote their own edit dropped" 
   _ = desk.list("L1")
   desk.gather([("ann", "books")])
   expect desk.ban("ann", supervisor: "sam") fails :own_voter
-  _ = desk.reword("L1", "Kite")
+  _ = desk.send_edit("L1", "Kite")
   expect desk.ban("ann", supervisor: "sam") == "ann weighs 0"
 }
 
@@ -457,7 +457,7 @@ test "a restart keeps an edit, and still asks nobody who voted before it" {
   var first = saving_desk()
   _ = first.list("L1")
   first.gather([("ann", "books")])
-  _ = first.reword("L1", "Kite")
+  _ = first.send_edit("L1", "Kite")
   first.gather([("bob", "books")])
 
   var desk = first.restarted()
@@ -469,7 +469,7 @@ test "the votes that an edit dropped don't restrict a later setup" {
   var first = saving_desk()
   _ = first.list("L1")
   first.gather([("ann", "toys")])
-  _ = first.reword("L1", "Kite")
+  _ = first.send_edit("L1", "Kite")
   var desk =
     first.restarted(Rules { ..usual, categories: Set.of(["books"]), supervisors: Set.of(["ann"]) })
   expect desk.overrule("ann", "L1", "books") == "L1 is books by ann ()"

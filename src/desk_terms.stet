@@ -129,8 +129,7 @@ spec fn Desk.should_take(self, message: Message) -> Bool {
       and @rules.categories.has(ruling.category)
       and (ruling.text is none or ruling.text == case.review.listing.text)
     :disqualify(order) => @may_disqualify(order.supervisor, order.reviewer)
-    :correct(correction) =>
-      @open.get(correction.listing)?.review.listing.seller == correction.seller
+    :edit_text(text_edit) => @open.get(text_edit.listing)?.review.listing.seller == text_edit.seller
   }
 }
 

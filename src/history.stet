@@ -1,5 +1,5 @@
 // The record of a whole run, which only the desk's proofs keep. None of this is built.
-import ./protocol { Ballot, Correction, Event }
+import ./protocol { Ballot, Event, TextEdit }
 import ./review { Choice, Listing, Review }
 import ./tally { Vote }
 
@@ -50,17 +50,17 @@ pub spec fn Ledger.with_vote(self, id: Str, ballot: Ballot) -> Ledger {
 }
 
 // A new text starts with no votes. The same text changes nothing.
-pub spec fn Ledger.with_edit(self, correction: Correction) -> Ledger {
-  entry = @entries.get(correction.listing) else return self
-  if entry.listing.text == correction.text { return self }
+pub spec fn Ledger.with_edit(self, text_edit: TextEdit) -> Ledger {
+  entry = @entries.get(text_edit.listing) else return self
+  if entry.listing.text == text_edit.text { return self }
 
   edited = Entry {
-    listing: Listing { ..entry.listing, text: correction.text },
+    listing: Listing { ..entry.listing, text: text_edit.text },
     choices: [],
     past_voters: entry.past_voters + entry.choices.map(choice => choice.reviewer),
   }
 
-  Ledger { entries: @entries.with_entry(correction.listing, edited) }
+  Ledger { entries: @entries.with_entry(text_edit.listing, edited) }
 }
 
 // How many of the events report this listing as settled or unsettled.

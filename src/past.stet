@@ -49,7 +49,7 @@ pub fn Past.apply(edit self, change: Change) {
     :edited(edited) => {
       edit left = @open.get(edited.listing) else fail Impossible {}
       if edited.text == left.review.listing.text { fail Impossible {} }
-      left.review.reword(edited.text)
+      left.review.edit_text(edited.text)
     }
     :graded(answer) => {
       @records.grade_by_old_rule(answer.reviewer, answer.question, answer.is_right)

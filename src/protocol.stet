@@ -10,17 +10,17 @@ pub type Message =
   | vote(Ballot)
   | rule(Ruling)
   | disqualify(Disqualification)
-  | correct(Correction)
+  | edit_text(TextEdit)
 
 pub Message is Json {
   tag = :member("type")
-  correct as "edit"  // Stet reserves that word.
+  edit_text as "edit"  // Stet reserves that word.
 }
 
 pub data Presence { reviewer: Id }
 pub data Ballot { reviewer: Id, offer: Int, category: Text }
 pub data Disqualification { supervisor: Id, reviewer: Id }
-pub data Correction { seller: Id, listing: Id, text: Text }
+pub data TextEdit { seller: Id, listing: Id, text: Text }
 
 // `text` is what the supervisor saw. Without it, the ruling is on whatever the listing now says.
 pub data Ruling { supervisor: Id, listing: Id, category: Text, text: Text? = none }

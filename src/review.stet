@@ -78,7 +78,7 @@ pub fn Review.vote(edit self, reviewer: Str, category: Str) {
 }
 
 // The votes were about the old text, so they're dropped. Their reviewers have still had their say.
-pub fn Review.reword(edit self, text: Str) {
+pub fn Review.edit_text(edit self, text: Str) {
   proved require text != @listing.text and @holders.is_empty()
   claim @listing.text == text
   claim every name: Text {

@@ -61,7 +61,7 @@ test "a disqualified reviewer's vote doesn't use up one of the listing's opinion
 
 test "a new text drops the votes, and needs opinions again" {
   var review = review_with([("ann", "books"), ("bob", "books")])
-  review.reword("Doll's bookcase")
+  review.edit_text("Doll's bookcase")
   expect review.listing == Listing { id: "L1", seller: "sam", text: "Doll's bookcase" }
   expect review.votes(Trust.new()).is_empty() and review.agreed_category(Trust.new(), 1) is none
   expect review.needs_opinion(Trust.new(), 2, 2)
@@ -69,10 +69,10 @@ test "a new text drops the votes, and needs opinions again" {
 
 test "nobody who voted on an earlier text is asked again, even if that text comes back" {
   var review = review_with([("ann", "books")])
-  review.reword("Doll's bookcase")
+  review.edit_text("Doll's bookcase")
   review.offer_to("bob")
   review.vote("bob", "toys")
-  review.reword("Oak bookcase")
+  review.edit_text("Oak bookcase")
   expect review.choices.is_empty()
   expect ["sam", "ann", "bob", "cy"].filter(name => review.may_offer_to(name)) == ["cy"]
 }

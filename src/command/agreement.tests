@@ -4,8 +4,8 @@ import tasks
 import server/scenarios
 import ../main { with_files }
 import ./lines {
-  bookcase, correction, kite, leave, listing_line, listing_lines, marketplace, marketplace_asking,
-  oak, ready, text_of, vote,
+  bookcase, kite, leave, listing_line, listing_lines, marketplace, marketplace_asking, oak, ready,
+  text_edit, text_of, vote,
 }
 import ./runs { expect_replay, review_eagerly, start }
 
@@ -126,7 +126,7 @@ test "a reviewer passes over what they sell or have voted on, through leaves and
       vote("ann", 1, "home"),
       leave("ann"),
       ready("ann"),
-      correction("sam", "L1", "Elm"),
+      text_edit("sam", "L1", "Elm"),
       vote("ann", 3, "toys"),
       ready("sam"),
       ready("bob"),

@@ -4,7 +4,7 @@ import tasks
 import server/scenarios { run_command, write_file }
 import ../main { with_files }
 import ./lines {
-  bookcase, correction, leave, listing_line, listing_lines, oak, ready, refusal, ruling, text_of,
+  bookcase, leave, listing_line, listing_lines, oak, ready, refusal, ruling, text_edit, text_of,
   vote,
 }
 import ./runs { expect_replay, outline_of_run, review_eagerly, start }
@@ -19,7 +19,7 @@ test "an edit drops a vote and an offer, and fresh votes settle the listing" wit
       ready("bob"),
       vote("ann", 1, "home"),
       leave("ann"),
-      correction("sam", "L1", for_dolls),
+      text_edit("sam", "L1", for_dolls),
       vote("bob", 2, "home"),
       ready("cy"),
       vote("bob", 3, "toys"),
@@ -46,10 +46,10 @@ test "an edit is refused unless the listing is open and the sender sells it" wit
     messages: List<Text> = [
       ready("ann"),
       ruling("sue", "L2", "toys"),
-      correction("pat", "L2", "Blue kite"),
-      correction("sam", "L9", for_dolls),
-      correction("pat", "L1", for_dolls),
-      correction("sue", "L1", for_dolls),
+      text_edit("pat", "L2", "Blue kite"),
+      text_edit("sam", "L9", for_dolls),
+      text_edit("pat", "L1", for_dolls),
+      text_edit("sue", "L1", for_dolls),
       vote("ann", 1, "home"),
     ]
     expect_replay("--margin 1", messages, exit_code: 0, events: [
@@ -70,7 +70,7 @@ test "an edit is refused unless the listing is open and the sender sells it" wit
 
 test "an edit is refused while its listing waits for intake" with scenarios {
   with_files(text_of([oak, listing_line("L2", "sam", "Elm")]), () => {
-    messages: List<Text> = [correction("sam", "L2", "Elm stool")]
+    messages: List<Text> = [text_edit("sam", "L2", "Elm stool")]
     expect_replay("--max-backlog 1", messages, exit_code: 1, events: [
       `{"type":"accepted","listing":"L1","backlog":1}`,
       refusal(1, "no open listing has this id"),
@@ -85,7 +85,7 @@ test "an edit to the same text changes nothing" with scenarios {
       ready("ann"),
       ready("bob"),
       vote("ann", 1, "home"),
-      correction("sam", "L1", "Oak bookcase"),
+      text_edit("sam", "L1", "Oak bookcase"),
       vote("bob", 2, "home"),
     ]
     expect_replay("--margin 2", messages, exit_code: 0, events: [
@@ -106,7 +106,7 @@ test "those who held an edited listing wait behind the others" with scenarios {
       ready("ann"),
       ready("bob"),
       ready("cy"),
-      correction("sam", "L1", for_dolls),
+      text_edit("sam", "L1", for_dolls),
       vote("ann", 4, "toys"),
       vote("cy", 3, "toys"),
     ]
@@ -132,7 +132,7 @@ test "an edited listing stays first, and a stop reports its new text and votes" 
       ready("ann"),
       vote("ann", 1, "home"),
       leave("ann"),
-      correction("sam", "L1", for_dolls),
+      text_edit("sam", "L1", for_dolls),
       ready("bob"),
       ready("cy"),
       leave("cy"),
@@ -167,7 +167,7 @@ test "an escalated listing stays so after an edit, with no new event" with scena
       vote("bob", 2, "books"),
       leave("ann"),
       leave("bob"),
-      correction("sam", "L1", for_dolls),
+      text_edit("sam", "L1", for_dolls),
       ready("cy"),
       ready("dee"),
       vote("cy", 3, "toys"),
@@ -201,7 +201,7 @@ test "while a seller edits and reviewers vote at once, only votes on the last te
       _ = tasks.map(["ann", "bob", "cy", "di", "sam"], name => {
         if name != "sam" { return review_eagerly(started, name) }
         _ = tasks.sleep(200ms)
-        if started.exit_code() is none { started.type_text(correction("sam", "L1", "Kite") + "\n") }
+        if started.exit_code() is none { started.type_text(text_edit("sam", "L1", "Kite") + "\n") }
       })
 
       started
@@ -230,7 +230,7 @@ test "an edit is saved, and it's safe to send it and the first line again" with 
       ready("ann"),
       vote("ann", 1, "home"),
       leave("ann"),
-      correction("sam", "L1", for_dolls),
+      text_edit("sam", "L1", for_dolls),
       ready("bob"),
       vote("bob", 2, "toys"),
     ]
@@ -245,7 +245,7 @@ test "an edit is saved, and it's safe to send it and the first line again" with 
         + `{"reviewer":"bob","category":"toys","weight":1}]}`,
     ])
 
-    messages = [correction("sam", "L1", for_dolls), ready("cy"), vote("cy", 3, "toys")]
+    messages = [text_edit("sam", "L1", for_dolls), ready("cy"), vote("cy", 3, "toys")]
     expect_replay("--margin 2 --state saved", messages, exit_code: 0, events: [
       `{"type":"resumed","backlog":1,"settled":0}`,
       `{"type":"skipped","listing":"L1"}`,
@@ -261,7 +261,7 @@ test "an edit is saved, and it's safe to send it and the first line again" with 
 test "only the line that was first accepted is skipped, and not one with the edited text"
     with scenarios {
   with_files(text_of([bookcase]), () => {
-    var messages: List<Text> = [correction("sam", "L1", for_dolls)]
+    var messages: List<Text> = [text_edit("sam", "L1", for_dolls)]
     is_settled = each(false, true)
     if is_settled { messages.push(ruling("sue", "L1", "toys")) }
     _ = run_command("setup listings --state saved", input: text_of(messages))
@@ -282,7 +282,7 @@ test "an edit that was shown survives a stop, a kill or a power cut" with scenar
   with_files(listing_lines(1), () => {
     var first = start("--margin 2 --state saved")
     _ = first.send("{ready("ann")}\n{vote("ann", 1, "books")}")
-    expect first.send(correction("sam", "L1", "Kite"))
+    expect first.send(text_edit("sam", "L1", "Kite"))
       == [`{"type":"edited","listing":"L1","text":"Kite"}`]
     match each("stop", "kill", "power cut") {
       "stop" => first.process.signal(:term)
@@ -306,7 +306,7 @@ test "whatever fails, an edit is kept whole or not at all, and is kept if it was
     with scenarios {
   set_time_limit(120s)
   with_files(listing_lines(1), () => {
-    messages: List<Text> = [ready("ann"), vote("ann", 1, "books"), correction("sam", "L1", "Kite")]
+    messages: List<Text> = [ready("ann"), vote("ann", 1, "books"), text_edit("sam", "L1", "Kite")]
     output = simulate(() => {
       var first = start("--margin 2 --state saved --timeout 10h --escalate-after 10h")
       for message in messages {

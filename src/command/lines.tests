@@ -67,7 +67,7 @@ pub fn disqualify(supervisor: Str, reviewer: Str) -> Text {
     .finish()
 }
 
-pub fn correction(seller: Str, listing: Str, text: Str) -> Text {
+pub fn text_edit(seller: Str, listing: Str, text: Str) -> Text {
   json.object()
     .put("type", "edit")
     .put("seller", seller)

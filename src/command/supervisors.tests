@@ -2,7 +2,7 @@
 import server/scenarios
 import ../main { with_files }
 import ./lines {
-  correction, disqualify, kite, listing_line, listing_lines, oak, ready, refusal, ruling, text_of,
+  disqualify, kite, listing_line, listing_lines, oak, ready, refusal, ruling, text_edit, text_of,
   vote,
 }
 import ./runs { expect_replay, start }
@@ -26,7 +26,7 @@ test "an overdue listing goes to a supervisor, whose ruling settles it" with sce
 test "a ruling on a text that has since been edited is refused" with scenarios {
   with_files(text_of([oak]), () => {
     messages: List<Text> = [
-      correction("sam", "L1", "Toy gun"),
+      text_edit("sam", "L1", "Toy gun"),
       ready("ann"),
       ready("bob"),
       ruling("sue", "L1", "home", text: "Oak"),
@@ -84,13 +84,13 @@ test "a ruling may name a text that's back, an empty one or none" with scenarios
   ]
   with_files(text_of(listings), () => {
     messages: List<Text> = [
-      correction("sam", "L1", "Toy gun"),
-      correction("sam", "L1", "Oak"),
+      text_edit("sam", "L1", "Toy gun"),
+      text_edit("sam", "L1", "Oak"),
       ruling("sue", "L1", "toys", text: "Toy gun"),
       ruling("sue", "L1", "home", text: "Oak"),
-      correction("sam", "L2", ""),
+      text_edit("sam", "L2", ""),
       ruling("sue", "L2", "toys", text: ""),
-      correction("sam", "L3", "Road atlas"),
+      text_edit("sam", "L3", "Road atlas"),
       ruling("sue", "L3", "books"),
     ]
     expect_replay("", messages, exit_code: 0, events: [
@@ -115,7 +115,7 @@ test "a ruling may name a text that's back, an empty one or none" with scenarios
 test "a ruling on an old text is still refused after a restart" with scenarios {
   with_files(text_of([oak]), () => {
     var messages: List<Text> = [
-      correction("sam", "L1", "Toy gun"),
+      text_edit("sam", "L1", "Toy gun"),
       ruling("sue", "L1", "home", text: "Oak"),
     ]
     expect_replay("--state saved", messages, exit_code: 1, events: [
