@@ -4,12 +4,12 @@ import json
 import random { Rng }
 import ./change { Change }
 import ./desk { Desk, Rules }
-import ./past { Past }
 import ./protocol {
   Ballot, Disqualification, Event, Impasse, Message, Offered, Presence, Refusal, Ruling, Standing,
   TakenBack, TextEdit,
 }
 import ./review { Listing }
+import ./saved_work { SavedWork }
 import ./setup { Question }
 import ./tally { Vote }
 
@@ -528,7 +528,9 @@ fn Model.check_restart(edit self, rules: Rules, events: [Event]) {
 
 test "a day of restarts, each with new options and questions, follows every rule" (seed: Int) {
   set_time_limit(120s)
-  var model = Model { rules: rules_with(1, 1, 1, []) }, saved = Past.new(), rng = random.new(seed)
+  var model = Model { rules: rules_with(1, 1, 1, []) }
+  var saved = SavedWork.new()
+  var rng = random.new(seed)
   for _ in 0..12 {
     rules = rules_with(
       margin: rng.between(1, 5),

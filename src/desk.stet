@@ -10,15 +10,15 @@ import json
 import sorted { SortedMap }
 import ./change { Change, Changes }
 import ./decision { Decision }
-import ./history { Ledger, closings }
 import ./intake
-import ./past { Leftover, Past }
+import ./ledger { Ledger, closings }
 import ./protocol {
   Ballot, Event, Impasse, Message, Offered, Refusal, Ruling, TextEdit, Withdrawal,
 }
 import ./quiz { Interval, Quiz }
 import ./review { Fingerprint, Listing, Review }
 import ./roster { Roster, Subject }
+import ./saved_work { Leftover, SavedWork }
 import ./setup { Question }
 import ./tally { Margin, Vote }
 import ./trust { Trust }

@@ -368,11 +368,11 @@ test "a reviewer who has had every question is still caught when they stop tryin
   expect desk.records.is_disqualified("ann")
 }
 
-fn saving_desk(rules: Rules = usual) -> Desk { Desk.resume(rules, 0, Past.new()) }
+fn saving_desk(rules: Rules = usual) -> Desk { Desk.resume(rules, 0, SavedWork.new()) }
 
 // The desk of the run after this one, which has to have been the first.
 fn Desk.restarted(edit self, rules: Rules = usual) -> Desk {
-  var before = Past.new()
+  var before = SavedWork.new()
   for made in @take_changes() { before.apply(made) }
   Desk.resume(rules, 1, before)
 }

@@ -8,7 +8,7 @@ pub type Conflict =
   | voter_is_supervisor(listing: Text, voter: Text)
 
 // Everyone starts away. The events say which listings this run's rules settle or escalate.
-pub fn Desk.resume(rules: Rules, seed: Int, before: Past) -> Desk {
+pub fn Desk.resume(rules: Rules, seed: Int, before: SavedWork) -> Desk {
   claim succeeds == rules.fit(before)
   claim if succeeds {
     identical(result.rules, rules) and result.has_taken_over(before.open.keys(), before)

@@ -146,7 +146,7 @@ spec fn Desk.may_disqualify(self, supervisor: Str, reviewer: Str) -> Bool {
 pub spec fn Desk.has_room(self) -> Bool { @open.size < @rules.max_backlog }
 
 // There's room for the listings that were left open, and each of their votes could be cast now.
-spec fn Rules.fit(self, before: Past) -> Bool {
+spec fn Rules.fit(self, before: SavedWork) -> Bool {
   before.open.size <= @max_backlog and every _, left in before.open {
     every choice in left.review.choices {
       @categories.has(choice.category) and not @supervisors.has(choice.reviewer)
@@ -156,7 +156,7 @@ spec fn Rules.fit(self, before: Past) -> Bool {
 
 // Of the listings that were left open, the desk has had just these, each with exactly its votes and
 // past voters. It has no others, and knows every earlier id and record.
-spec fn Desk.has_taken_over(self, ids: [Text], before: Past) -> Bool {
+spec fn Desk.has_taken_over(self, ids: [Text], before: SavedWork) -> Bool {
   identical(@records, before.records)
     and identical(@earlier, before.listings)
     and (every id: Text { @accepted.has(id) == ids.has(id) })

@@ -3,8 +3,8 @@ import io
 import json
 import ./desk { Conflict, Desk, Rules }
 import ./journal
-import ./past { Past }
 import ./protocol { Event, Resumed }
+import ./saved_work { SavedWork }
 import ./worker { Start }
 
 // Why a run can't carry on from the folder.
@@ -18,7 +18,7 @@ pub fn prepare(folder: Path, rules: Rules, seed: Int, decisions_after: Int?) -> 
       Conflict(conflict) => describe(conflict, rules)
       TooFewDecisions(few) => "--decisions-after is more than the {few.saved} that are saved"
       journal.Problem(problem) => problem.message
-      past.Impossible(_) => journal.Problem.damaged.message
+      saved_work.Impossible(_) => journal.Problem.damaged.message
       io.Error(error) => "{error}"
     }
 
@@ -28,7 +28,7 @@ pub fn prepare(folder: Path, rules: Rules, seed: Int, decisions_after: Int?) -> 
 
 // Nothing is written until every check has passed.
 fn read_and_open(folder: Path, rules: Rules, seed: Int, decisions_after: Int?) -> Start {
-  var before = Past.new(), missed = ""
+  var before = SavedWork.new(), missed = ""
   locked = journal.read(folder, made => {
     before.apply(made)
     if made is :settled(decision) and decisions_after is some(seen) and before.settled() > seen {

@@ -6,12 +6,12 @@ pub type Subject = listing(Text) | question(text: Text, answer: Text)
 
 pub data Offer { number: Int, reviewer: Text, subject: Subject, deadline: Duration }
 
-// A reviewer who's away has no place.
-type Place = waiting(ticket: Int) | holding(offer: Int)
+// A reviewer who's away has no status.
+type Status = waiting(ticket: Int) | holding(offer: Int)
 
 pub type Roster {
   time_limit: Duration,
-  places: Map<Text, Place> = Map(),
+  statuses: Map<Text, Status> = Map(),
   line: SortedMap<Int, Text> = SortedMap.new(),  // by ticket, so whoever waited longest is first
   // By number. All offers have the same time limit, so that's the order of their deadlines too.
   offers: SortedMap<Int, Offer> = SortedMap.new(),
@@ -20,24 +20,24 @@ pub type Roster {
 }
   claim @line.is_valid() and @offers.is_valid()
 
-  // The line and the offers agree with the places, and no two offers share a number.
-  claim every reviewer, place in @places {
-    match place {
+  // The line and the offers agree with the statuses, and no two offers share a number.
+  claim every reviewer, status in @statuses {
+    match status {
       :waiting(ticket) => @line.get(ticket) == reviewer
       :holding(number) => @offers.get(number) is some(offer) and offer.reviewer == reviewer
     }
   }
   claim every entry in @line.entries() {
-    entry.key <= @last_ticket and @places.get(entry.value) == :waiting(entry.key)
+    entry.key <= @last_ticket and @statuses.get(entry.value) == :waiting(entry.key)
   }
   claim every entry in @offers.entries() {
     entry.key == entry.value.number <= @last_offer
-      and @places.get(entry.value.reviewer) == :holding(entry.key)
+      and @statuses.get(entry.value.reviewer) == :holding(entry.key)
   }
 
 pub spec fn Roster.offer_of(self, reviewer: Str) -> Offer? {
   opaque
-  if @places.get(reviewer) is some(:holding(number)) { @offers.get(number) } else { none }
+  if @statuses.get(reviewer) is some(:holding(number)) { @offers.get(number) } else { none }
 }
 
 // Nobody holds an offer.
@@ -47,7 +47,7 @@ pub spec fn Roster.is_idle(self) -> Bool {
 
 pub spec fn Roster.is_waiting(self, reviewer: Str) -> Bool {
   opaque
-  @places.get(reviewer) is some(:waiting(_))
+  @statuses.get(reviewer) is some(:waiting(_))
 }
 
 // Offers are numbered on from `last_offer`.
@@ -62,10 +62,10 @@ pub fn Roster.join(edit self, reviewer: Str) {
   claim every anyone: Text { @offer_of(anyone) == (old self).offer_of(anyone) }
   claim @is_waiting(reviewer) or @offer_of(reviewer) is not none
 
-  if @places.has(reviewer) { return }
+  if @statuses.has(reviewer) { return }
 
   @last_ticket += 1
-  @places[reviewer] = :waiting(@last_ticket)
+  @statuses[reviewer] = :waiting(@last_ticket)
   _ = @line.put(@last_ticket, reviewer)
 }
 
@@ -77,7 +77,7 @@ pub fn Roster.remove(edit self, reviewer: Str) -> Offer? {
     other == reviewer or @offer_of(other) == (old self).offer_of(other)
   }
 
-  match try @places.swap_remove(reviewer) {
+  match try @statuses.swap_remove(reviewer) {
     :waiting(ticket) => {
       _ = @line.remove(ticket)
       none
@@ -116,7 +116,7 @@ pub fn Roster.offer(edit self, reviewer: Str, take subject: Subject, now: Durati
   _ = @remove(reviewer)
   @last_offer += 1
   number = @last_offer
-  @places[reviewer] = :holding(number)
+  @statuses[reviewer] = :holding(number)
   _ = @offers.put(number, Offer { number, reviewer, subject, deadline: now + @time_limit })
   number
 }
@@ -124,7 +124,7 @@ pub fn Roster.offer(edit self, reviewer: Str, take subject: Subject, now: Durati
 pub fn Roster.held_by(self, reviewer: Str) -> Offer? {
   claim result == @offer_of(reviewer)
 
-  :holding(number) = try @places.get(reviewer) else return none
+  :holding(number) = try @statuses.get(reviewer) else return none
   @offers.get(number)
 }
 

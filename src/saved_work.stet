@@ -12,7 +12,7 @@ pub data Leftover { review: Review, arrival: Size, escalation: Impasse? = none }
 // A change that no run could have made after those before it.
 pub data Impossible {}
 
-pub type Past {
+pub type SavedWork {
   pub readonly listings: Map<Text, Fingerprint> = Map(),  // all, as first accepted, by id
   pub readonly open: Map<Text, Leftover> = Map(),
   pub readonly records: Trust = Trust.new(),
@@ -24,11 +24,11 @@ pub type Past {
     left.review.listing.id == id and left.review.holders.is_empty() and @listings.has(id)
   }
 
-pub fn Past.new() -> Past { Past {} }
+pub fn SavedWork.new() -> SavedWork { SavedWork {} }
 
-pub fn Past.settled(self) -> Int { @listings.size - @open.size }
+pub fn SavedWork.settled(self) -> Int { @listings.size - @open.size }
 
-pub fn Past.apply(edit self, change: Change) {
+pub fn SavedWork.apply(edit self, change: Change) {
   match change {
     :accepted(listing) => {
       if @listings.has(listing.id) { fail Impossible {} }

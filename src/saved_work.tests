@@ -16,46 +16,46 @@ const saved: List<Text> = [
   `{"type":"disqualified","reviewer":"bob"}`,
 ]
 
-fn past_of(lines: [Text]) -> Past {
-  var past = Past.new()
-  for line in lines { past.apply(json.decode_saved<Change>(line)) }
-  past
+fn work_of(lines: [Text]) -> SavedWork {
+  var work = SavedWork.new()
+  for line in lines { work.apply(json.decode_saved<Change>(line)) }
+  work
 }
 
 test "saved changes rebuild the open listings, records and places" {
-  past = past_of(saved)
-  expect past.open.keys() == ["L1"] and past.settled() == 1 and past.last_offer == 2
-  expect past.open["L1"].review.choices == [Choice { reviewer: "ann", category: "home" }]
-  expect past.open["L1"].escalation == :overdue
-  expect past.records.record("ann").wrong() == 1 and past.records.is_disqualified("bob")
-  expect past.places["ann"].next == "Q2" and past.places["ann"].votes_to_go == 1
+  work = work_of(saved)
+  expect work.open.keys() == ["L1"] and work.settled() == 1 and work.last_offer == 2
+  expect work.open["L1"].review.choices == [Choice { reviewer: "ann", category: "home" }]
+  expect work.open["L1"].escalation == :overdue
+  expect work.records.record("ann").wrong() == 1 and work.records.is_disqualified("bob")
+  expect work.places["ann"].next == "Q2" and work.places["ann"].votes_to_go == 1
 }
 
 test "a saved answer is graded by the rule of the version that saved it" {
   old_line = `{"type":"graded","reviewer":"ann","question":"Q2","is_right":true}`
   new_line = `{"type":"answered","reviewer":"ann","question":"Q2","is_right":true}`
   lines = saved + List.filled(10, copy old_line)
-  expect past_of(lines).records.record("ann").wrong() == 1
-  expect past_of(lines + [new_line]).records.record("ann").wrong() == 0
+  expect work_of(lines).records.record("ann").wrong() == 1
+  expect work_of(lines + [new_line]).records.record("ann").wrong() == 0
 }
 
 const saved_edit = `{"type":"edited","listing":"L1","text":"Doll's bookcase"}`
 
 test "a saved edit replaces a listing's text and votes, and leaves the rest" {
-  past = past_of(
+  work = work_of(
     saved + [saved_edit, `{"type":"voted","listing":"L1","reviewer":"cy","category":"toys"}`]
   )
-  left = past.open["L1"]
+  left = work.open["L1"]
   expect left.review.listing.text == "Doll's bookcase"
   expect left.review.choices == [Choice { reviewer: "cy", category: "toys" }]
-  expect left.arrival == 1 and left.escalation == :overdue and past.places["ann"].votes_to_go == 1
-  expect past.listings["L1"]
+  expect left.arrival == 1 and left.escalation == :overdue and work.places["ann"].votes_to_go == 1
+  expect work.listings["L1"]
     == Listing { id: "L1", seller: "sam", text: "Oak bookcase" }.fingerprint()
 }
 
 test "a second vote isn't believed, though an edit dropped the first" {
   again = `{"type":"voted","listing":"L1","reviewer":"ann","category":"toys"}`
-  expect past_of(saved + [saved_edit, again]) fails Impossible {}
+  expect work_of(saved + [saved_edit, again]) fails Impossible {}
 }
 
 test "a change that breaks a rule isn't believed" {
@@ -71,5 +71,5 @@ test "a change that breaks a rule isn't believed" {
     `{"type":"escalated","listing":"L2","reason":"overdue"}`,
     `{"type":"settled","listing":"L2","event":{}}`,
   )
-  expect past_of(saved + [line]) fails Impossible {}
+  expect work_of(saved + [line]) fails Impossible {}
 }
