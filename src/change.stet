@@ -9,17 +9,18 @@ pub type Change =
   | accepted(Listing)
   | offered(Numbered)
   | voted(Voted)
-  | graded(Graded)  // only from older versions, which had another rule for forgetting answers
+  | answered_by_old_rule(Answered)  // only from older versions, which forgot answers differently
   | disqualified(Disqualified)
   | placed(Place)
   | escalated(Escalation)
   | settled(Settlement)
   | edited(Edited)
-  | answered(Graded)
+  | answered(Answered)
 
 pub Change is Json {
   tag = :member("type")
   is_saved = true
+  answered_by_old_rule as "graded"
 }
 
 // Nobody holds an offer after a restart, so only its number matters.
@@ -28,7 +29,7 @@ pub data Numbered { offer: Int }
 // A vote also brings the reviewer's next question one closer.
 pub data Voted { listing: Text, reviewer: Text, category: Text }
 
-pub data Graded { reviewer: Text, question: Text, is_right: Bool }
+pub data Answered { reviewer: Text, question: Text, is_right: Bool }
 pub data Disqualified { reviewer: Text }
 pub data Escalation { listing: Text, reason: Impasse }
 

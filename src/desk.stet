@@ -337,7 +337,7 @@ fn Desk.grade(edit self, reviewer: Str, question: Str, is_right: Bool) {
 
   weight_before = @records.weight(reviewer)
   @records.grade(reviewer, question, is_right)
-  @changes.note(() => :answered(change.Graded { reviewer, question, is_right }))
+  @changes.note(() => :answered(change.Answered { reviewer, question, is_right }))
   @quiz.note_answer(reviewer)
   note_place(edit @changes, @quiz, reviewer)
   @announce_record(reviewer)

@@ -51,7 +51,7 @@ pub fn SavedWork.apply(edit self, change: Change) {
       if edited.text == left.review.listing.text { fail Impossible {} }
       left.review.edit_text(edited.text)
     }
-    :graded(answer) => {
+    :answered_by_old_rule(answer) => {
       @records.grade_by_old_rule(answer.reviewer, answer.question, answer.is_right)
       @rounds.note_answer(answer.reviewer, answer.question)
     }

@@ -312,7 +312,7 @@ fn write_journal(changes: [Text]) {
   write_file("saved/journal.end", end)
 }
 
-fn graded(question: Str, is_right: Bool) -> Text {
+fn old_answer(question: Str, is_right: Bool) -> Text {
   `{"type":"graded","reviewer":"ann","question":"` + question + `","is_right":` + "{is_right}}"
 }
 
@@ -320,7 +320,7 @@ test "a round that began in the setup's order is finished before any question re
     with scenarios {
   with_files(listing_lines(100), marketplace_with_questions(8), () => {
     placed = `{"type":"placed","reviewer":"ann","next":"Q6","votes_to_go":0}`
-    write_journal([2, 3, 4, 5].map(number => graded("Q{number}", true)) + [placed])
+    write_journal([2, 3, 4, 5].map(number => old_answer("Q{number}", true)) + [placed])
     asked = questions_of_run(2, seed) + questions_of_run(10, seed)
     expect asked[0] == "Q6" and asked[..4].sorted() == ["Q0", "Q1", "Q6", "Q7"]
     expect Set.of(asked[4..]).size == 8
@@ -330,8 +330,8 @@ test "a round that began in the setup's order is finished before any question re
 test "an older version's records stand until the next answer, which forgets all but the last 10"
     with scenarios {
   with_files(listing_lines(2), marketplace_with_questions(3), () => {
-    retired = List.filled_by(10, i => graded("Old {i}", true))
-    wrong = List.filled_by(200, i => graded("Q{i % 3}", false))
+    retired = List.filled_by(10, i => old_answer("Old {i}", true))
+    wrong = List.filled_by(200, i => old_answer("Q{i % 3}", false))
     write_journal(
       retired + wrong + [
         `{"type":"accepted","id":"L1","seller":"sam","text":"Atlas"}`,
