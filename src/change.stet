@@ -1,8 +1,8 @@
 // What has to outlast a run. The desk notes each change as it makes it, and they're saved as lines
 // of JSON.
 import json { Json, RawJson }
+import ./progress { Place }
 import ./protocol { Impasse }
-import ./quiz { Place }
 import ./review { Listing }
 
 pub type Change =

@@ -595,8 +595,12 @@ fn Desk.offer(edit self, id: Str, reviewer: Str, now: Duration) {
     if (old self).is_held(offered) { @is_held(offered) }
   }
 
+  if @quiz.needs_placing(reviewer) {
+    @quiz.place(reviewer)
+    note_place(edit @changes, @quiz, reviewer)
+  }
+
   var subject = Subject.listing(id), text = @open[id].review.listing.text
-  was_placed = @quiz.has_placed(reviewer)
   if @quiz.due_question(reviewer) is some(question) {
     subject = :question(question.text, question.category)
     text = question.text
@@ -604,7 +608,6 @@ fn Desk.offer(edit self, id: Str, reviewer: Str, now: Duration) {
     @open[id].review.offer_to(reviewer)
   }
 
-  if not was_placed { note_place(edit @changes, @quiz, reviewer) }
   offer = @roster.offer(reviewer, subject, now)
   @changes.note(() => :offered(change.Numbered { offer }))
   @events.push(:offer(Offered { offer, reviewer, text }))

@@ -21,7 +21,7 @@ pub fn Desk.resume(rules: Rules, seed: Int, before: SavedWork) -> Desk {
     rules,
     records: before.records,
     roster: Roster.new(rules.timeout, before.last_offer),
-    quiz: Quiz.new(rules.questions, rules.question_interval, seed, before.places, before.rounds),
+    quiz: Quiz.new(rules.questions, rules.question_interval, seed, before.progress),
     earlier: before.listings,
     changes: Changes.new(are_kept: true),
   }

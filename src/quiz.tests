@@ -4,11 +4,17 @@ fn questions(count: Int) -> List<Question> {
   List.filled_by(count, i => Question { text: "Q{i}", category: "books" })
 }
 
+// Does what the desk does for each offer.
+fn Quiz.question_for(edit self, reviewer: Str) -> Question? {
+  if @needs_placing(reviewer) { @place(reviewer) }
+  @due_question(reviewer)
+}
+
 // Has a reviewer take this many offers, and returns the questions among them.
 fn asked(edit quiz: Quiz, reviewer: Str, offers: Int) -> List<Text> {
   var texts = List<Text>()
   for _ in 0..offers {
-    if quiz.due_question(reviewer) is some(question) {
+    if quiz.question_for(reviewer) is some(question) {
       texts.push(question.text)
       quiz.note_answer(reviewer)
     } else {
@@ -76,9 +82,9 @@ test "questions come at the interval, on average, however few there are" {
 
 test "a question stays due until it's answered" (seed: Int) {
   var quiz = Quiz.new(questions(5), 10, seed)
-  while quiz.due_question("ann") is none { quiz.note_vote("ann") }
-  first = quiz.due_question("ann")
-  expect first is not none and quiz.due_question("ann") == first
+  while quiz.question_for("ann") is none { quiz.note_vote("ann") }
+  first = quiz.question_for("ann")
+  expect first is not none and quiz.question_for("ann") == first
 }
 
 test "without questions, none is ever due" {
@@ -86,17 +92,16 @@ test "without questions, none is ever due" {
   expect asked(edit quiz, "ann", 10) == []
 }
 
-// The next run's quiz, which knows only Ann's place.
+// The next run's quiz, which knows only the progress so far.
 fn Quiz.restarted(self, listed: List<Question>, interval: Interval, seed: Int) -> Quiz {
-  place = @place_of("ann") else panic("Ann has had no offer")
-  Quiz.new(listed, interval, seed, Map.of_pairs([("ann", place)]), @rounds)
+  Quiz.new(listed, interval, seed, @progress)
 }
 
 // Has Ann vote until a question is due, and returns its text and the number of votes.
 fn Quiz.reach_question(edit self) -> (Text, Int) {
   var votes = 0
   loop {
-    if @due_question("ann") is some(question) { return (question.text, votes) }
+    if @question_for("ann") is some(question) { return (question.text, votes) }
     @note_vote("ann")
     votes += 1
   }
@@ -152,7 +157,7 @@ fn does_guessing_pay(listed: List<Question>, seed: Int) -> Bool {
   var quiz = Quiz.new(listed, 1, seed), records = Trust.new()
   for _ in 0..2 * listed.size {
     (text, _) = quiz.reach_question()
-    records.grade("ann", text, quiz.due_question("ann")?.category == "toys")
+    records.grade("ann", text, quiz.question_for("ann")?.category == "toys")
     quiz.note_answer("ann")
     if records.weight("ann") == 3 { return true }
   }
@@ -184,7 +189,7 @@ test "however the questions are listed and named, one's answer doesn't give the 
   var quiz = Quiz.new(listed, 1, seed), steps = [0, 0, 0], last = 0
   for _ in 0..300 {
     _ = quiz.reach_question()
-    question = quiz.due_question("ann") else panic("it's due")
+    question = quiz.question_for("ann") else panic("it's due")
     answer = categories.find(question.category) else panic("it's a category")
     steps[(answer - last).floor_mod(3)] += 1
     last = answer

@@ -1,7 +1,7 @@
 // What earlier runs left, rebuilt from their changes. It doesn't depend on any setup or option.
 import ./change { Change }
+import ./progress { Progress }
 import ./protocol { Impasse }
-import ./quiz { Place, Rounds }
 import ./review { Fingerprint, Review }
 import ./trust { Trust }
 
@@ -16,8 +16,7 @@ pub type SavedWork {
   pub readonly listings: Map<Text, Fingerprint> = Map(),  // all, as first accepted, by id
   pub readonly open: Map<Text, Leftover> = Map(),
   pub readonly records: Trust = Trust.new(),
-  pub readonly places: Map<Text, Place> = Map(),
-  pub readonly rounds: Rounds = Rounds.new(),
+  pub readonly progress: Progress = Progress.new(),
   pub readonly last_offer: Int = 0,
 }
   claim every id, left in @open {
@@ -44,7 +43,7 @@ pub fn SavedWork.apply(edit self, change: Change) {
       if not left.review.may_offer_to(vote.reviewer) { fail Impossible {} }
       left.review.offer_to(vote.reviewer)
       left.review.vote(vote.reviewer, vote.category)
-      if edit @places.get(vote.reviewer) is some(place) { place.note_vote() }
+      @progress.note_vote(vote.reviewer)
     }
     :edited(edited) => {
       edit left = @open.get(edited.listing) else fail Impossible {}
@@ -53,14 +52,14 @@ pub fn SavedWork.apply(edit self, change: Change) {
     }
     :answered_by_old_rule(answer) => {
       @records.grade_by_old_rule(answer.reviewer, answer.question, answer.is_right)
-      @rounds.note_answer(answer.reviewer, answer.question)
+      @progress.note_answer(answer.reviewer, answer.question)
     }
     :answered(answer) => {
       @records.grade(answer.reviewer, answer.question, answer.is_right)
-      @rounds.note_answer(answer.reviewer, answer.question)
+      @progress.note_answer(answer.reviewer, answer.question)
     }
     :disqualified(order) => @records.disqualify(order.reviewer)
-    :placed(place) => @places[place.reviewer] = place
+    :placed(place) => @progress.set_place(place)
     :escalated(escalation) => {
       edit left = @open.get(escalation.listing) else fail Impossible {}
       left.escalation = escalation.reason

@@ -28,7 +28,7 @@ test "saved changes rebuild the open listings, records and places" {
   expect work.open["L1"].review.choices == [Choice { reviewer: "ann", category: "home" }]
   expect work.open["L1"].escalation == :overdue
   expect work.records.record("ann").wrong() == 1 and work.records.is_disqualified("bob")
-  expect work.places["ann"].next == "Q2" and work.places["ann"].votes_to_go == 1
+  expect work.progress.places["ann"].next == "Q2" and work.progress.places["ann"].votes_to_go == 1
 }
 
 test "a saved answer is graded by the rule of the version that saved it" {
@@ -48,7 +48,9 @@ test "a saved edit replaces a listing's text and votes, and leaves the rest" {
   left = work.open["L1"]
   expect left.review.listing.text == "Doll's bookcase"
   expect left.review.choices == [Choice { reviewer: "cy", category: "toys" }]
-  expect left.arrival == 1 and left.escalation == :overdue and work.places["ann"].votes_to_go == 1
+  expect left.arrival == 1
+    and left.escalation == :overdue
+    and work.progress.places["ann"].votes_to_go == 1
   expect work.listings["L1"]
     == Listing { id: "L1", seller: "sam", text: "Oak bookcase" }.fingerprint()
 }
