@@ -1,7 +1,9 @@
 // All of the worker's state, and what each input does to it. Nothing here waits or uses a port:
 // callers pass the time since the run began, and then collect the changes to save and the events
 // to print.
-part desk_resume, desk_terms
+//
+// This file takes the inputs. desk_offers.stet then finds the offers that they lead to.
+part desk_offers, desk_resume, desk_terms
 
 // Without --state, a crash would lose every open listing.
 must only panic explicitly
@@ -56,9 +58,9 @@ pub type Desk {
   accepted: Set<Text> = Set(),              // the ids that have been open in this run
   last_accepted_at: Duration = 0s,
   open: Map<Text, Case> = Map(),
-  // Each change to a listing puts it here, and `make_offers` drops those that need no opinion.
+  // These two belong to the search for offers, and desk_offers.stet explains them.
   wanting: Wanting = Wanting.new(),
-  idle_up_to: Int = 0,  // those in line up to this ticket may take nothing that's in `wanting`
+  idle_up_to: Int = 0,
   // By arrival, and so by deadline too, the open listings that haven't gone to a supervisor.
   unescalated: SortedMap<Int, Due> = SortedMap.new(),
   changes: Changes = Changes.new(are_kept: false),
@@ -458,7 +460,7 @@ fn Desk.recount(edit self, id: Str) {
     return @settle(made)
   }
 
-  if @wanting.add(case.arrival, id) { @idle_up_to = 0 }
+  @consider_offering(id, case.arrival)
   if case.review.counted_votes(@records) >= @rules.max_votes { @escalate(id, :no_agreement) }
 }
 
@@ -540,75 +542,4 @@ fn Desk.withdraw(edit self, reviewer: Str, reason: Withdrawal) -> Subject? {
   if offer.subject is :listing(id) { @open[id].review.take_back(reviewer) }
   @events.push(:taken_back(protocol.TakenBack { offer: offer.number, reviewer, reason }))
   offer.subject
-}
-
-// The oldest listing gets all the opinions that it needs before the next one gets any.
-fn Desk.make_offers(edit self, now: Duration) {
-  claim @is_fair_since(old self, none) and @took_nothing(old self)
-  claim @sent_only_held_offers(old self)
-  claim every id: Text { @open.has(id) == (old @open).has(id) }
-
-  while @next_pairing() is some((id, reviewer)) {
-    invariant @is_fair_since(old self, none) and @sent_only_held_offers(old self)
-
-    case = @open[id]
-    if case.review.needs_opinion(@records, @rules.margin, @rules.max_votes) {
-      @offer(id, reviewer, now)
-    } else {
-      @wanting.remove(case.arrival)
-    }
-  }
-
-  @idle_up_to = @roster.newest_ticket()
-}
-
-// The oldest listing in `wanting` that anyone in line may take, and the first of them who may.
-fn Desk.next_pairing(edit self) -> (Text, Text)? {
-  if @roster.newest_ticket() <= @idle_up_to { return none }
-
-  // Usually someone near the front may take the very oldest, and the rest needn't be asked.
-  if @pairing_for((try @wanting.ids.first()).value) is some(pairing) { return pairing }
-
-  // Nobody in line holds a listing, so what they may not take now, they never may.
-  arrivals = @roster.waiting_after(@idle_up_to).filter_map(reviewer => {
-    @wanting.oldest_for(reviewer, id => @open[id].review.may_offer_to(reviewer))
-  })
-
-  @pairing_for(@wanting.ids.get(try arrivals.min()) else panic("it was just found"))
-}
-
-fn Desk.pairing_for(self, id: Str) -> (Text, Text)? {
-  proved require @open.has(id)
-
-  open = @open[id].review
-  (id, try @roster.first_waiting(name => open.may_offer_to(name)))
-}
-
-// A question only ever takes the place of real work, and its offer looks just the same.
-fn Desk.offer(edit self, id: Str, reviewer: Str, now: Duration) {
-  proved require @open.get(id) is some(case) and case.review.may_offer_to(reviewer)
-  proved require @open[id].review.lacks_opinions(@records, @rules.margin, @rules.max_votes)
-  proved require @roster.is_waiting(reviewer) and @roster.offer_of(reviewer) is none
-  claim @is_fair_since(old self, none) and @took_nothing(old self)
-  claim @sent_only_held_offers(old self)
-  claim every offered: Offered {
-    if (old self).is_held(offered) { @is_held(offered) }
-  }
-
-  if @quiz.needs_placing(reviewer) {
-    @quiz.place(reviewer)
-    note_place(edit @changes, @quiz, reviewer)
-  }
-
-  var subject = Subject.listing(id), text = @open[id].review.listing.text
-  if @quiz.due_question(reviewer) is some(question) {
-    subject = :question(question.text, question.category)
-    text = question.text
-  } else {
-    @open[id].review.offer_to(reviewer)
-  }
-
-  offer = @roster.offer(reviewer, subject, now)
-  @changes.note(() => :offered(change.Numbered { offer }))
-  @events.push(:offer(Offered { offer, reviewer, text }))
 }
