@@ -183,12 +183,8 @@ pub fn Desk.accept(edit self, listing: Listing, now: Duration) {
   if @accepted.has(listing.id) or @earlier.has(listing.id) { fail Refusal.repeated_listing }
 
   @changes.note(() => :accepted(listing))
-  @accepted.add(listing.id)
-  @ledger = proof_only(@ledger.with_listing(listing))
-  arrival = @accepted.size
   @last_accepted_at = now
-  @open[listing.id] = Case { review: Review.new(listing), arrival }
-  _ = @unescalated.put(arrival, Due { listing: listing.id, deadline: now + @rules.escalate_after })
+  @open_case(Review.new(listing), overdue_at: now + @rules.escalate_after)
   @events.push(:accepted(protocol.Accepted { listing: listing.id, backlog: @backlog() }))
   @recount(listing.id)
   @make_offers(now)
@@ -274,17 +270,37 @@ pub fn Desk.stop(edit self) {
   }
 }
 
+// A listing that has already gone to a supervisor has no `overdue_at`.
+fn Desk.open_case(edit self, take opened: Review, overdue_at: Duration?) {
+  proved require @has_room() and not @accepted.has(opened.listing.id) and opened.holders.is_empty()
+
+  id = copy opened.listing.id
+  @accepted.add(id)
+  @ledger = proof_only(@ledger.with_entry(opened))
+  arrival = @accepted.size
+  @open[id] = Case { review: opened, arrival }
+  if overdue_at is some(deadline) { _ = @unescalated.put(arrival, Due { listing: id, deadline }) }
+}
+
+// A listing only leaves the desk along with the event that says what became of it.
+fn Desk.close_case(edit self, id: Str, take report: Event) {
+  proved require @may_close(id, report)
+
+  case = @open.swap_remove(id) else panic("only an open listing is closed")
+  @wanting.remove(case.arrival)
+  _ = @unescalated.remove(case.arrival)
+  @events.push(report)
+}
+
 fn Desk.report_unsettled(edit self, id: Str) {
   proved require @roster.is_idle()
   claim @roster.is_idle() and @took_nothing(old self) and @only_wound_down(old self)
   claim every left, _ in @open { left != id and (old @open).has(left) }
 
-  case = @open.swap_remove(id) else panic("only an open listing is left unsettled")
-  @wanting.remove(case.arrival)
-  _ = @unescalated.remove(case.arrival)
+  case = @open.get(id) else panic("only an open listing is left unsettled")
   Listing { seller, text, .. } = case.review.listing
-  votes = case.review.votes(@records)
-  @events.push(:unsettled(protocol.Unsettled { id, seller, text, votes }))
+  left = protocol.Unsettled { id, seller, text, votes: case.review.votes(@records) }
+  @close_case(id, :unsettled(left))
 }
 
 fn Desk.welcome(edit self, reviewer: Str) {
@@ -492,16 +508,11 @@ fn Desk.settle(edit self, take made: Decision) {
   claim if made.supervisor is none { @follows(old self) }
   claim @kept_open_except(old made.listing, old self)
 
-  @free_holders(made.listing, :settled)
-  case = @open.swap_remove(made.listing) else panic("only an open listing is settled")
-  @wanting.remove(case.arrival)
-  _ = @unescalated.remove(case.arrival)
-  @changes.note(() => :settled(change.Settlement {
-    listing: made.listing,
-    event: json.encode_raw(Event.settled(made)),
-  }))
-
-  @events.push(:settled(made))
+  id = copy made.listing
+  @free_holders(id, :settled)
+  report = Event.settled(made)
+  @changes.note(() => :settled(change.Settlement { listing: id, event: json.encode_raw(report) }))
+  @close_case(id, report)
 }
 
 // Puts the holders of a listing that's being settled or edited back in line, oldest offer first.

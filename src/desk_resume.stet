@@ -55,19 +55,11 @@ fn Desk.reopen(edit self, left: Leftover) {
   claim @open.size <= old @open.size + 1
   claim identical(@ledger, (old @ledger).with_entry(left.review))
 
-  listing = left.review.listing
-  @accepted.add(listing.id)
-  @ledger = proof_only(@ledger.with_entry(left.review))
-  arrival = @accepted.size
-  @open[listing.id] = Case { review: left.review, arrival }
-  if left.escalation is none {
-    _ = @unescalated.put(arrival, Due { listing: listing.id, deadline: @rules.escalate_after })
-  }
-
-  @recount(listing.id)
-  if left.escalation is some(reason) and @open.has(listing.id) {
-    @announce_escalation(listing.id, reason)
-  }
+  id = left.review.listing.id
+  overdue_at = if left.escalation is none { some(@rules.escalate_after) } else { none }
+  @open_case(left.review, overdue_at)
+  @recount(id)
+  if left.escalation is some(reason) and @open.has(id) { @announce_escalation(id, reason) }
 }
 
 // Whether an earlier run accepted this very listing, whatever edits came after.

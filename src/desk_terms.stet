@@ -5,6 +5,19 @@ spec fn Desk.was_closed_with(self, id: Str, seller: Str, votes: [Vote]) -> Bool 
   not @open.has(id) and @ledger.entries.get(id) is some(entry) and entry.is_shown_by(seller, votes)
 }
 
+// Nobody holds this open listing, and the event reports it with exactly its own votes.
+spec fn Desk.may_close(self, id: Str, report: Event) -> Bool {
+  entry = @ledger.entries.get(id) else return false
+  @open.get(id) is some(case) and case.review.holders.is_empty() and match report {
+    :settled(made) =>
+      made.listing == id and entry.is_shown_by(made.seller, made.votes) and @rules.allow(made)
+    :unsettled(left) => left.id == id
+      and entry.is_shown_by(left.seller, left.votes)
+      and entry.listing.text == left.text
+    else => false
+  }
+}
+
 // A vote is for the listing that its reviewer holds. The answer to a question is for none.
 spec fn Desk.ledger_after(self, ballot: Ballot) -> Ledger {
   if @listing_held_by(ballot.reviewer) is some(id) {
