@@ -1,10 +1,10 @@
-// The event loop, which owns the desk. Listings and messages are each read by a task of their own,
-// so that an input that's silent can't hold up the other.
+// The event loop, which owns the desk.
 import io
 import json
 import queue
 import tasks
 import ./desk { Desk }
+import ./feed { Inbox, Input }
 import ./journal { Journal }
 import ./protocol { Event, Message, Refusal, Refused, Skipped, Source }
 import ./review { Listing }
@@ -23,13 +23,6 @@ pub type Outcome =
 pub data Start { desk: Desk, journal: Journal? = none, opening: Text = "" }
 
 type Failure = output_lost(Text) | not_saved(Text)
-
-// What a reading task passes to the loop. Its last item is always `ended` or `failed`.
-type Input = line(number: Int, bytes: List<u8>) | ended | failed(Text)
-
-type Inbox = concurrent fn(take queue.Request<Input>) -> queue.Response<Input>
-
-const queued_messages = 256
 
 // While the worker catches up on messages, a silence of `lull` means that it has had them all.
 const lull = 10ms
@@ -63,60 +56,7 @@ pub fn run(take start: Start, arriving: Upload) -> Outcome {
     output: take start.opening,
   }
 
-  queue.Queue<Input>.new(1).with_handle(listings => {
-    queue.Queue<Input>.new(queued_messages).with_handle(messages => {
-      tasks.cancel_when(
-        () => worker.serve(listings, messages),
-        () => {
-          _ = tasks.all(
-            () => feed(listings, () => feed_listings(arriving, listings)),
-            () => feed(messages, () => feed_stream(none, messages)),
-          )
-          _ = tasks.sleep(forever)  // Returning would cancel the loop, which may have work left.
-        },
-      )
-    })
-  })
-}
-
-// `pass_lines` returns the item that follows the last line.
-fn feed(inbox: Inbox, pass_lines: fn() -> Input fails io.Error) {
-  last = pass_lines() catch e {
-    match e.reason {
-      :changed => Input.failed("{e.path}: the file changed during the run")
-      else => Input.failed("{e}")
-    }
-  }
-
-  _ = queue.put(inbox, last)
-}
-
-fn feed_listings(arriving: Upload, inbox: Inbox) -> Input {
-  match arriving {
-    :file(snapshot) => {
-      var cursor = upload.Cursor.new()
-      feed_lines(inbox, () => snapshot.read_line(edit cursor))
-    }
-    :stream(path) => feed_stream(path, inbox)
-    :unreadable(error) => fail error
-  }
-}
-
-// Reads standard input if there's no path.
-fn feed_stream(path: Path?, inbox: Inbox) -> Input {
-  var reader = io.reader_or_stdin(path)
-  feed_lines(inbox, () => reader.read_line())
-}
-
-fn feed_lines(inbox: Inbox, read_line: fn() -> List<u8>? fails io.Error) -> Input {
-  var number = 0
-  while read_line() is some(line) {
-    number += 1
-    if line.trim().is_empty() { continue }
-    if not queue.put(inbox, :line(number, line)) { return :failed("reading was canceled") }
-  }
-
-  :ended
+  feed.with_inboxes(arriving, (listings, messages) => worker.serve(listings, messages))
 }
 
 fn Worker.serve(edit self, listings: Inbox, messages: Inbox) -> Outcome {

@@ -30,7 +30,7 @@ fn lines_after_a_stall(front_end: fn(Inbox)) -> List<Text> {
   _ = worker.desk.take_events()
 
   queue.Queue<Input>.new(1).with_handle(listings => {
-    queue.Queue<Input>.new(queued_messages).with_handle(messages => {
+    queue.Queue<Input>.new(feed.queued_messages).with_handle(messages => {
       _ = tasks.all(
         () => {
           _ = tasks.sleep(10m)
@@ -55,7 +55,7 @@ fn chatter(messages: Inbox, count: Int) {
 
 // The first few reviewers vote in time, behind however many other messages.
 fn vote_in_time(messages: Inbox, voters: Int) {
-  chatter(messages, each(0, queued_messages - 2, 4 * queued_messages))
+  chatter(messages, each(0, feed.queued_messages - 2, 4 * feed.queued_messages))
   for i, reviewer in reviewers[..voters] {
     send(messages, :vote(Ballot { reviewer, offer: i + 1, category: "books" }))
   }
@@ -80,7 +80,7 @@ test "after a stall, only the offer that wasn't answered times out" {
 
 test "messages that never let up only put a deadline off for a second" {
   _ = lines_after_a_stall(messages => {
-    chatter(messages, 2 * queued_messages)
+    chatter(messages, 2 * feed.queued_messages)
     for _ in 0..1100 {
       chatter(messages, 1)
       _ = tasks.sleep(1ms)
