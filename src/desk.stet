@@ -151,7 +151,7 @@ pub fn Desk.take_events(edit self) -> List<Event> {
   replace(edit @events, [])
 }
 
-pub spec fn Desk.has_changes(self) -> Bool { not @changes.is_empty() }
+pub fn Desk.needs_saving(self) -> Bool { not @changes.is_empty() }
 
 // These have to be saved before any event is printed. Only a desk from `resume` has any.
 pub fn Desk.take_changes(edit self) -> List<Change> { @changes.take_all() }

@@ -62,6 +62,8 @@ fn Desk.reopen(edit self, left: Leftover) {
   if left.escalation is some(reason) and @open.has(id) { @announce_escalation(id, reason) }
 }
 
+pub fn Desk.has_earlier_listings(self) -> Bool { not @earlier.is_empty() }
+
 // Whether an earlier run accepted this very listing, whatever edits came after.
 pub fn Desk.has_had(self, listing: Listing) -> Bool {
   @earlier.get(listing.id) is some(fingerprint) and fingerprint == listing.fingerprint()

@@ -156,6 +156,8 @@ spec fn Desk.may_disqualify(self, supervisor: Str, reviewer: Str) -> Bool {
     }
 }
 
+pub spec fn Desk.has_changes(self) -> Bool { not @changes.is_empty() }
+
 pub spec fn Desk.has_room(self) -> Bool { @open.size < @rules.max_backlog }
 
 // There's room for the listings that were left open, and each of their votes could be cast now.

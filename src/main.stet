@@ -7,6 +7,7 @@ import json
 import sockets
 import system
 import ./desk { Count, Desk, Rules }
+import ./outbox
 import ./quiz { Interval }
 import ./restart
 import ./roster
@@ -20,7 +21,7 @@ import ./worker
 claim never uses roster.Roster.offer except [desk.Desk.offer]
 
 // Every event goes through the one function that saves first.
-claim never uses io.write_stdout except [worker.Worker.flush]
+claim never uses io.write_stdout except [outbox.Outbox.flush]
 
 // How long the last lines have to get out after a signal.
 const grace = 10s
@@ -92,8 +93,7 @@ fn report_outcome(outcome: worker.Outcome) -> u8 {
     :messages_ended => report(1, "standard input ended before every listing was settled")
     :canceled => report(1, "stopped before every listing was settled")
     :unreadable(reason) => report(2, reason)
-    :output_lost(reason) => report(3, "output was lost: {reason}")
-    :not_saved(reason) => report(3, reason)
+    :failed(failure) => report(3, failure.reason)
   }
 }
 

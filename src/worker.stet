@@ -1,12 +1,12 @@
 // The event loop, which owns the desk.
-import io
 import json
 import queue
 import tasks
 import ./desk { Desk }
 import ./feed { Inbox, Input }
 import ./journal { Journal }
-import ./protocol { Event, Message, Refusal, Refused, Skipped, Source }
+import ./outbox { Outbox }
+import ./protocol { Message, Refusal, Refused, Skipped, Source }
 import ./review { Listing }
 import ./upload { Upload }
 
@@ -16,13 +16,10 @@ pub type Outcome =
   | messages_ended
   | canceled
   | unreadable(Text)
-  | output_lost(Text)
-  | not_saved(Text)
+  | failed(outbox.Failure)
 
 // What a run begins with. `opening` is printed ahead of the desk's events.
 pub data Start { desk: Desk, journal: Journal? = none, opening: Text = "" }
-
-type Failure = output_lost(Text) | not_saved(Text)
 
 // While the worker catches up on messages, a silence of `lull` means that it has had them all.
 const lull = 10ms
@@ -30,46 +27,34 @@ const longest_catch_up = 1s
 
 // Listings that are at most `batch_gap` apart share a save, and so do messages that have queued.
 const batch_gap = 50us
-const longest_batch = 100ms
 
 type Worker {
   desk: Desk,
-  journal: Journal? = none,
+  outbox: Outbox,
   started: MonotonicTime,
   has_head_start: Bool = false,  // while it's true, only the listings are read
   earliest_sweep: Duration = 0s,
-  saved_at: Duration = 0s,
-  flushed_at: Duration = 0s,
   next_listing: Input? = none,
   has_all_listings: Bool = false,
   refused_listings: Int = 0,
   interruption: Outcome? = none,
-  output: Text = "",
 }
 
 pub fn run(take start: Start, arriving: Upload) -> Outcome {
   var worker = Worker {
     desk: take start.desk,
-    journal: take start.journal,
+    outbox: Outbox.new(take start.journal, take start.opening),
     started: Clock.monotonic(),
     has_head_start: arriving is not :stream(_),
-    output: take start.opening,
   }
 
-  feed.with_inboxes(arriving, (listings, messages) => worker.serve(listings, messages))
+  feed.with_inboxes(arriving, (listings, messages) => {
+    worker.serve(listings, messages) catch failure { Outcome.failed(failure) }
+  })
 }
 
 fn Worker.serve(edit self, listings: Inbox, messages: Inbox) -> Outcome {
-  @take_inputs(listings, messages) catch e {
-    match e {
-      :output_lost(reason) => Outcome.output_lost(reason)
-      :not_saved(reason) => Outcome.not_saved(reason)
-    }
-  }
-}
-
-fn Worker.take_inputs(edit self, listings: Inbox, messages: Inbox) -> Outcome {
-  @flush()
+  @outbox.flush(edit @desk)
   loop {
     var took_listing = true
     if @has_head_start {
@@ -85,7 +70,7 @@ fn Worker.take_inputs(edit self, listings: Inbox, messages: Inbox) -> Outcome {
     outcome = @outcome()
     if outcome is none and took_listing and @may_extend_batch(listings) { continue }
     if outcome is not none { @desk.stop() }
-    @flush()
+    @outbox.flush(edit @desk)
     if outcome is some(final) { return final }
   }
 }
@@ -93,8 +78,8 @@ fn Worker.take_inputs(edit self, listings: Inbox, messages: Inbox) -> Outcome {
 // Each round takes one listing, and a save for each would slow an upload to the disk's pace. This
 // is only true if the next round has no wait.
 fn Worker.may_extend_batch(self, listings: Inbox) -> Bool {
-  if @journal is none or @next_listing is not none or @has_all_listings { return false }
-  if @now() >= @flushed_at + longest_batch { return false }
+  if @next_listing is not none or @has_all_listings { return false }
+  if not @outbox.is_batch_open() { return false }
 
   tasks.limit_waits(batch_gap, () => queue.wait_for_item(listings))
 }
@@ -130,13 +115,12 @@ fn Worker.wait_for_input(edit self, listings: Inbox, messages: Inbox) {
 
 // A listing that's sent again needs no room, so it's dealt with as soon as it's read.
 fn Worker.skip_if_sent_before(edit self, input: Input) -> Bool {
-  if @journal is none { return false }
+  if not @desk.has_earlier_listings() { return false }
   :line(_, bytes) = input else return false
   listing = json.decode<Listing>(bytes) catch _ { return false }  // It's refused in its turn.
   if not @desk.has_had(listing) { return false }
 
-  @collect_events()
-  @print(:skipped(Skipped { listing: listing.id }))
+  @outbox.add(edit @desk, :skipped(Skipped { listing: listing.id }))
   true
 }
 
@@ -167,7 +151,7 @@ fn Worker.receive_queued(edit self, messages: Inbox) {
     @receive(:messages, input)
 
     // The next flush can be a second away, as it is during a sweep.
-    if @journal is not none and @now() >= @saved_at + longest_batch { @save() }
+    @outbox.save_if_due(edit @desk)
   }
 }
 
@@ -214,44 +198,5 @@ fn Worker.apply(edit self, source: Source, line: [u8]) {
 
 fn Worker.refuse(edit self, input: Source, line: Int, reason: Str) {
   if input is :listings { @refused_listings += 1 }
-  @collect_events()
-  @print(:refused(Refused { input, line, reason }))
-}
-
-fn Worker.collect_events(edit self) {
-  for event in @desk.take_events() { @print(event) }
-}
-
-fn Worker.print(edit self, event: Event) { @output.add("{json.encode(event)}\n") }
-
-fn Worker.save(edit self) {
-  claim if succeeds and @journal is not none and (old @desk).has_changes() {
-    Journal.add returned _
-  }
-
-  changes = @desk.take_changes()
-  if edit @journal is some(file) and not changes.is_empty() {
-    tasks.uncanceled(forever, () => file.add(changes)) catch e {
-      fail Failure.not_saved("can't save in {file.folder_name()}: {e}")
-    }
-
-    @saved_at = @now()
-  }
-}
-
-// No event is printed until all that came before it is saved.
-fn Worker.flush(edit self) {
-  claim before io.write_stdout(_) { Worker.save returned _ }
-
-  @save()
-  if @journal is not none { @flushed_at = @now() }
-  @collect_events()
-  if @output.is_empty() { return }
-
-  // A signal mustn't cost a decision that has already been made.
-  tasks.uncanceled(forever, () => io.write_stdout(@output)) catch e {
-    fail Failure.output_lost("{e}")
-  }
-
-  @output.clear()
+  @outbox.add(edit @desk, :refused(Refused { input, line, reason }))
 }

@@ -24,7 +24,7 @@ fn send(messages: Inbox, message: Message) {
 // held up, as it is while nobody reads its output, until every deadline has passed. Returns what it
 // then prints.
 fn lines_after_a_stall(front_end: fn(Inbox)) -> List<Text> {
-  var worker = Worker { desk: Desk.new(rules, 0), started: Clock.monotonic() }
+  var worker = Worker { desk: Desk.new(rules, 0), outbox: Outbox.new(), started: Clock.monotonic() }
   for reviewer in reviewers { worker.desk.handle(:ready(Presence { reviewer }), 0s) }
   worker.desk.accept(Listing { id: "L1", seller: "sam", text: "Atlas" }, 0s)
   _ = worker.desk.take_events()
