@@ -89,3 +89,35 @@ test "messages that never let up only put a deadline off for a second" {
     expect Stdout.out.utf8_lossy().count("timed_out") == 3
   })
 }
+
+test "once a line has to pause, waiting messages come before it, even if its pause is over" {
+  office = Desk.new(Rules { ..rules, max_backlog: 3 }, 0)
+  var worker = Worker {
+    desk: office,
+    outbox: Outbox.new(),
+    started: Clock.monotonic(),
+    has_head_start: true,
+  }
+
+  queue.Queue<Input>.new(1).with_handle(listings => {
+    queue.Queue<Input>.new(feed.queued_messages).with_handle(messages => {
+      send(messages, :ready(Presence { reviewer: "ann" }))
+      _ = tasks.all(
+        () => { _ = worker.serve(listings, messages) },
+        () => {
+          for id in ["L1", "L2", "L3"] {
+            line = json.encode(Listing { id, seller: "sam", text: "Atlas" })
+            _ = queue.put(listings, :line(1, line.into_bytes()))
+            _ = tasks.sleep(2s)
+          }
+
+          _ = queue.put(messages, :ended)
+        },
+      )
+    })
+  })
+
+  printed = Stdout.out.utf8_lossy()
+  kinds: List<Text> = printed.lines().map(line => json.parse(line).at("type").text())
+  expect kinds[..4] == ["accepted", "accepted", "offer", "accepted"]
+}
