@@ -96,7 +96,7 @@ test "once a line has to pause, waiting messages come before it, even if its pau
     desk: office,
     outbox: Outbox.new(),
     started: Clock.monotonic(),
-    has_head_start: true,
+    intake: :head_start,
   }
 
   queue.Queue<Input>.new(1).with_handle(listings => {
