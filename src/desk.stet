@@ -476,8 +476,10 @@ fn Desk.recount(edit self, id: Str) {
     return @settle(made)
   }
 
+  // Reading `case` after the desk has changed would copy it, with all of its past voters.
+  has_max_votes = case.review.counted_votes(@records) >= @rules.max_votes
   @consider_offering(id, case.arrival)
-  if case.review.counted_votes(@records) >= @rules.max_votes { @escalate(id, :no_agreement) }
+  if has_max_votes { @escalate(id, :no_agreement) }
 }
 
 // A listing goes to a supervisor once at most. It stays open, so votes may still settle it.
