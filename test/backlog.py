@@ -8,32 +8,21 @@ import json
 import os
 import signal
 import subprocess
-import threading
+
+from harness import in_background, listing, message, send, start, write_listings, write_setup
 
 LISTINGS = 200_000
-UPLOAD = "".join(json.dumps({"id": f"L{i}", "seller": "sam", "text": "Atlas"}) + "\n" for i in range(LISTINGS))
-
-
-def upload(name):
-    with open(name, "w") as file:
-        file.write(UPLOAD)
+UPLOAD = [listing(f"L{i}") for i in range(LISTINGS)]
 
 
 @contextlib.contextmanager
-def start(listings):
+def start_with_sam(listings):
     """Starts a worker, and sends it Sam's `ready` and then a line that it has to refuse."""
-    command = [os.environ["PROGRAM"], "setup", listings, "--max-backlog", str(2 * LISTINGS)]
-    worker = subprocess.Popen(command, stdin=subprocess.PIPE, stdout=subprocess.PIPE, stderr=subprocess.DEVNULL)
-    watchdog = threading.Timer(30, worker.kill)  # It needs about a second.
-    watchdog.daemon = True
-    watchdog.start()
-    try:
-        os.write(worker.stdin.fileno(), b'{"type":"ready","reviewer":"sam"}\nhello\n')
+    options = ["--max-backlog", str(2 * LISTINGS)]
+    with start(*options, seconds=30, listings=listings, stderr=subprocess.DEVNULL) as worker:
+        send(worker, message("ready", "sam"))
+        os.write(worker.stdin.fileno(), b"hello\n")
         yield worker
-    finally:
-        watchdog.cancel()
-        worker.kill()
-        worker.wait()
 
 
 def expect_accepted(worker, count):
@@ -48,22 +37,21 @@ def expect_refused(worker):
     assert (event["type"], event["input"], event["line"]) == ("refused", "messages", 2), event
 
 
-with open("setup", "w") as file:
-    json.dump({"categories": ["books", "toys"], "supervisors": ["sue"]}, file)
-upload("file")
+write_setup()
+write_listings(UPLOAD, "file")
 os.mkfifo("pipe")
 
-with start("pipe") as worker:
+with start_with_sam("pipe") as worker:
     expect_refused(worker)  # The pipe has no writer yet.
-    threading.Thread(target=upload, args=["pipe"], daemon=True).start()
+    in_background(lambda: write_listings(UPLOAD, "pipe"))
     expect_accepted(worker, LISTINGS)
 
-with start("file") as worker:
+with start_with_sam("file") as worker:
     expect_accepted(worker, LISTINGS)
     expect_refused(worker)
 
 # A signal doesn't wait for the rest of the file, and what was accepted is still reported.
-with start("file") as worker:
+with start_with_sam("file") as worker:
     expect_accepted(worker, 1)
     worker.terminate()
     kinds = [json.loads(line)["type"] for line in worker.stdout]

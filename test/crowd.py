@@ -10,54 +10,33 @@ import json
 import os
 import queue
 import random
-import subprocess
 import sys
-import threading
+
+from harness import in_background, listing, message, ruling, send, start, write_listings, write_setup
 
 LISTINGS = int(sys.argv[1]) if len(sys.argv) > 1 else 20_000
 REVIEWERS = [f"r{i}" for i in range(int(sys.argv[2]) if len(sys.argv) > 2 else 100)]
 GUESSERS = set(REVIEWERS[::10])
 CATEGORIES = ["books", "toys", "tools", "home", "garden"]
 MARGIN, MAX_BACKLOG = 4, 1000
+OPTIONS = ["--timeout", "1s", "--seed", "1", "--escalate-after", "20s", *sys.argv[3:]]
 
 rng = random.Random(1)
 # A listing's text gives away its category and its id, which the crowd and the audit need.
 truth = {f"L{i}": rng.choice(CATEGORIES) for i in range(LISTINGS)}
 seller = {name: rng.choice(REVIEWERS) for name in truth}
 questions = [{"text": f"{c} Q{i}", "category": c} for i, c in enumerate(CATEGORIES * 40)]
-with open("setup", "w") as file:
-    json.dump({"categories": CATEGORIES, "supervisors": ["sue"], "questions": questions}, file)
-
+write_setup(CATEGORIES, questions=questions)
 os.mkfifo("listings")
-command = [os.environ["PROGRAM"], "setup", "listings", "--timeout", "1s", "--seed", "1"]
-command += ["--escalate-after", "20s", *sys.argv[3:]]
-worker = subprocess.Popen(command, stdin=subprocess.PIPE, stdout=subprocess.PIPE)
+
 outbox = queue.Queue()
-
-
-def write_listings():
-    with open("listings", "w") as pipe:
-        for name, category in truth.items():
-            listing = {"id": name, "seller": seller[name], "text": f"{category} {name}"}
-            print(json.dumps(listing), file=pipe)
-
-
-def write_messages():
-    try:
-        while True:
-            os.write(worker.stdin.fileno(), json.dumps(outbox.get()).encode() + b"\n")
-    except BrokenPipeError:
-        pass  # The last listing was settled while a message was on its way.
-
-
-for task in (write_listings, write_messages):
-    threading.Thread(target=task, daemon=True).start()
-watchdog = threading.Timer(300, worker.kill)
-watchdog.daemon = True
-watchdog.start()
-
 weight = collections.defaultdict(lambda: 1)
 backlog, settled, seen = set(), {}, collections.Counter()
+
+
+def send_outbox(worker):
+    while True:
+        send(worker, outbox.get())
 
 
 def answer(offer):
@@ -67,7 +46,7 @@ def answer(offer):
         return
     if reviewer in GUESSERS or rng.random() < 0.1:
         category = rng.choice(CATEGORIES)
-    outbox.put({"type": "vote", "reviewer": reviewer, "offer": offer["offer"], "category": category})
+    outbox.put(message("vote", reviewer, offer=offer["offer"], category=category))
 
 
 def audit(decision):
@@ -85,9 +64,11 @@ def audit(decision):
     seen["votes"] += len(votes)
 
 
-try:
+with start(*OPTIONS, seconds=300) as worker:
+    in_background(lambda: write_listings(listing(name, seller[name], f"{truth[name]} {name}") for name in truth))
+    in_background(lambda: send_outbox(worker))
     for reviewer in REVIEWERS:
-        outbox.put({"type": "ready", "reviewer": reviewer})
+        outbox.put(message("ready", reviewer))
     for line in worker.stdout:
         event = json.loads(line)
         kind = event["type"]
@@ -95,22 +76,20 @@ try:
         if kind == "accepted":
             backlog.add(event["listing"])
             assert event["backlog"] == len(backlog), event
-            assert len(backlog) <= MAX_BACKLOG or "--max-backlog" in command, event
+            assert len(backlog) <= MAX_BACKLOG or "--max-backlog" in OPTIONS, event
         elif kind == "offer":
             answer(event)
         elif kind == "taken_back" and event["reason"] == "timed_out":
             seen["timed_out"] += 1
-            outbox.put({"type": "ready", "reviewer": event["reviewer"]})
+            outbox.put(message("ready", event["reviewer"]))
         elif kind == "record":
             weight[event["reviewer"]] = event["weight"]
         elif kind == "escalated":
             name = event["listing"]
-            outbox.put({"type": "rule", "supervisor": "sue", "listing": name, "category": truth[name]})
+            outbox.put(ruling(name, truth[name]))
         elif kind == "settled":
             audit(event)
     assert worker.wait() == 0
-finally:
-    worker.kill()
 
 right = sum(settled[name] == category for name, category in truth.items())
 disqualified = {reviewer for reviewer in REVIEWERS if weight[reviewer] == 0}

@@ -7,33 +7,25 @@ waits has to take about as much CPU time as one in which she has left.
 import itertools
 import json
 import os
-import subprocess
-import threading
+
+from harness import cpu_seconds, in_background, is_too_slow, json_lines, listing, message, ruling, start, write_setup
 
 BACKLOG, ROUNDS = 4000, 20_000
 
-with open("setup", "w") as file:
-    json.dump({"categories": ["books", "toys"], "supervisors": ["sue"]}, file)
+write_setup()
 os.mkfifo("listings")
 
 
-def message(kind, reviewer, **fields):
-    return {"type": kind, "reviewer": reviewer, **fields}
+def work(seller, traffic, ann_leaves):
+    with start("--max-backlog", "100000", seconds=120) as worker, open("listings", "wb") as listings:
+        send_traffic(worker, listings, seller, traffic, ann_leaves)
 
 
-def cpu_seconds(seller, traffic, ann_leaves):
-    command = [os.environ["PROGRAM"], "setup", "listings", "--max-backlog", "100000"]
-    worker = subprocess.Popen(command, stdin=subprocess.PIPE, stdout=subprocess.PIPE)
-    watchdog = threading.Timer(120, worker.kill)
-    watchdog.daemon = True
-    watchdog.start()
-    listings = open("listings", "wb")
-
+def send_traffic(worker, listings, seller, traffic, ann_leaves):
     def send(pipe, lines, until, count):
         """Writes the lines, and reads on until `count` events have the type `until`."""
-        text = "".join(json.dumps(line) + "\n" for line in lines).encode()
-        writer = threading.Thread(target=lambda: (pipe.write(text), pipe.flush()), daemon=True)
-        writer.start()
+        text = json_lines(lines).encode()
+        writer = in_background(lambda: (pipe.write(text), pipe.flush()))
         while count > 0:
             event = json.loads(worker.stdout.readline())
             assert event["type"] != "refused", event
@@ -41,8 +33,7 @@ def cpu_seconds(seller, traffic, ann_leaves):
         writer.join()
 
     def upload(ids, seller):
-        lines = [{"id": id, "seller": seller, "text": "Atlas"} for id in ids]
-        send(listings, lines, "accepted", len(ids))
+        send(listings, [listing(id, seller) for id in ids], "accepted", len(ids))
 
     upload([f"L{i}" for i in range(BACKLOG)], seller)
     anns_offers = 0 if seller == "ann" else BACKLOG
@@ -55,7 +46,7 @@ def cpu_seconds(seller, traffic, ann_leaves):
     if traffic == "listings and rulings":
         ids = [f"N{i}" for i in range(ROUNDS)]
         upload(ids, "ann")
-        lines = [{"type": "rule", "supervisor": "sue", "listing": id, "category": "toys"} for id in ids]
+        lines = [ruling(id, "toys") for id in ids]
     else:
         for i in range(ROUNDS):
             lines.append(message("ready", f"r{i}"))
@@ -65,17 +56,11 @@ def cpu_seconds(seller, traffic, ann_leaves):
             lines.append(message("leave", f"r{i}"))
     send(worker.stdin, lines + [message("disqualify", "ed", supervisor="sue")], "record", 1)
 
-    watchdog.cancel()
-    worker.kill()
-    usage = os.wait4(worker.pid, 0)[2]
-    listings.close()
-    return usage.ru_utime + usage.ru_stime
-
 
 too_slow = []
 for seller, traffic in itertools.product(["ann", "sam"], ["listings and rulings", "visits", "votes"]):
-    waiting, away = (cpu_seconds(seller, traffic, ann_leaves) for ann_leaves in (False, True))
+    waiting, away = (cpu_seconds(work, seller, traffic, ann_leaves) for ann_leaves in (False, True))
     reason = "sells" if seller == "ann" else "has voted on"
-    if waiting > 3 * away + 0.5:
+    if is_too_slow(waiting, away):
         too_slow.append(f"Ann {reason} them all; {traffic}: {waiting:.1f} s, against {away:.1f} s")
 assert not too_slow, "\n".join(too_slow)

@@ -4,14 +4,13 @@
 A run either accepts its listing, or prints no event and says what's wrong with LISTINGS. That has to
 hold whatever standard input is, and by whichever name LISTINGS leads to it.
 """
-import json
 import os
 import subprocess
 
-with open("setup", "w") as file:
-    json.dump({"categories": ["books", "toys"], "supervisors": ["sue"]}, file)
-with open("file", "w") as file:
-    print(json.dumps({"id": "L1", "seller": "sam", "text": "Atlas"}), file=file)
+from harness import listing, write_listings, write_setup
+
+write_setup()
+write_listings([listing("L1")], "file")
 os.symlink("/dev/stdin", "link")
 os.mkfifo("pipe")
 os.mkdir("dev")
