@@ -51,9 +51,9 @@ def run(*options, messages=(), **settings):
 
 
 @contextlib.contextmanager
-def start(*options, seconds, listings="listings", **settings):
-    """Starts a worker with piped input and output, and kills it when the block ends or time is up."""
-    worker = subprocess.Popen(command(options, listings), stdin=subprocess.PIPE, stdout=subprocess.PIPE, **settings)
+def start(*options, seconds, listings="listings", stdin=subprocess.PIPE, stdout=subprocess.PIPE, **settings):
+    """Starts a worker, and kills it when the block ends or the seconds are up."""
+    worker = subprocess.Popen(command(options, listings), stdin=stdin, stdout=stdout, **settings)
     watchdog = threading.Timer(seconds, worker.kill)
     watchdog.start()
     try:
