@@ -26,13 +26,26 @@ pub fn Progress.set_place(edit self, take place: Place) {
   @places[reviewer] = place
 }
 
+pub fn Progress.move_on(
+  edit self,
+  reviewer: Str,
+  take next: Text?,
+  votes_to_go: Int,
+  take probation: List<Text>?,
+) {
+  edit place = @places[reviewer]
+  (place.next, place.votes_to_go, place.probation) = (next, votes_to_go, probation)
+}
+
 pub fn Progress.note_vote(edit self, reviewer: Str) {
   if edit @places.get(reviewer) is some(place) and place.votes_to_go > 0 { place.votes_to_go -= 1 }
 }
 
 pub fn Progress.note_answer(edit self, reviewer: Str, question: Str) {
   edit round = @rounds.get_or_insert(reviewer, Set())
-  if round.has(question) { round.clear() }
+  if round.add(question) { return }
+
+  round.clear()
   round.add(question)
 }
 

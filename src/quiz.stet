@@ -42,7 +42,9 @@ pub fn Quiz.new(
 
   // This mixes them as well as a shuffle, but the same way in every run, whatever its seed.
   listed.sort_by(question => sha256.sha256(question.text))
-  questions = Map.of(listed, question => (copy question.text, copy question))
+  var questions = Map<Text, Question>()
+  questions.reserve(listed.size)
+  for question in take listed { questions.put(copy question.text, question) }
   Quiz { questions, interval, rng: random.new(seed), progress: so_far }
 }
 
@@ -107,7 +109,7 @@ fn Quiz.longest_gap(self) -> Int { 2 * Int(@interval) }
 pub fn Quiz.place_of(self, reviewer: Str) -> read Place? { @progress.places.get(reviewer) }
 
 // The same question stays due until it's answered, so letting it time out doesn't dodge it.
-pub fn Quiz.due_question(self, reviewer: Str) -> Question? {
+pub fn Quiz.due_question(self, reviewer: Str) -> read Question? {
   require not @needs_placing(reviewer)
   claim if result is some(question) {
     question.seller != reviewer
@@ -127,9 +129,11 @@ pub fn Quiz.note_vote(edit self, reviewer: Str) { @progress.note_vote(reviewer) 
 
 // Call this when the reviewer has answered the question that was due.
 pub fn Quiz.note_answer(edit self, reviewer: Str) {
-  var probation = copy @progress.places[reviewer].probation
-  asked = @progress.places[reviewer].next else panic("only a question that was due is answered")
-  position = @questions.position(asked) else panic("a question that's due is one of this run's")
+  place = @progress.places[reviewer]
+  due = place.next else panic("only a question that was due is answered")
+  position = @questions.position(due) else panic("a question that's due is one of this run's")
+  var probation = copy place.probation
+  asked = @questions.key_at(position)
   @progress.note_answer(reviewer, asked)
   if edit probation is some(answered) { answered.push_unique(asked) }
   if probation?.size == probation_questions { probation = none }
@@ -138,5 +142,5 @@ pub fn Quiz.note_answer(edit self, reviewer: Str) {
   is_hurried = probation is some(answered) and next is some(text) and not answered.has(text)
   longest_gap = if is_hurried { longest_probation_gap } else { @longest_gap() }
   votes_to_go = @rng.between(0, longest_gap)
-  @progress.set_place(Place { reviewer, next, votes_to_go, probation })
+  @progress.move_on(reviewer, next, votes_to_go, probation)
 }
