@@ -76,11 +76,19 @@ const demo_messages: [u8] = embed "../demo/messages.jsonl"
 const demo_after_restart: [u8] = embed "../demo/after_restart.jsonl"
 const readme: [u8] = embed "../README.md"
 
+fn as_code_block(text: Str) -> Text { "\n\n    {text.lines().join("\n    ")}\n\n" }
+
+test "README.md shows the demo's files as they are" {
+  for file in [demo_setup, demo_listings, demo_messages] {
+    expect readme.contains(as_code_block(file.utf8_lossy()))
+  }
+}
+
 test "the demo prints what README.md says" with scenarios {
   files: List<(Str, [u8])> = [("setup", demo_setup), ("listings", demo_listings)]
   scenarios.run(main, autostart: false, files: files, () => {
     ended = run_command("setup listings --margin 2 --seed 6", input: demo_messages)
-    expect readme.contains("It prints:\n\n    {ended.stdout.lines().join("\n    ")}\n\n")
+    expect readme.contains("It prints:{as_code_block(ended.stdout)}")
     expect ended.exit_code == 0
   })
 }
@@ -92,7 +100,7 @@ test "the demo's restart prints what README.md says" with scenarios {
     messages = demo_messages.utf8_lossy()
     _ = run_command("{command} --seed 6", input: messages.lines()[..3].join("\n"))
     ended = run_command("{command} --decisions-after 0", input: demo_after_restart)
-    expect readme.contains("run prints:\n\n    {ended.stdout.lines().join("\n    ")}\n\n")
+    expect readme.contains("run prints:{as_code_block(ended.stdout)}")
     expect ended.exit_code == 0
   })
 }
